@@ -1,0 +1,221 @@
+// Turns a typed line into a Command. The first word is the verb, the nouns are picked out of the
+// rest in order, and most other words are ignored.
+import ./morning { Chore }
+import ./room { Place, Pose, Thing }
+
+pub type Destination = at(Place) | beside(Thing) | where_it_is
+pub type Turn = to(Pose) | over | as_it_is
+
+pub type Command =
+  | look_around
+  | look_at(Thing)
+  | look_in(Place)
+  | read_note
+  | arrange(Thing, Destination, Turn)
+  | put_back(Thing)
+  | undo
+  | clean(Chore?)  // none does every chore
+  | leave
+  | help
+  | quit
+
+pub table Misunderstanding | message: Str {
+  unknown_verb             | "You aren't sure how you'd do that. (Type help for the commands.)"
+  which_thing              | "Which thing? (Type look to see what's here.)"
+  where_to                 | "Where? Name a place, or another thing to set it beside."
+  not_like_that            | "That isn't something you can do to it."
+  one_at_a_time            | "One thing at a time."
+  hotel_property           | "That's the hotel's, and the same as in every other room. It would say nothing."
+  words                    | "Staff don't address the guests. Whatever you have to say, the room must say it."
+}
+
+type Noun = thing(Thing) | place(Place) | note | fixture(Chore?)
+
+table noun_for(word: Str) -> Noun? {
+  "ticket" or "halves"                         => :thing(:ticket)
+  "photograph" or "photo" or "picture" or "frame" => :thing(:photograph)
+  "watch" or "wristwatch"                      => :thing(:watch)
+  "letter"                                     => :thing(:letter)
+  "key"                                        => :thing(:key)
+  "toffee" or "sweet"                          => :thing(:toffee)
+  "flower" or "pink" or "sprig"                => :thing(:flower)
+  "shell" or "whelk"                           => :thing(:shell)
+  "boat"                                       => :thing(:boat)
+  "orange"                                     => :thing(:orange)
+  "drawing" or "sketch"                        => :thing(:drawing)
+  "telephone" or "phone" or "receiver"         => :place(:telephone)
+  "pillow" or "bed" or "sheets"                => :place(:pillow)
+  "desk" or "blotter"                          => :place(:desk)
+  "windowsill" or "window" or "sill" or "island" => :place(:windowsill)
+  "tray"                                       => :place(:tray)
+  "drawer"                                     => :place(:drawer)
+  "suitcase" or "case"                         => :place(:suitcase)
+  "wastebasket" or "basket" or "bin" or "trash" => :place(:wastebasket)
+  "apron" or "pocket"                          => :place(:apron)
+  "note" or "envelope"                         => :note
+  "towel" or "towels" or "bathroom"            => :fixture(:towels)
+  "cup" or "cups" or "saucer"                  => :fixture(:cup)
+  "chair" or "lamp" or "door" or "carpet" or "floor" => :fixture(none)
+  "kettle" or "pen" or "trolley" or "curtains" => :fixture(none)
+  else                                         => none
+}
+
+// The verbs that turn a thing. Each suits only its own.
+table pose_for(verb: Str, thing: Thing) -> Pose? {
+  "stand" or "prop" or "raise"       | :photograph => :open
+  "lay" or "lower"                   | :photograph => :closed
+  "join" or "mend" or "fit" or "fix" | :ticket     => :open
+  "part" or "separate" or "split"    | :ticket     => :closed
+  "wind" or "start"                  | :watch      => :open
+  "stop"                             | :watch      => :closed
+  "unfold" or "open"                 | :letter     => :open
+  "fold" or "close"                  | :letter     => :closed
+  _                                  | _           => none
+}
+
+type Sentence { verb: Text, words: List<Text>, nouns: List<Noun> }
+
+const letters = ascii_set_where(c => c is 'a'..='z' | '0'..='9' | '?')
+
+// Returns none for a line with no words. `last_named` is what "it" refers to.
+pub fn parse(line: [u8], last_named: Thing?) -> Command? {
+  cleaned = line.lower_ascii().map(byte => if letters.has(byte) { byte } else { ' ' })
+  words: List<Text> = cleaned.words().map(word => word.utf8_lossy())
+  verb = try words.first()
+
+  var nouns = List<Noun>()
+  for word in words {
+    if word == "it" and last_named is some(thing) { nouns.push(:thing(thing)) }
+    if noun_for(word) is some(noun) { nouns.push(noun) }
+  }
+
+  nouns.dedup()  // "ticket halves" is one noun.
+  Sentence { verb, words, nouns }.command()
+}
+
+fn Sentence.says(self, word: Str) -> Bool { @words.any(said => said == word) }
+
+fn Sentence.command(self) -> Command {
+  if (@says("and") or @says("then")) and not @says("together") {
+    fail Misunderstanding.one_at_a_time
+  }
+
+  match @verb {
+    "look" | "l" | "examine" | "x" | "inspect" | "read" | "search" | "check" => @looking()
+    "open" if not @nouns.has(:thing(:letter)) => @looking()
+    "inventory" | "i" => :look_in(:apron)
+    "leave" if @nouns.is_empty() and @is_about_going() => :leave
+    "done" | "next" | "finish" => :leave
+    "put" | "move" | "set" | "place" | "leave" | "give" | "drop" | "return" | "replace" => @moving()
+    "take" | "get" | "keep" | "pick" => @taking()
+    "pack" => :arrange(@subject(), :at(:suitcase), :as_it_is)
+    "hide" => :arrange(@subject(), @destination() else :at(:drawer), :as_it_is)
+    "throw" | "discard" => :arrange(@subject(), @destination() else :at(:wastebasket), :as_it_is)
+    "turn" | "flip" => :arrange(@subject(), :where_it_is, @stated_turn() else :over)
+    "undo" | "u" => :undo
+    "clean" | "tidy" | "make" | "change" | "wash" | "empty" | "dust" | "vacuum" => @cleaning()
+    "write" | "say" | "talk" | "ask" | "call" | "ring" | "dial" => fail Misunderstanding.words
+    "help" | "h" | "?" => :help
+    "quit" | "exit" => :quit
+    else => if noun_for(@verb) is none { @turning() } else { @naming() }
+  }
+}
+
+// Leaving can't be taken back, so "leave the biscuit" mustn't end the morning.
+fn Sentence.is_about_going(self) -> Bool {
+  @words.all(word => word is "leave" | "the" | "room" | "now")
+}
+
+// A noun by itself asks for a look.
+fn Sentence.naming(self) -> Command {
+  if @nouns.size > 1 { fail Misunderstanding.unknown_verb }
+  @looking()
+}
+
+fn Sentence.looking(self) -> Command {
+  match @nouns.first() {
+    some(:thing(thing)) => :look_at(thing)
+    some(:place(place)) => :look_in(place)
+    some(:note) => :read_note
+    some(:fixture(some(:cup))) => :look_in(:tray)
+    some(:fixture(_)) => fail Misunderstanding.hotel_property
+    none if @words.size == 1 or @says("around") or @says("room") => :look_around
+    none => fail Misunderstanding.which_thing
+  }
+}
+
+fn Sentence.subject(self) -> Thing {
+  match @nouns.first() {
+    some(:thing(thing)) => thing
+    some(:place(_) | :fixture(_)) => fail Misunderstanding.hotel_property
+    some(:note) => fail Misunderstanding.words
+    none => fail Misunderstanding.which_thing
+  }
+}
+
+// The last noun, unless it only says where the thing comes from.
+fn Sentence.destination(self) -> Destination? {
+  names_origin = @says("from") or @says("off") or @says("of") and @says("out")
+  if @nouns.size < (if names_origin { 3 } else { 2 }) { return none }
+  match try @nouns.last() {
+    :thing(other) => :beside(other)
+    :place(place) => :at(place)
+    :fixture(some(:cup)) => :at(:tray)
+    :note | :fixture(_) => fail Misunderstanding.where_to
+  }
+}
+
+// A turn that's given by words other than the verb, as in "put the photograph face down".
+fn Sentence.stated_turn(self) -> Turn? {
+  is_about_facing = @says("face") or @nouns.size == 1
+  match @subject() {
+    :photograph if is_about_facing and (@says("up") or @says("upright")) => :to(:open)
+    :photograph if is_about_facing and @says("down") => :to(:closed)
+    :ticket if @nouns.size == 1 and @says("together") => :to(:open)
+    :ticket if @says("apart") => :to(:closed)
+    else => none
+  }
+}
+
+fn Sentence.moving(self) -> Command {
+  thing = @subject()
+  turn = @stated_turn()
+  if @destination() is some(destination) {
+    return :arrange(thing, destination, turn else :as_it_is)
+  }
+
+  if turn is some(stated) { return :arrange(thing, :where_it_is, stated) }
+  if @says("back") or @verb is "return" | "replace" { return :put_back(thing) }
+  if @says("away") { return :arrange(thing, :at(:drawer), :as_it_is) }
+  fail Misunderstanding.where_to
+}
+
+fn Sentence.taking(self) -> Command {
+  if @nouns.first() is some(:note) { return :read_note }
+  :arrange(@subject(), @destination() else :at(:apron), :as_it_is)
+}
+
+fn Sentence.turning(self) -> Command {
+  if Thing.all.all(thing => pose_for(@verb, thing) is none) { fail Misunderstanding.unknown_verb }
+  thing = @subject()
+  destination = @destination()
+  if pose_for(@verb, thing) is some(pose) {
+    return :arrange(thing, destination else :where_it_is, @stated_turn() else :to(pose))
+  }
+
+  // Anything can be stood or laid somewhere.
+  if @verb is "stand" | "prop" | "lay" { return @moving() }
+  fail Misunderstanding.not_like_that
+}
+
+fn Sentence.cleaning(self) -> Command {
+  match @nouns.first() {
+    some(:place(:pillow)) => :clean(:bed)
+    some(:place(:tray)) => :clean(:cup)
+    some(:place(:wastebasket)) => :clean(:wastebasket)
+    some(:fixture(some(chore))) => :clean(chore)
+    some(_) if @verb is "make" | "change" | "empty" => fail Misunderstanding.not_like_that
+    some(_) => :clean(:dusting)
+    none => :clean(if @verb is "dust" | "vacuum" { :dusting } else { none })
+  }
+}

@@ -1,0 +1,63 @@
+fn read(line: Str) -> Command? { parse(line, last_named: :watch) }
+
+test "looking" {
+  expect read(each("look", "L", "look around", "look at the room")) == :look_around
+  expect read(each("look at the torn ticket", "x ticket", "Ticket.")) == :look_at(:ticket)
+  expect read(each("look in drawer", "open the drawer", "drawer")) == :look_in(:drawer)
+  expect read(each("i", "apron", "pocket")) == :look_in(:apron)
+  expect read(each("read note", "take the envelope")) == :read_note
+  expect read("read letter") == :look_at(:letter)
+}
+
+test "moving" {
+  expect read(each("set the torn ticket beside the telephone", "move ticket from tray to phone"))
+    == :arrange(:ticket, :at(:telephone), :as_it_is)
+  expect read(each("put key next to photo", "put key and photo together"))
+    == :arrange(:key, :beside(:photograph), :as_it_is)
+  expect read(each("leave toffee on bed", "lay toffee on the pillow", "put toffee back on bed"))
+    == :arrange(:toffee, :at(:pillow), :as_it_is)
+  expect read("put photo down on desk") == :arrange(:photograph, :at(:desk), :as_it_is)
+  expect read(each("take orange", "take orange from tray"))
+    == :arrange(:orange, :at(:apron), :as_it_is)
+  expect read("throw away letter") == :arrange(:letter, :at(:wastebasket), :as_it_is)
+  expect read("pack it") == :arrange(:watch, :at(:suitcase), :as_it_is)
+  expect read(each("put key back", "put back the key", "return key")) == :put_back(:key)
+}
+
+test "turning" {
+  expect read(each("stand the photograph up", "stand up photo", "turn photo face up"))
+    == :arrange(:photograph, :where_it_is, :to(:open))
+  expect read(each("lay photo down", "put photo face down"))
+    == :arrange(:photograph, :where_it_is, :to(:closed))
+  expect read("stand photo on sill") == :arrange(:photograph, :at(:windowsill), :to(:open))
+  expect read(each("join ticket", "put the ticket halves back together"))
+    == :arrange(:ticket, :where_it_is, :to(:open))
+  expect read("wind it") == :arrange(:watch, :where_it_is, :to(:open))
+  expect read("open letter") == :arrange(:letter, :where_it_is, :to(:open))
+  expect read("turn photo over") == :arrange(:photograph, :where_it_is, :over)
+}
+
+test "chores and going" {
+  expect read(each("clean", "tidy up", "clean the room")) == :clean(none)
+  expect read("make the bed") == :clean(:bed)
+  expect read("empty bin") == :clean(:wastebasket)
+  expect read("change towels") == :clean(:towels)
+  expect read(each("dust", "clean photo")) == :clean(:dusting)
+  expect read(each("leave", "leave the room", "done")) == :leave
+  expect read(each("", "  ", "...")) == none
+}
+
+test "a line that isn't understood says why" {
+  expect read("juggle key") fails :unknown_verb
+  expect read(each("leave the biscuit", "look at zebra", "put")) fails :which_thing
+  expect parse("wind it", none) fails :which_thing
+  expect read(each("leave toffee", "move key from suitcase", "put key on chair")) fails :where_to
+  expect read(each("wind photo", "empty suitcase")) fails :not_like_that
+  expect read("put key and watch on desk") fails :one_at_a_time
+  expect read(each("move phone to bed", "put cup on sill")) fails :hotel_property
+  expect read(each("write a note", "leave note")) fails :words
+}
+
+test "any bytes are read or refused" (line: List<u8>, last_named: Thing?) {
+  _ = parse(line, last_named) catch _ { none }
+}
