@@ -1,0 +1,22 @@
+// These tests run the real main on a simulated machine.
+import server/scenarios { becomes_true, run_command, start_command }
+
+test "each line is answered as it arrives, and quit ends the game" with scenarios {
+  scenarios.run(main, autostart: false, () => {
+    process = start_command("")
+    expect becomes_true(1s, () => process.stdout().contains("three spare minutes"))
+    process.type_text("wind watch\n")
+    expect becomes_true(1s, () => process.stdout().contains("You wind the watch."))
+    process.type_text("quit\n")
+    expect process.wait_for_exit(1s) == 0
+  })
+}
+
+test "the end of input ends the game quietly" with scenarios {
+  scenarios.run(main, autostart: false, () => {
+    run = run_command("", input: "\r\nhelp\r\nlook key")
+    expect run.exit_code == 0 and run.stderr == ""
+    expect run.stdout.contains("An iron key")
+    expect run.stdout.lines().all(line => line.size <= 76)
+  })
+}
