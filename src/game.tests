@@ -11,7 +11,7 @@ test "what's put away is found by a closer look" {
 test "a move says what it did, and what time is left" {
   var game = Game.new()
   expect game.say("put ticket beside letter")
-    == "You put the ticket on the desk, with the photograph and the letter. (You have two spare minutes.)"
+    == "You put the ticket on the desk, with the letter. (You have two spare minutes.)"
   expect game.say("stand photo up").ends_with("(You have one spare minute.)")
   expect game.say("look").contains("You have changed the ticket and the photograph.")
   expect game.say("put ticket back").contains("she'll never know. (You have two spare minutes.)")

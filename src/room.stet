@@ -52,7 +52,8 @@ pub data Room { states: [State; 11] }
 
 table starting_place(thing: Thing) -> Place {
   :ticket                      => :tray
-  :photograph or :letter       => :desk
+  :photograph                  => :windowsill
+  :letter                      => :desk
   :watch                       => :drawer
   :key                         => :suitcase
   :toffee or :flower or :shell => :apron
