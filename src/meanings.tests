@@ -1,0 +1,30 @@
+test "the spec's two moves" {
+  expect of(:placed(:ticket, :telephone))
+    == Meaning { intent: :urge(:ring), words: "Ring, and say which boat." }
+  expect of(:turned(:photograph, :open)).intent == :dwell_on(:photograph)
+}
+
+test "putting back says the same thing more firmly" {
+  expect of(:put_back(:photograph, :telephone))
+    == Meaning { intent: :urge(:ring), words: "No, I mean it. Ring him." }
+}
+
+test "each belonging says something different in each place and each company" {
+  var signs = List<Sign>()
+  belongings = Thing.all.filter(thing => thing.kind == :belonging)
+  for at, thing in belongings {
+    for place in Place.all.filter(place => place.is_in_room()) { signs.push(:placed(thing, place)) }
+    for other in belongings[at + 1..] { signs.push(:together(thing, other, :desk)) }
+    signs.push(:together(thing, :flower, :desk))
+  }
+
+  expect signs.size == 55
+  expect Set.of(signs.map(sign => of(sign).words)).size == signs.size
+}
+
+test "a gift is a kindness, unless it's taken back or thrown out" {
+  expect of(:together(:watch, :flower, :desk)).intent == :kindness(:flower)
+  expect of(:placed(:orange, :apron)).intent == :kindness(:orange)
+  expect of(:placed(:orange, :wastebasket)).intent == :slight(:orange)
+  expect of(:placed(:shell, :apron)).intent == :slight(:shell)
+}
