@@ -1,0 +1,151 @@
+// The guest's state of mind, and how she answers the room each night.
+import ./meanings { Intent, Venture }
+import ./overnight { Overnight }
+import ./replies { Gesture, Reply }
+import ./room { Chapter, Room, Thing, last_chapter }
+import ./signs { Comparison, Sign }
+
+// Kindness and remembering give her nerve, and each step in a venture spends some.
+const most_nerve = 3
+pub type Nerve = Int where 0 <= it <= most_nerve
+
+pub data Reading { sign: Sign, told: Text }
+
+pub type Guest {
+  pub readonly nerve: Nerve = 1,
+  pub readonly warmth: Int = 0,
+  pub readonly times_let_be: Int = 0,
+  pub readonly diary: List<List<Reading>> = [],       // one entry for each night so far
+  pub readonly last_seen: Room = Room.at_check_in(),  // as the housekeeper last left it
+  calls: Chapter = 0,
+}
+
+// Each present, and the warmth at which she leaves it.
+const presents: List<(Thing, Int)> = [(:boat, 2), (:orange, 5), (:drawing, 8)]
+
+pub fn Guest.steps_taken(self, venture: Venture, room: Room) -> Chapter {
+  match venture {
+    :ring => @calls
+    :sail => room.chapter(:ticket)
+    :write => room.chapter(:letter)
+  }
+}
+
+// She comes in to `left`, having gone out from `found`. That's all that she knows of the morning.
+pub fn Guest.spend_night(edit self, found: Room, left: Room) -> Overnight {
+  signs = Comparison { yesterday: @last_seen, found, left }.signs()
+  var night = Overnight.new(left)
+  told = @answer(signs, edit night)
+  @warmth += warmth_from(signs.map(sign => meanings.of(sign).intent))
+  @follow_whim(left.things_changed_since(found), edit night)
+  @leave_present(edit night)
+
+  @diary.push(signs.map(sign => Reading {
+    sign,
+    told: told.get(meanings.of(sign).intent) else panic("every intent is answered"),
+  }))
+
+  @last_seen = left
+  night
+}
+
+// Answers each intent once, however many signs said it, and returns her account of each.
+fn Guest.answer(edit self, signs: [Sign], edit night: Overnight) -> Map<Intent, Text> {
+  var told = Map<Intent, Text>(), has_faced_venture = false
+  in_turn = signs.sorted_by(sign => @turn_to_answer(meanings.of(sign).intent, night.before))
+  for sign in in_turn {
+    intent = meanings.of(sign).intent
+    if told.has(intent) { continue }
+
+    is_daunting = intent is :urge(venture) and @steps_taken(venture, night.before) < last_chapter
+    reply = if is_daunting and has_faced_venture {
+      replies.putting_off()
+    } else {
+      @take_to_heart(intent, sign.subject(), edit night)
+    }
+
+    if is_daunting { has_faced_venture = true }
+    night.show(reply)
+    told[intent] = reply.told
+  }
+
+  told
+}
+
+// Ventures come last, so that the same morning's kindness helps. The one that's furthest on is
+// the one that she faces.
+fn Guest.turn_to_answer(self, intent: Intent, room: Room) -> Int {
+  if intent is :urge(venture) { 1 + last_chapter - @steps_taken(venture, room) } else { 0 }
+}
+
+fn Guest.take_to_heart(edit self, intent: Intent, subject: Thing, edit night: Overnight) -> Reply {
+  left = night.before
+  match intent {
+    :urge(venture) => @face(venture, subject, edit night)
+    :dwell_on(thing) => {
+      @gain_nerve()
+      night.advance(thing)
+      replies.dwelling_on(thing, left.chapter(thing))
+    }
+    :hold_on(thing) => {
+      @gain_nerve()
+      replies.holding_on(thing)
+    }
+    :kindness(thing) => {
+      @gain_nerve()
+      replies.warming_to(thing, left.place(thing))
+    }
+    :let_be(:ticket) if left.chapter(:ticket) == last_chapter => replies.standing_firm()
+    :let_be(thing) => {
+      @times_let_be += 1
+      replies.letting_be(thing)
+    }
+    :slight(thing) => {
+      @nerve = 0
+      replies.smarting(thing)
+    }
+  }
+}
+
+fn Guest.gain_nerve(edit self) {
+  if @nerve < most_nerve { @nerve += 1 }
+}
+
+fn Guest.face(edit self, venture: Venture, subject: Thing, edit night: Overnight) -> Reply {
+  steps = @steps_taken(venture, night.before)
+  if steps < last_chapter {
+    if @nerve == 0 { return replies.balking(venture, subject) }
+    @nerve -= 1
+    match venture {
+      :ring => @calls = steps + 1
+      :sail => night.advance(:ticket)
+      :write => night.advance(:letter)
+    }
+  }
+
+  replies.venturing(venture, steps, subject)
+}
+
+fn warmth_from(intents: [Intent]) -> Int {
+  if intents.is_empty() { return 0 }
+  if intents.any(intent => intent is :slight(_)) { return -2 }
+  if intents.any(intent => intent is :kindness(_)) { 2 } else { 1 }
+}
+
+// A whim never disturbs an answer, or a thing that the housekeeper has just changed.
+fn Guest.follow_whim(self, changed: [Thing], edit night: Overnight) {
+  (thing, place, manner) = replies.whims.get(@diary.size) else return
+  is_stuck = night.after.chapter(thing) < replies.chapter_past_whims
+  is_spoken_of = changed.has(thing) or night.manners.has(thing)
+  if is_stuck and not is_spoken_of and night.after.place(thing) != place {
+    night.make(Gesture { thing, to: place, or_else: place, manner })
+  }
+}
+
+fn Guest.leave_present(self, edit night: Overnight) {
+  (thing, warmth) =
+    presents.first_where(((present, _)) => night.after.place(present) == :away) else return
+  if @warmth >= warmth {
+    night.make(Gesture { thing, to: :tray, or_else: :tray, manner: replies.presenting(thing) })
+  }
+}

@@ -1,0 +1,91 @@
+import ./morning { Morning }
+import ./room { Place, Pose }
+
+type Week { guest: Guest = Guest {}, room: Room = Room.at_check_in() }
+
+fn Week.pass_day(edit self, moves: [(Thing, Place)]) -> Overnight {
+  var morning = Morning.new(@room)
+  for (thing, place) in moves { morning.arrange(thing, place, @room.pose(thing)) }
+  night = @guest.spend_night(morning.found, morning.room)
+  @room = night.after
+  night
+}
+
+fn Week.steps(self) -> List<Int> {
+  Venture.all.map(venture => @guest.steps_taken(venture, @room))
+}
+
+test "she dares once, and then needs kindness" {
+  var week = Week {}
+  night = week.pass_day([(:ticket, :telephone)])
+  expect week.steps() == [1, 0, 0]
+  expect night.traces.map(left => left.place) == [:telephone]
+
+  _ = week.pass_day([(:ticket, :telephone)])
+  expect week.steps() == [1, 0, 0] and week.room.place(:ticket) == :drawer
+
+  // Fetching it out again is a kindness in itself.
+  _ = week.pass_day([(:ticket, :telephone)])
+  expect week.steps() == [2, 0, 0]
+
+  _ = week.pass_day([(:ticket, :telephone), (:toffee, :drawer)])
+  expect week.steps() == [3, 0, 0] and week.room.place(:toffee) == :away
+}
+
+test "she faces one venture in a night, the one that's furthest on" {
+  var week = Week {}
+  _ = week.pass_day([(:letter, :pillow), (:ticket, :windowsill)])
+  expect week.steps() == [0, 1, 0]
+  _ = week.pass_day([(:key, :telephone), (:ticket, :windowsill)])
+  expect week.steps() == [0, 2, 0]
+}
+
+test "a slight costs her nerve and her warmth" {
+  var week = Week {}
+  _ = week.pass_day([(:watch, :wastebasket), (:ticket, :telephone)])
+  expect week.steps() == [0, 0, 0] and week.guest.warmth == -2
+  expect week.room.place(:watch) == :suitcase
+}
+
+test "warmth brings a present" {
+  var week = Week {}
+  _ = week.pass_day([(:flower, :pillow)])
+  expect week.room.place(:boat) == :tray and week.room.place(:orange) == :away
+}
+
+test "left alone, she reads nothing, and throws the ticket away on Wednesday" {
+  var week = Week {}
+  for _ in 0..3 { _ = week.pass_day([]) }
+  expect week.guest.diary == [[], [], []]
+  expect week.room.place(:ticket) == :wastebasket
+}
+
+type Move { thing: Thing, place: Place, pose: Pose }
+
+test "every night answers, and takes nothing from the apron" (days: [[Move; 6]; 6]) {
+  var guest = Guest {}, room = Room.at_check_in()
+  for moves in days {
+    var morning = Morning.new(room)
+    for move in moves {
+      morning.arrange(move.thing, move.place, move.pose) catch _ {}
+    }
+
+    left = morning.room
+
+    // Whims and presents don't count as answers, so this tries her answer without them.
+    var alone = Overnight.new(left), twin = copy guest
+    signs = Comparison { yesterday: guest.last_seen, found: room, left }.signs()
+    _ = twin.answer(signs, edit alone)
+    expect (left == room) == (alone.after == left and alone.traces.is_empty())
+
+    night = guest.spend_night(room, left)
+    for thing in alone.after.things_changed_since(left) {
+      expect night.after.state(thing) == alone.after.state(thing)
+    }
+
+    expect night.after.things_at(:apron) == left.things_at(:apron)
+    for thing, _ in night.manners { expect night.after.place(thing) != left.place(thing) }
+    if night.after.chapter(:ticket) >= 2 { expect night.after.pose(:ticket) == :open }
+    room = night.after
+  }
+}

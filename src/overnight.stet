@@ -1,0 +1,34 @@
+// A night's changes to the room.
+import ./replies { Gesture, Reply, Trace }
+import ./room { Room, State, Thing, last_chapter, ticket_mended }
+
+pub data Overnight {
+  before: Room,
+  after: Room,
+  manners: Map<Thing, Text> = Map(),  // how each thing that she moved was set down
+  traces: List<Trace> = [],
+}
+
+pub fn Overnight.new(left: Room) -> Overnight { Overnight { before: left, after: left } }
+
+// If two gestures move the same thing, the later one stands.
+pub fn Overnight.make(edit self, gesture: Gesture) {
+  thing = gesture.thing
+  state = @after.state(thing)
+  place = if @before.place(thing) == gesture.to { gesture.or_else } else { gesture.to }
+  pose = if @after.can_turn(thing) { gesture.pose else state.pose } else { state.pose }
+  @after.set(thing, State { ..state, place, pose })
+  @manners[thing] = gesture.manner
+}
+
+pub fn Overnight.show(edit self, reply: Reply) {
+  if reply.gesture is some(gesture) { @make(gesture) }
+  if reply.trace is some(left_behind) { @traces.push_unique(left_behind) }
+}
+
+pub fn Overnight.advance(edit self, thing: Thing) {
+  var state = @after.state(thing)
+  if state.chapter < last_chapter { state.chapter += 1 }
+  if thing == :ticket and state.chapter >= ticket_mended { state.pose = :open }
+  @after.set(thing, state)
+}

@@ -1,0 +1,200 @@
+// The guest's side of the conversation: what she does overnight, and what she later says about it.
+import ./meanings { Venture }
+import ./room { Chapter, Place, Pose, Thing, last_chapter }
+
+// She moves a thing to `to`, or to `or_else` if it was left there, so that a gesture always shows.
+pub data Gesture { thing: Thing, to: Place, or_else: Place, pose: Pose? = none, manner: Text }
+
+// Something that she left among the hotel's own things. It's in the past tense, since it's still
+// told after the housekeeper has cleaned.
+pub data Trace { place: Place, text: Text }
+
+pub data Reply { gesture: Gesture? = none, trace: Trace? = none, told: Text }
+
+// `chapter` is how far she had got with the thing before tonight.
+pub fn dwelling_on(thing: Thing, chapter: Chapter) -> Reply {
+  (manner, told) = memory(thing, chapter)
+  (to, or_else) = favorite_places(thing)
+  pose: Pose? = if thing != :key and chapter > 0 { :open } else { none }
+  Reply { gesture: Gesture { thing, to, or_else, pose, manner }, told }
+}
+
+table favorite_places(thing: Thing) -> (Place, Place) {
+  :photograph => (:desk, :pillow)
+  :watch      => (:pillow, :desk)
+  else        => (:windowsill, :tray)
+}
+
+table memory(thing: Thing, chapter: Chapter) -> (Str, Text) {
+  :photograph | 0 => ("There is a thumbprint on each side, from being held a long while.", "I looked at it properly for the first time in nine years, and put our names to it.")
+  :photograph | 1 => ("It seems wider than it was.", "I had folded Father out of it, so as not to have both of them looking at me. I let him back in.")
+  :photograph | 2 => ("There are crumbs of india rubber all round it.", "I remembered that we landed that fish between us. I had been giving Col all of it, and all of the blame too.")
+  :watch      | 0 => ("A damp handkerchief has been spread out to dry beside it.", "It was my father's. I got out the card from the funeral, and had the cry that I didn't have then.")
+  :watch      | 1 => ("It has been set to the right time, and it shines.", "I polished it, and there was what Father scratched on the back. It was never meant to stop with me.")
+  :watch      | 2 => ("Its strap has been buckled at the first hole, for a bigger wrist.", "I have put Col's name on it. It weighs much less.")
+  :key        | 0 => ("It has been set down where you couldn't miss it, like an answer.", "It belongs to the house where I was born. I found its old label in the lining of my case.")
+  :key        | 1 => ("It has changed colour.", "I cleaned it, which is not a thing one does to a key that one doesn't mean to use.")
+  :key        | 2 => ("It has been tossed down as carelessly as any everyday key.", "I put it with my other keys. It looks ridiculous, and it's staying there.")
+  _           | _ => ("It has been handled easily, like something that no longer burns.", "I sat with {thing.title} again. It's getting to be company.")
+}
+
+// `steps` is how many she had taken before tonight.
+pub fn venturing(venture: Venture, steps: Chapter, subject: Thing) -> Reply {
+  (place, text, told) = attempt(venture, steps)
+  gesture: Gesture? = if steps == last_chapter { none } else { flourish(venture, steps, subject) }
+  Reply { gesture, trace: Trace { place, text }, told }
+}
+
+table attempt(venture: Venture, steps: Chapter) -> (Place, Str, Str) {
+  :ring  | 0 => (:telephone, "The directory was lying open at Hallay, which takes half a page. On the pad were the first four digits of a number, pressed very hard.", "I looked up my brother's number, which I know by heart, and dialled most of it.")
+  :ring  | 1 => (:telephone, "The cord had been wound round a finger until it kinked. The meter showed one call, of eleven seconds.", "I let it ring. He said \"Hello?\" in Father's voice, and I put it down.")
+  :ring  | 2 => (:telephone, "The chair had been dragged over to the telephone, and then the quilt. The meter showed one call, of two hours and ten minutes.", "I rang, and said that it was Isobel, and he said, \"I know. You breathe the same.\" We went on until midnight.")
+  :ring  | 3 => (:telephone, "The meter showed another call. The pad was covered in drawings of fish.", "I rang him again. It's becoming a habit.")
+  :sail  | 0 => (:windowsill, "There were two elbow marks in the dust, facing the pier.", "I watched the last boat out, and went so far as to look up the sailings.")
+  :sail  | 1 => (:desk, "Snippets of stamp edging were stuck all over the blotter.", "I mended the ticket. I told myself it was only that I dislike a torn thing.")
+  :sail  | 2 => (:suitcase, "Her good shoes had been packed, and a pair of stout ones got out.", "I took the ticket to the pier office, and the man stamped it as though people did such things every day.")
+  :sail  | 3 => (:windowsill, "The chair had been turned to face the island squarely.", "I had already decided, you know. But I liked being cheered on.")
+  :write | 0 => (:wastebasket, "There were five balls of notepaper in it, none with more than a line.", "I got past \"Dear Col\", at the sixth attempt.")
+  :write | 1 => (:desk, "The hotel's pen had run dry, and she had gone on in eyebrow pencil.", "I wrote down the thing that I have never said, and the ceiling stayed up.")
+  :write | 2 => (:desk, "A book of stamps lay on the blotter, with one gone. Her coat had dripped on the carpet.", "I signed it, and went out in the rain and posted it before I could read it over.")
+  :write | 3 => (:desk, "There was a postcard of the hotel on the blotter, with one window ringed.", "The letter had gone by then, so I bought him a postcard.")
+}
+
+fn flourish(venture: Venture, steps: Chapter, subject: Thing) -> Gesture {
+  (to, or_else, manner) = staging(venture, steps)
+  match venture {
+    :ring => Gesture { thing: subject, to, or_else, manner }
+    :sail => Gesture { thing: :ticket, to, or_else, pose: :open, manner }
+    :write => Gesture { thing: :letter, to, or_else, pose: :open, manner }
+  }
+}
+
+// She never leaves a thing where it was put to ask her, so that it can be put back to ask again.
+table staging(venture: Venture, steps: Chapter) -> (Place, Place, Str) {
+  :ring  | 0 => (:pillow, :desk, "It has been dropped there, by somebody backing away from the telephone.")
+  :ring  | 1 => (:pillow, :desk, "It looks as though it was gripped in one hand while the other was busy.")
+  :ring  | _ => (:tray, :desk, "It has been put down absently, by somebody with better things to think about.")
+  :sail  | 0 => (:desk, :pillow, "It has been squared to the edge, like a matter under consideration.")
+  :sail  | 1 => (:desk, :pillow, "It lies in one piece.")
+  :sail  | _ => (:tray, :desk, "It has been out in the wind, and come back with a curl in it.")
+  :write | 0 => (:pillow, :desk, "She has been working on it in bed.")
+  :write | 1 => (:pillow, :desk, "It's limp with ink.")
+  :write | _ => (:away, :away, "So has one envelope.")
+}
+
+pub fn balking(venture: Venture, thing: Thing) -> Reply {
+  manner = "It has been shoved right to the back, in a hurry. She looks to need kindness before she can stand any more advice."
+  told = match venture {
+    :ring => "I hadn't the nerve that night even to look at the telephone."
+    :sail => "I had no courage left, and I'm afraid I thought you rather bossy."
+    :write => "I was too tired to be brave, and I didn't so much as pick up the pen."
+  }
+
+  Reply { gesture: Gesture { thing, to: :drawer, or_else: :suitcase, pose: :closed, manner }, told }
+}
+
+pub fn putting_off() -> Reply {
+  Reply {
+    trace: Trace {
+      place: :tray,
+      text: "There was an aspirin wrapper in the saucer. It may have been a lot to be told in one day.",
+    },
+    told: "But I can face only one frightening thing in an evening, and that had to wait.",
+  }
+}
+
+pub fn holding_on(thing: Thing) -> Reply {
+  manner = "It has been straightened with a fingertip, and given another chance."
+  Reply {
+    gesture: Gesture { thing, to: :tray, or_else: :pillow, manner },
+    told: "So I kept {thing.title} by me, and felt steadier for it.",
+  }
+}
+
+pub fn letting_be(thing: Thing) -> Reply {
+  manner = "It has been wrapped in a cardigan: put to bed, rather than got rid of."
+  Reply { gesture: Gesture { thing, to: :suitcase, or_else: :drawer, manner }, told: relief(thing) }
+}
+
+table relief(thing: Thing) -> Text {
+  :ticket     => "Nobody had told me that I needn't. I went for a walk inland, and enjoyed it."
+  :photograph => "It was restful, for one evening, not to be anybody's sister."
+  :watch      => "I had been listening for him in the night ever since March. That night I didn't."
+  :letter     => "I put the cap on the pen, and went down and had a proper dinner."
+  else        => "It's only a house, after all. I had not thought of that."
+}
+
+pub fn standing_firm() -> Reply {
+  manner = "It has been put there with some firmness."
+  Reply {
+    gesture: Gesture { thing: :ticket, to: :tray, or_else: :desk, manner },
+    told: "I found myself arguing with you, which is how I knew that I meant to go.",
+  }
+}
+
+pub fn smarting(thing: Thing) -> Reply {
+  match thing.kind {
+    :belonging => Reply {
+      gesture: Gesture {
+        thing,
+        to: :suitcase,
+        or_else: :drawer,
+        pose: :closed,
+        manner: "It has been wiped clean, and buried under everything she owns.",
+      },
+      told: "I fished {thing.title} out, and very nearly spoke to the manager.",
+    }
+    :present => Reply {
+      gesture: Gesture {
+        thing,
+        to: :drawer,
+        or_else: :suitcase,
+        manner: "It has been put where it can't embarrass anybody.",
+      },
+      told: "I felt that I had presumed.",
+    }
+    :offering => Reply {
+      trace: Trace { place: :tray, text: "The second cup had been turned upside down." },
+      told: "I missed {thing.title} more than a sensible person would.",
+    }
+  }
+}
+
+pub fn warming_to(thing: Thing, place: Place) -> Reply {
+  if place == :apron {
+    return Reply {
+      trace: Trace {
+        place: :tray,
+        text: "The second cup had been set out on its saucer, with its handle toward the door.",
+      },
+      told: "I looked for {thing.title} the moment I came in, and was absurdly pleased.",
+    }
+  }
+
+  (to, or_else, manner, told) = gratitude(thing)
+  Reply { gesture: Gesture { thing, to, or_else, manner }, told }
+}
+
+table gratitude(thing: Thing) -> (Place, Place, Str, Text) {
+  :toffee => (:away, :away, "The gold paper has been smoothed flat with a thumbnail, and kept.", "I ate it in the bath. It's a long time since anybody gave me something that wasn't a leaflet.")
+  :flower => (:windowsill, :telephone, "It has been given a drink, in the tooth glass.", "We called it thrift. It grew on the boat shed roof.")
+  :shell  => (:pillow, :telephone, "It lies mouth up, as a shell does when somebody has been listening to it.", "I listened to it for some time. It's the first sea this week that hasn't wanted anything of me.")
+  else    => (:tray, :desk, "It has been nudged toward the door. It is meant for you.", "But I did mean {thing.title} for you.")
+}
+
+pub table presenting(present: Thing) -> Str {
+  :boat   => "Its bow points at the door, where you come in."
+  :orange => "It sits in the second cup, like an egg."
+  else    => "It is leaning against the kettle, at the height of somebody bending to a tray."
+}
+
+pub const chapter_past_whims = 2
+
+// What she does of her own accord on each night but the last, if she's still stuck on that thing.
+pub const whims: List<(Thing, Place, Text)> = [
+  (:watch, :pillow, "She seems to have slept with it next to her ear."),
+  (:key, :windowsill, "It points across the water like a compass needle."),
+  (:ticket, :wastebasket, "It has been laid on top and not pushed down, like a question."),
+  (:letter, :drawer, "The Bible has been put on top of it."),
+  (:photograph, :suitcase, "She has begun to pack, and has begun with this."),
+]
