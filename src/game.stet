@@ -1,9 +1,12 @@
 // Carries out each command, and says what came of it.
 import ./command { Command, Destination, Turn }
-import ./morning { Chore, Morning, Refusal }
+import ./differences
+import ./guest { Nerve }
+import ./morning { Chore, Refusal }
 import ./prose { capitalized, listed, paragraph, paragraphs }
-import ./room { Pose, Room, Thing }
+import ./room { Place, Pose, Thing }
 import ./scenery
+import ./stay { Stay }
 
 const introduction = """
   THE GUEST IN ROOM TWENTY
@@ -32,11 +35,16 @@ const help = """
   You have three spare minutes, and each thing that you leave different takes one. Looking and cleaning are free. She sees only how the room ends up: what has changed, and what sits with what.
   """
 
-pub type Game { morning: Morning, last_named: Thing? = none, pub readonly is_over: Bool = false }
+pub type Game {
+  stay: Stay,
+  last_named: Thing? = none,
+  has_read_note: Bool = false,
+  pub readonly is_over: Bool = false,
+}
 
-pub fn Game.new() -> Game { Game { morning: Morning.new(Room.at_check_in()) } }
+pub fn Game.new() -> Game { Game { stay: Stay.new() } }
 
-pub fn Game.opening(self) -> Text { paragraphs([introduction, @look_around()]) }
+pub fn Game.opening(self) -> Text { paragraphs([introduction, @arrival(), @survey()]) }
 
 // Returns none for a blank line.
 pub fn Game.respond(edit self, line: [u8]) -> Text? {
@@ -47,21 +55,93 @@ pub fn Game.respond(edit self, line: [u8]) -> Text? {
 }
 
 fn Game.carry_out(edit self, order: Command) -> Text {
+  is_message = order is :put_back(_) or order is :arrange(_, to, _) and to != :at(:apron)
+  if is_message and @stay.day == :sunday { return "There's nobody left to say it to." }
+
   match order {
-    :look_around => @look_around()
-    :look_at(thing) => scenery.of_thing(@morning.room, thing)
-    :look_in(place) => scenery.of_place(@morning.room, place)
-    :read_note => "There's no note. She isn't the kind, or not yet."
+    :look_around => paragraphs([differences.from_the_door(@stay.last_night), @survey()])
+    :look_at(thing) => @look_at(thing)
+    :look_in(place) => @look_in(place)
+    :read_note => @read_note()
     :arrange(thing, destination, turn) => @arrange(thing, destination, turn) catch e { excuse(e) }
     :put_back(thing) => @put_back(thing) catch e { excuse(e) }
     :undo => @undo()
     :clean(chore) => @clean(chore)
     :help => help
-    :leave | :quit => {
+    :leave => @leave()
+    :quit => {
       @is_over = true
       "You pull the door to, and wheel the trolley on."
     }
   }
+}
+
+fn Game.leave(edit self) -> Text {
+  if @stay.day == :sunday {
+    @is_over = true
+    unread: Text = if @has_read_note {
+      ""
+    } else {
+      "At the door you go back for the envelope.\n\n{@read_note()}"
+    }
+
+    return paragraphs([unread, @last_words()])
+  }
+
+  is_clean = Chore.all.all(chore => @stay.morning.chores_done.has(chore))
+  going: Text = if is_clean {
+    "You pull the door to."
+  } else {
+    "You finish the cleaning, and pull the door to."
+  }
+
+  @stay = @stay.next_day()
+  paragraphs([going, @arrival(), @reminder()])
+}
+
+fn Game.read_note(edit self) -> Text {
+  note = @stay.note else return "There's no note. She isn't the kind, or not yet."
+  @has_read_note = true
+  note
+}
+
+fn Game.last_words(self) -> Text {
+  kept: List<Text> = @stay.morning.room.things_at(:apron)
+    .filter(thing => thing.kind == :present)
+    .map(thing => "{thing.title}")
+  pocketed = listed(kept + ["the note"])
+  "You strip the bed, and make it up for a Mr Dunn. Then you go on to Twenty-One, with {pocketed} in your apron.\n\nTHE END"
+}
+
+// The bed is the housekeeper's one gauge of how much more the guest can be asked.
+table sleep_words(nerve: Nerve) -> Str {
+  0 => "She has fought the sheets all night, and can have no courage left."
+  1 => "She has slept a little, along her usual edge of the bed."
+  2 => "She has slept well, and hardly rumpled the bed."
+  3 => "She has slept in the very middle of the bed, like somebody who might be up to anything."
+}
+
+fn Game.arrival(self) -> Text {
+  changes = differences.from_the_door(@stay.last_night)
+  is_still = changes == "" and @stay.day != :monday
+  paragraphs([
+    "--- {@stay.day.title} ---",
+    "{@stay.day.weather} {sleep_words(@stay.guest.nerve)}",
+    if is_still { "Everything is where you left it." } else { changes },
+  ])
+}
+
+fn Game.look_at(self, thing: Thing) -> Text {
+  change = differences.of_thing(@stay.last_night, thing)
+  if change != "" and @stay.morning.room.place(thing) == :away { return change }
+  paragraphs([scenery.of_thing(@stay.morning.room, thing), change])
+}
+
+fn Game.look_in(self, place: Place) -> Text {
+  if place == :suitcase and @stay.day == :sunday { return "There is only the stand." }
+  change = differences.of_place(@stay.last_night, place)
+  sleep: Text = if place == :pillow { sleep_words(@stay.guest.nerve) } else { "" }
+  paragraphs([scenery.of_place(@stay.morning.room, place), paragraph([sleep, change])])
 }
 
 table excuse(refusal: Refusal) -> Text {
@@ -79,19 +159,32 @@ table minutes_in_words(minutes: Int) -> Str {
   else => "no spare minutes"
 }
 
-fn Game.time_left(self) -> Text { "(You have {minutes_in_words(@morning.minutes_left())}.)" }
+fn Game.reminder(self) -> Text {
+  if @stay.day == :sunday {
+    return if @has_read_note {
+      "(Type leave when you're ready.)"
+    } else {
+      "An envelope is propped against the kettle. (Type read note.)"
+    }
+  }
 
-fn Game.look_around(self) -> Text {
-  changed: List<Text> = @morning.changed_things().map(thing => "{thing.title}")
+  "(You have {minutes_in_words(@stay.morning.minutes_left())}.)"
+}
+
+fn Game.survey(self) -> Text {
+  changed: List<Text> = @stay.morning.changed_things().map(thing => "{thing.title}")
   yours: Text = if changed.is_empty() { "" } else { "You have changed {listed(changed)}." }
-  paragraphs([scenery.overview(@morning.room), paragraph([yours, @time_left()])])
+  paragraphs([
+    scenery.overview(@stay.morning.room, has_suitcase: @stay.day != :sunday),
+    paragraph([yours, @reminder()]),
+  ])
 }
 
 fn Game.arrange(edit self, thing: Thing, destination: Destination, turn: Turn) -> Text {
-  before = @morning.room.state(thing)
+  before = @stay.morning.room.state(thing)
   place = match destination {
     :at(named) => named
-    :beside(other) => @morning.room.place(other)
+    :beside(other) => @stay.morning.room.place(other)
     :where_it_is => before.place
   }
 
@@ -101,43 +194,53 @@ fn Game.arrange(edit self, thing: Thing, destination: Destination, turn: Turn) -
     :as_it_is => before.pose
   }
 
-  @morning.arrange(thing, place, pose)
+  @stay.morning.arrange(thing, place, pose)
   moved: Text = if place == before.place {
     ""
   } else {
-    "You put {thing.title} {scenery.whereabouts(@morning.room, thing)}."
+    "You put {thing.title} {scenery.whereabouts(@stay.morning.room, thing)}."
   }
 
   turned: Text = if pose == before.pose { "" } else { scenery.turning(thing, pose) }
-  is_restored = @morning.room.state(thing) == @morning.found.state(thing)
+  is_restored = @stay.morning.room.state(thing) == @stay.morning.found.state(thing)
   restored: Text = if is_restored {
     "It's just as you found it, and she'll never know."
   } else {
     ""
   }
 
-  paragraph([moved, turned, restored, @time_left()])
+  paragraph([moved, turned, restored, @reminder()])
 }
 
+// Takes back this morning's change to the thing, or if there's none, the guest's.
 fn Game.put_back(edit self, thing: Thing) -> Text {
-  wanted = @morning.found.state(thing)
-  @arrange(thing, :at(wanted.place), :to(wanted.pose))
+  found = @stay.morning.found.state(thing)
+  if @stay.morning.room.state(thing) != found {
+    return @arrange(thing, :at(found.place), :to(found.pose))
+  }
+
+  yesterday = @stay.last_night.before.state(thing)
+  if yesterday.place == :away and found.place != :away { return "It wasn't here yesterday." }
+  turn: Turn = if @stay.morning.room.can_turn(thing) { :to(yesterday.pose) } else { :as_it_is }
+  "You undo what she did, and she will see that you have. {@arrange(thing, :at(yesterday.place), turn)}"
 }
 
 fn Game.undo(edit self) -> Text {
-  before = @morning.room
-  if not @morning.undo() {
+  before = @stay.morning.room
+  if not @stay.morning.undo() {
     return "You haven't moved anything that you could take back."
   }
 
-  things: List<Text> = @morning.room.things_changed_since(before).map(thing => "{thing.title}")
-  "You think better of it. {capitalized(listed(things))} is as it was a moment ago. {@time_left()}"
+  things: List<Text> = @stay.morning.room.things_changed_since(before).map(thing => "{thing.title}")
+  "You think better of it. {capitalized(listed(things))} is as it was a moment ago. {@reminder()}"
 }
 
 fn Game.clean(edit self, only: Chore?) -> Text {
   var done = List<Text>()
   for chore in Chore.all {
-    if (only is none or only == chore) and @morning.clean(chore) { done.push(scenery.doing(chore)) }
+    if (only is none or only == chore) and @stay.morning.clean(chore) {
+      done.push(scenery.doing(chore))
+    }
   }
 
   if done.is_empty() { "That's done already." } else { paragraph(done) }

@@ -1,3 +1,7 @@
+import ./day { Day }
+import ./ending { Ending }
+import ./room { Room }
+
 fn Game.say(edit self, line: Str) -> Text { @respond(line) else "" }
 
 test "what's put away is found by a closer look" {
@@ -22,7 +26,7 @@ test "her belongings can't be pocketed by any wording" {
   var game = Game.new()
   line = each("take key", "put key in apron", "put key beside toffee")
   expect game.say(line).contains("never pocketed")
-  expect game.morning.room == Room.at_check_in()
+  expect game.stay.morning.room == Room.at_check_in()
 }
 
 test "cleaning does the chores that are left" {
@@ -30,4 +34,179 @@ test "cleaning does the chores that are left" {
   expect game.say("make bed").starts_with("You make the bed")
   expect game.say("clean").starts_with("You change the towels")
   expect game.say("dust") == "That's done already."
+}
+
+// Types each of the lines, which are separated by semicolons, and returns the last reply.
+fn Game.play(edit self, lines: Str) -> Text {
+  var reply = ""
+  for line in lines.split(';') { reply = @say(line) }
+  reply
+}
+
+test "the next morning dwells on what changed" {
+  var game = Game.new()
+  tuesday = game.play("put ticket beside telephone; stand photograph up; leave")
+  expect tuesday.contains("--- Tuesday ---")
+  expect tuesday.contains(
+    "Yesterday the ticket was beside the telephone. She has put it on the pillow"
+  )
+  expect tuesday.contains("Worth a closer look: the photograph and the telephone.")
+  expect game.say("look telephone").contains("first four digits")
+  expect game.say("look photograph").contains("fresh pencil")
+}
+
+test "what she puts away is missed from the door, and found by looking" {
+  var game = Game.new()
+  thursday = game.play("leave; leave; leave")
+  expect thursday.contains("The ticket is no longer on the tea tray.")
+  expect thursday.contains("Worth a closer look: the wastebasket.")
+  expect game.play("empty bin; look bin").contains("like a question")
+}
+
+test "putting back takes back your own move first, and then hers" {
+  var game = Game.new()
+  _ = game.play("put ticket by phone; leave; put ticket on sill")
+  expect game.say("put ticket back").contains("she'll never know")
+  expect game.stay.morning.room.place(:ticket) == :pillow
+  expect game.say("put ticket back").contains("she will see that you have")
+  expect game.stay.morning.room.place(:ticket) == :telephone
+}
+
+test "undone moves, their order and cleaning make no difference to the next day" {
+  var plain = Game.new(), fussy = Game.new()
+  _ = plain.play("put ticket by phone; wind watch; leave")
+  _ = fussy.play(
+    "wind watch; put photo in bin; clean; put photo back; leave toffee on bed; undo; "
+      + "put ticket on desk; put ticket by phone; stand photo up; lay photo down; leave"
+  )
+  expect fussy.stay == plain.stay
+}
+
+type Deed = move(Thing, Place) | turn(Thing) | put_back(Thing) | undo | clean
+
+fn Game.perform(edit self, deed: Deed) {
+  _ = @carry_out(match deed {
+    :move(thing, place) => :arrange(thing, :at(place), :as_it_is)
+    :turn(thing) => :arrange(thing, :where_it_is, :over)
+    :put_back(thing) => :put_back(thing)
+    :undo => :undo
+    :clean => :clean(none)
+  })
+}
+
+// What a player reads who follows only the hints: each place and thing that an earlier look named.
+fn Game.follow_hints(edit self) -> Text {
+  door = @say("look")
+  (_, hints) = door.cut_text("Worth a closer look: ")
+  var read = copy door
+  for place in Place.all {
+    if (hints else "").cut('\n').0.contains(place.title) { read.add(@say("look {place.title}")) }
+  }
+
+  for thing in Thing.all {
+    if read.contains(thing.title) { read.add(@say("look {thing.title}")) }
+  }
+
+  read
+}
+
+test "every overnight change is found by following the hints, even after cleaning" (
+  days: [[Deed; 6]; 6],
+) {
+  var game = Game.new()
+  for deeds in days {
+    for deed in deeds { game.perform(deed) }
+    left = game.stay.morning.room
+    _ = game.play("leave; clean")
+    now = game.stay.morning.room
+    read = game.follow_hints()
+
+    for left_behind in game.stay.last_night.traces { expect read.contains(left_behind.text) }
+    for _, manner in game.stay.last_night.manners { expect read.contains(manner) }
+    for thing in Thing.all.filter(thing => now.state(thing) != left.state(thing)) {
+      (was, place) = (left.place(thing), now.place(thing))
+      if place == :away {
+        expect read.contains("{capitalized(thing.title)}, which was {was.phrase}, has gone.")
+        continue
+      }
+
+      expect read.contains(scenery.appearance(thing, now.chapter(thing)))
+      if was == :away {
+        expect read.contains("Something new has come: {thing.title}, {place.phrase}")
+        continue
+      }
+
+      (_, some(rest)) =
+        read.cut_text("Yesterday {thing.title} was {was.phrase}") else panic("untold")
+      (_, some(contrast)) = rest.cut_text("She has put it ") else panic("untold")
+      expect contrast.starts_with(place.phrase)
+      if now.pose(thing) != left.pose(thing) {
+        expect contrast.cut('.').0.ends_with(scenery.pose_words(thing, now.pose(thing), place))
+      }
+    }
+
+    expect game.stay.morning.room == now and game.stay.morning.minutes_left() == 3
+  }
+}
+
+fn note_after(week: Str) -> Text { Game.new().play("{week}; read note") }
+
+table walkthrough(outcome: Ending) -> Str {
+  :expected    => "put ticket by phone; stand photo up; leave; put ticket back; wind watch; leave; put ticket back; put toffee in drawer; leave; put ticket on sill; put shell in drawer; leave; put ticket back; put flower in drawer; leave; put ticket back; leave"
+  :unannounced => "join ticket; stand photo up; leave; put ticket back; wind watch; leave; put ticket back; leave; leave; leave; leave"
+  :visited     => "put ticket by phone; stand photo up; leave; put ticket back; wind watch; leave; put ticket back; leave; leave; leave; leave"
+  :posted      => "open letter; stand photo up; leave; put letter back; wind watch; leave; put letter on desk; leave; leave; leave; leave"
+  :at_peace    => "pack ticket; pack letter; pack photo; leave; leave; leave; leave; leave; leave"
+  :begun       => "put ticket by phone; leave; leave; leave; leave; leave; leave"
+  :unmoved     => "leave; leave; leave; leave; leave; leave toffee on pillow; leave"
+  :unspoken    => "clean; leave; wind watch; stop watch; leave; leave; leave; leave; leave"
+}
+
+test "every ending can be reached" {
+  outcome = each(Ending.all)
+  expect note_after(walkthrough(outcome)).contains(outcome.farewell)
+}
+
+test "the note tells what she thought you were saying, day by day" {
+  note = note_after("put ticket by phone; leave; leave; stand photo up; leave; leave; leave; leave")
+  expect note.contains(
+    "On Monday you put the ticket beside the telephone, and I thought you were saying, "
+      + "\"Ring, and say which boat.\" I looked up my brother's number"
+  )
+  expect note.contains("On Wednesday you turned the photograph up. I heard, \"Look at them.")
+  expect note.contains("On Tuesday, Thursday, Friday and Saturday everything was as I had left it.")
+}
+
+test "the note comes at checkout, and can't be missed" {
+  var game = Game.new()
+  expect game.play("leave; leave; leave; leave; leave; read note").starts_with("There's no note.")
+  expect game.say("leave").contains("An envelope")
+  expect game.say("leave").contains("To whoever does Room Twenty") and game.is_over
+}
+
+test "on Sunday a present can be kept, and nothing more can be said" {
+  var game = Game.new()
+  _ = game.play("leave; leave; leave; leave; leave; leave shell on pillow; leave")
+  expect game.say("put boat on desk") == "There's nobody left to say it to."
+  expect not game.say("look").contains("In the suitcase")
+  expect game.play("take boat; leave").contains("with the paper boat and the note in your apron")
+}
+
+test "the note speaks of just the things that were left different each day" (days: [[Deed; 6]; 6]) {
+  var game = Game.new(), changed = List<List<Thing>>()
+  for deeds in days {
+    found = game.stay.morning.room
+    for deed in deeds { game.perform(deed) }
+    left = game.stay.morning.room
+    changed.push(Thing.all.filter(thing => found.state(thing) != left.state(thing)))
+    _ = game.say("leave")
+  }
+
+  expect game.stay.morning.room.things_at(:suitcase) == []
+  note = game.say("read note")
+  for at, things in changed {
+    account = note.lines().first_where(line => line.starts_with("On {Day.all[at].title} you "))
+    expect (account is none) == things.is_empty()
+    for thing in things { expect (account else "").contains(thing.title) }
+  }
 }

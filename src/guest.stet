@@ -23,6 +23,8 @@ pub type Guest {
 // Each present, and the warmth at which she leaves it.
 const presents: List<(Thing, Int)> = [(:boat, 2), (:orange, 5), (:drawing, 8)]
 
+pub fn Guest.new() -> Guest { Guest {} }
+
 pub fn Guest.steps_taken(self, venture: Venture, room: Room) -> Chapter {
   match venture {
     :ring => @calls

@@ -7,6 +7,7 @@ pub data Overnight {
   after: Room,
   manners: Map<Thing, Text> = Map(),  // how each thing that she moved was set down
   traces: List<Trace> = [],
+  has_checked_out: Bool = false,
 }
 
 pub fn Overnight.new(left: Room) -> Overnight { Overnight { before: left, after: left } }
@@ -31,4 +32,18 @@ pub fn Overnight.advance(edit self, thing: Thing) {
   if state.chapter < last_chapter { state.chapter += 1 }
   if thing == :ticket and state.chapter >= ticket_mended { state.pose = :open }
   @after.set(thing, state)
+}
+
+// She takes her belongings and whatever she was given, and leaves her presents.
+pub fn Overnight.check_out(edit self, last_sight: Str) {
+  for thing in Thing.all {
+    state = @after.state(thing)
+    if thing.kind != :present and state.place.is_in_room() {
+      @after.set(thing, State { ..state, place: :away })
+      _ = @manners.swap_remove(thing)
+    }
+  }
+
+  @traces.push(Trace { place: :tray, text: last_sight })
+  @has_checked_out = true
 }

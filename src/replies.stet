@@ -52,7 +52,7 @@ table attempt(venture: Venture, steps: Chapter) -> (Place, Str, Str) {
   :ring  | 3 => (:telephone, "The meter showed another call. The pad was covered in drawings of fish.", "I rang him again. It's becoming a habit.")
   :sail  | 0 => (:windowsill, "There were two elbow marks in the dust, facing the pier.", "I watched the last boat out, and went so far as to look up the sailings.")
   :sail  | 1 => (:desk, "Snippets of stamp edging were stuck all over the blotter.", "I mended the ticket. I told myself it was only that I dislike a torn thing.")
-  :sail  | 2 => (:suitcase, "Her good shoes had been packed, and a pair of stout ones got out.", "I took the ticket to the pier office, and the man stamped it as though people did such things every day.")
+  :sail  | 2 => (:desk, "A pair of stout shoes had been waterproofed here, on a sheet of newspaper.", "I took the ticket to the pier office, and the man stamped it as though people did such things every day.")
   :sail  | 3 => (:windowsill, "The chair had been turned to face the island squarely.", "I had already decided, you know. But I liked being cheered on.")
   :write | 0 => (:wastebasket, "There were five balls of notepaper in it, none with more than a line.", "I got past \"Dear Col\", at the sixth attempt.")
   :write | 1 => (:desk, "The hotel's pen had run dry, and she had gone on in eyebrow pencil.", "I wrote down the thing that I have never said, and the ceiling stayed up.")

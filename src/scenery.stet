@@ -103,10 +103,10 @@ pub fn whereabouts(room: Room, thing: Thing) -> Text {
 }
 
 // What's put away takes a closer look.
-pub fn overview(room: Room) -> Text {
+pub fn overview(room: Room, has_suitcase: Bool) -> Text {
   var lines = List<Text>()
   for place in Place.all {
-    if place == :away { continue }
+    if place == :away or place == :suitcase and not has_suitcase { continue }
     is_concealed = place.exposure == :put_away and not room.things_at(place).is_empty()
     seen: Text = if is_concealed {
       "something you can't see from here"

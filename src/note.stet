@@ -1,0 +1,116 @@
+// The note that the guest leaves at checkout.
+import ./day { Day }
+import ./ending { Ending }
+import ./guest { Guest, Reading }
+import ./meanings
+import ./prose { listed, paragraph, paragraphs }
+import ./room { Place, Pose, Room, Thing, last_chapter }
+import ./signs { Sign }
+
+// `room` is as it was just before she packed.
+pub fn write(guest: Guest, room: Room) -> Text {
+  outcome = ending.of(guest, room)
+  has_heard = outcome != :unspoken
+  paragraphs([
+    "To whoever does Room Twenty,",
+    if has_heard { preamble } else { "" },
+    if has_heard { recollections(guest.diary) } else { "" },
+    outcome.farewell,
+    if has_heard { signature(guest.warmth) } else { "Yours faithfully,\nI. Marwick (Miss)" },
+    postscript(outcome, room),
+  ])
+}
+
+const preamble = "I came here to cross to Hallay and see my brother, whom I did not ring in time when our father was dying. I got as far as this room. Then things began to move about in it. I may have misunderstood you from first to last, but this is what I heard."
+
+// She tells what came of each reading only the first time, since a letter doesn't repeat itself.
+fn recollections(diary: [List<Reading>]) -> Text {
+  var days = List<Text>(), quiet_days = List<Text>(), already_told = Set<Text>()
+  for at, readings in diary {
+    day = Day.all[at].title
+    if readings.is_empty() { quiet_days.push(day) }
+
+    var sentences = List<Text>()
+    for position, reading in readings {
+      opening: Text = if position == 0 {
+        "On {day} you"
+      } else {
+        links[(at + position) % links.size]
+      }
+
+      hearing = hearings[(at + position) % hearings.size]
+      sentences.push(
+        "{opening} {deed(reading.sign)}{hearing} \"{meanings.of(reading.sign).words}\""
+      )
+      if not already_told.has(reading.told) { sentences.push(reading.told) }
+      already_told.add(reading.told)
+    }
+
+    days.push(paragraph(sentences))
+  }
+
+  if not quiet_days.is_empty() {
+    days.push("On {listed(quiet_days)} everything was as I had left it. I did check.")
+  }
+
+  paragraphs(days)
+}
+
+const links: List<Text> = ["And you", "You also", "The same day you"]
+
+const hearings: List<Text> = [
+  ", and I thought you were saying,",
+  ", which I took for",
+  ". I heard,",
+  ", as good as saying,",
+]
+
+fn deed(sign: Sign) -> Text {
+  match sign {
+    :turned(thing, pose) => turning(thing, pose)
+    :placed(thing, :apron) | :put_back(thing, :apron) => {
+      if thing.kind == :present { "took {thing.title}" } else { "took back {thing.title}" }
+    }
+    :placed(thing, place) => "put {thing.title} {place.phrase}"
+    :put_back(thing, place) => "put {thing.title} back {place.phrase}"
+    :rescued(thing, from) => "got {thing.title} out of {from.title}"
+    :together(first, second, _) => "brought {first.title} and {second.title} together"
+  }
+}
+
+table turning(thing: Thing, pose: Pose) -> Text {
+  :photograph | :open   => "turned the photograph up"
+  :photograph | :closed => "laid the photograph on its face"
+  :ticket     | :open   => "fitted the halves of the ticket together"
+  :ticket     | :closed => "parted the halves of the ticket"
+  :watch      | :open   => "wound the watch"
+  :watch      | :closed => "stopped the watch"
+  _           | :open   => "unfolded {thing.title}"
+  _           | :closed => "folded {thing.title}"
+}
+
+fn signature(warmth: Int) -> Text {
+  if warmth >= 8 {
+    "I should pass you in the street and never know, and you are the best friend I have made in years.\n\nWith love, if that's allowed,\nIsobel"
+  } else if warmth >= 2 {
+    "I came to look forward to opening the door. Thank you for the conversation.\n\nYours ever,\nIsobel Marwick"
+  } else {
+    "I'm not sure that we understood each other. But you noticed that I was here.\n\nYours sincerely,\nI. Marwick"
+  }
+}
+
+fn postscript(outcome: Ending, room: Room) -> Text {
+  if room.chapter(:watch) == last_chapter {
+    if outcome.meets_brother {
+      "P.S. He will have the watch by dinner time."
+    } else {
+      "P.S. I shall send him the watch, registered."
+    }
+  } else if room.chapter(:key) == last_chapter {
+    "P.S. Lift AND push. I have been practising on your wardrobe."
+  } else if room.chapter(:photograph) == last_chapter {
+    "P.S. It was a pollack, and not nearly so big as it looks."
+  } else {
+    ""
+  }
+}

@@ -1,0 +1,47 @@
+// The week: a morning, then a night, until the guest checks out.
+import ./day { Day }
+import ./ending
+import ./guest { Guest }
+import ./morning { Morning }
+import ./note
+import ./overnight { Overnight }
+import ./room { Room }
+
+pub data Stay {
+  day: Day,
+  guest: Guest,
+  last_night: Overnight,
+  morning: Morning,
+  note: Text? = none,
+}
+
+pub fn Stay.new() -> Stay {
+  room = Room.at_check_in()
+  Stay {
+    day: :monday,
+    guest: Guest.new(),
+    last_night: Overnight.new(room),
+    morning: Morning.new(room),
+  }
+}
+
+// Of all that happened in the morning, only the room goes on to the guest.
+pub fn Stay.next_day(self) -> Stay {
+  require @day != :sunday
+
+  var guest = copy @guest
+  var night = guest.spend_night(@morning.found, @morning.room)
+  var farewell: Text? = none
+  if @day == :saturday {
+    farewell = note.write(guest, night.after)
+    night.check_out(ending.of(guest, night.after).sight)
+  }
+
+  Stay {
+    day: Day.all[Int(@day) + 1],
+    guest,
+    morning: Morning.new(night.after),
+    last_night: night,
+    note: farewell,
+  }
+}
