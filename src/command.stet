@@ -104,8 +104,8 @@ fn Sentence.command(self) -> Command {
     "look" | "l" | "examine" | "x" | "inspect" | "read" | "search" | "check" => @looking()
     "open" if not @nouns.has(:thing(:letter)) => @looking()
     "inventory" | "i" => :look_in(:apron)
-    "leave" if @nouns.is_empty() and @is_about_going() => :leave
-    "done" | "next" | "finish" => :leave
+    "leave" | "done" | "go" | "next" | "finish" if @is_about_going() => :leave
+    "exit" if @says("room") => :leave
     "put" | "move" | "set" | "place" | "leave" | "give" | "drop" | "return" | "replace" => @moving()
     "take" | "get" | "keep" | "pick" => @taking()
     "pack" => :arrange(@subject(), :at(:suitcase), :as_it_is)
@@ -121,9 +121,9 @@ fn Sentence.command(self) -> Command {
   }
 }
 
-// Leaving can't be taken back, so "leave the biscuit" mustn't end the morning.
+// Leaving can't be taken back, so "leave the biscuit" or "finish letter" mustn't end the morning.
 fn Sentence.is_about_going(self) -> Bool {
-  @words.all(word => word is "leave" | "the" | "room" | "now")
+  @words[1..].all(word => word is "the" | "room" | "now" | "out" | "for" | "day" | "today")
 }
 
 // A noun by itself asks for a look.

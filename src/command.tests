@@ -43,12 +43,12 @@ test "chores and going" {
   expect read("empty bin") == :clean(:wastebasket)
   expect read("change towels") == :clean(:towels)
   expect read(each("dust", "clean photo")) == :clean(:dusting)
-  expect read(each("leave", "leave the room", "done")) == :leave
+  expect read(each("leave", "leave the room", "done", "next day", "exit room")) == :leave
   expect read(each("", "  ", "...")) == none
 }
 
 test "a line that isn't understood says why" {
-  expect read("juggle key") fails :unknown_verb
+  expect read(each("juggle key", "finish letter", "go to desk")) fails :unknown_verb
   expect read(each("leave the biscuit", "look at zebra", "put")) fails :which_thing
   expect parse("wind it", none) fails :which_thing
   expect read(each("leave toffee", "move key from suitcase", "put key on chair")) fails :where_to
