@@ -38,10 +38,9 @@ pub fn places_to_inspect(night: Overnight) -> List<Place> {
 // Tells every change that's in view, and says where to look for the rest.
 pub fn from_the_door(night: Overnight) -> Text {
   var seen = List<Text>(), closer = List<Text>()
-  packed: List<Text> =
-    changed_things(night).filter(thing => is_packed(night, thing)).map(thing => "{thing.title}")
+  packed = changed_things(night).filter(thing => is_packed(night, thing))
   if night.has_checked_out {
-    seen.push("The suitcase has gone, and so have {listed(packed)}.")
+    seen.push("The suitcase has gone, and so have {scenery.titles(packed)}.")
   }
 
   for thing in changed_things(night).filter(thing => not is_packed(night, thing)) {
@@ -94,7 +93,7 @@ pub fn of_thing(night: Overnight, thing: Thing) -> Text {
   contrast: Text = if before.pose == after.pose {
     "Yesterday {thing.title} was {before.place.phrase}. She has put it {now}."
   } else {
-    "Yesterday {thing.title} was {before.place.phrase}, {was_posed}. She has put it {now}, {posed}."
+    "Yesterday {thing.title} was {before.place.phrase}, {was_posed}. She has put it {after.place.phrase}, {posed}{scenery.company(night.after, thing)}."
   }
 
   paragraph([contrast, manner])

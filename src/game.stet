@@ -172,8 +172,8 @@ fn Game.reminder(self) -> Text {
 }
 
 fn Game.survey(self) -> Text {
-  changed: List<Text> = @stay.morning.changed_things().map(thing => "{thing.title}")
-  yours: Text = if changed.is_empty() { "" } else { "You have changed {listed(changed)}." }
+  changed = @stay.morning.changed_things()
+  yours: Text = if changed.is_empty() { "" } else { "You have changed {scenery.titles(changed)}." }
   paragraphs([
     scenery.overview(@stay.morning.room, has_suitcase: @stay.day != :sunday),
     paragraph([yours, @reminder()]),
@@ -212,7 +212,8 @@ fn Game.arrange(edit self, thing: Thing, destination: Destination, turn: Turn) -
   paragraph([moved, turned, restored, @reminder()])
 }
 
-// Takes back this morning's change to the thing, or if there's none, the guest's.
+// Takes back this morning's change to the thing, or if there's none, the guest's move. Her pose is
+// kept, since parting a ticket that she has joined would be a second message.
 fn Game.put_back(edit self, thing: Thing) -> Text {
   found = @stay.morning.found.state(thing)
   if @stay.morning.room.state(thing) != found {
@@ -221,8 +222,7 @@ fn Game.put_back(edit self, thing: Thing) -> Text {
 
   yesterday = @stay.last_night.before.state(thing)
   if yesterday.place == :away and found.place != :away { return "It wasn't here yesterday." }
-  turn: Turn = if @stay.morning.room.can_turn(thing) { :to(yesterday.pose) } else { :as_it_is }
-  "You undo what she did, and she will see that you have. {@arrange(thing, :at(yesterday.place), turn)}"
+  "You undo her move, and she will see that you have. {@arrange(thing, :at(yesterday.place), :as_it_is)}"
 }
 
 fn Game.undo(edit self) -> Text {
@@ -231,8 +231,8 @@ fn Game.undo(edit self) -> Text {
     return "You haven't moved anything that you could take back."
   }
 
-  things: List<Text> = @stay.morning.room.things_changed_since(before).map(thing => "{thing.title}")
-  "You think better of it. {capitalized(listed(things))} is as it was a moment ago. {@reminder()}"
+  things = scenery.titles(@stay.morning.room.things_changed_since(before))
+  "You think better of it. {capitalized(things)} is as it was a moment ago. {@reminder()}"
 }
 
 fn Game.clean(edit self, only: Chore?) -> Text {

@@ -141,7 +141,8 @@ test "every overnight change is found by following the hints, even after cleanin
       (_, some(contrast)) = rest.cut_text("She has put it ") else panic("untold")
       expect contrast.starts_with(place.phrase)
       if now.pose(thing) != left.pose(thing) {
-        expect contrast.cut('.').0.ends_with(scenery.pose_words(thing, now.pose(thing), place))
+        pose = scenery.pose_words(thing, now.pose(thing), place)
+        expect contrast.starts_with("{place.phrase}, {pose}")
       }
     }
 
@@ -209,4 +210,11 @@ test "the note speaks of just the things that were left different each day" (day
     expect (account is none) == things.is_empty()
     for thing in things { expect (account else "").contains(thing.title) }
   }
+}
+
+test "putting back her move keeps the way that she turned the thing" {
+  var game = Game.new()
+  _ = game.play("put ticket on sill; put photo on bed; leave; put ticket back")
+  expect game.stay.morning.room.place(:ticket) == :windowsill
+  expect game.stay.morning.room.pose(:ticket) == :open
 }

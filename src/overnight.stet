@@ -1,6 +1,6 @@
 // A night's changes to the room.
 import ./replies { Gesture, Reply, Trace }
-import ./room { Room, State, Thing, last_chapter, ticket_mended }
+import ./room { Place, Room, State, Thing, last_chapter, ticket_mended }
 
 pub data Overnight {
   before: Room,
@@ -16,10 +16,19 @@ pub fn Overnight.new(left: Room) -> Overnight { Overnight { before: left, after:
 pub fn Overnight.make(edit self, gesture: Gesture) {
   thing = gesture.thing
   state = @after.state(thing)
-  place = if @before.place(thing) == gesture.to { gesture.or_else } else { gesture.to }
+  place = @choose_place(gesture)
   pose = if @after.can_turn(thing) { gesture.pose else state.pose } else { state.pose }
   @after.set(thing, State { ..state, place, pose })
   @manners[thing] = gesture.manner
+}
+
+// She spreads things out where she can, since a heap makes the next message hard to read.
+fn Overnight.choose_place(self, gesture: Gesture) -> Place {
+  was = @before.place(gesture.thing)
+  if was == gesture.to { return gesture.or_else }
+  is_roomier = @after.things_at(gesture.or_else).size < @after.things_at(gesture.to).size
+  is_in_view = gesture.to.exposure == :in_view
+  if is_in_view and is_roomier and was != gesture.or_else { gesture.or_else } else { gesture.to }
 }
 
 pub fn Overnight.show(edit self, reply: Reply) {

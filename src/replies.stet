@@ -2,7 +2,7 @@
 import ./meanings { Venture }
 import ./room { Chapter, Place, Pose, Thing, last_chapter }
 
-// She moves a thing to `to`, or to `or_else` if it was left there, so that a gesture always shows.
+// She moves a thing to `to`, or else to `or_else`, so that there's always a place where it wasn't.
 pub data Gesture { thing: Thing, to: Place, or_else: Place, pose: Pose? = none, manner: Text }
 
 // Something that she left among the hotel's own things. It's in the past tense, since it's still
@@ -26,15 +26,15 @@ table favorite_places(thing: Thing) -> (Place, Place) {
 }
 
 table memory(thing: Thing, chapter: Chapter) -> (Str, Text) {
-  :photograph | 0 => ("There is a thumbprint on each side, from being held a long while.", "I looked at it properly for the first time in nine years, and put our names to it.")
-  :photograph | 1 => ("It seems wider than it was.", "I had folded Father out of it, so as not to have both of them looking at me. I let him back in.")
+  :photograph | 0 => ("There is a thumbprint on each side, from being held a long while.", "I looked at the photograph properly for the first time in nine years, and put our names to it.")
+  :photograph | 1 => ("It seems wider than it was.", "I had folded Father out of the picture, so as not to have both of them looking at me. I let him back in.")
   :photograph | 2 => ("There are crumbs of india rubber all round it.", "I remembered that we landed that fish between us. I had been giving Col all of it, and all of the blame too.")
-  :watch      | 0 => ("A damp handkerchief has been spread out to dry beside it.", "It was my father's. I got out the card from the funeral, and had the cry that I didn't have then.")
-  :watch      | 1 => ("It has been set to the right time, and it shines.", "I polished it, and there was what Father scratched on the back. It was never meant to stop with me.")
-  :watch      | 2 => ("Its strap has been buckled at the first hole, for a bigger wrist.", "I have put Col's name on it. It weighs much less.")
-  :key        | 0 => ("It has been set down where you couldn't miss it, like an answer.", "It belongs to the house where I was born. I found its old label in the lining of my case.")
-  :key        | 1 => ("It has changed colour.", "I cleaned it, which is not a thing one does to a key that one doesn't mean to use.")
-  :key        | 2 => ("It has been tossed down as carelessly as any everyday key.", "I put it with my other keys. It looks ridiculous, and it's staying there.")
+  :watch      | 0 => ("A damp handkerchief has been spread out to dry beside it.", "The watch was my father's. I got out the card from the funeral, and had the cry that I didn't have then.")
+  :watch      | 1 => ("It has been set to the right time, and it shines.", "I polished the watch, and there was what Father scratched on the back. It was never meant to stop with me.")
+  :watch      | 2 => ("Its strap has been buckled at the first hole, for a bigger wrist.", "I have put Col's name on the watch. It weighs much less.")
+  :key        | 0 => ("It has been set down where you couldn't miss it, like an answer.", "The key belongs to the house where I was born. I found its old label in the lining of my case.")
+  :key        | 1 => ("It has changed colour.", "I cleaned the key, which is not a thing one does unless one means to use it.")
+  :key        | 2 => ("It has been tossed down as carelessly as any everyday key.", "I put the key with my others. It looks ridiculous, and it's staying there.")
   _           | _ => ("It has been handled easily, like something that no longer burns.", "I sat with {thing.title} again. It's getting to be company.")
 }
 
@@ -56,7 +56,7 @@ table attempt(venture: Venture, steps: Chapter) -> (Place, Str, Str) {
   :sail  | 3 => (:windowsill, "The chair had been turned to face the island squarely.", "I had already decided, you know. But I liked being cheered on.")
   :write | 0 => (:wastebasket, "There were five balls of notepaper in it, none with more than a line.", "I got past \"Dear Col\", at the sixth attempt.")
   :write | 1 => (:desk, "The hotel's pen had run dry, and she had gone on in eyebrow pencil.", "I wrote down the thing that I have never said, and the ceiling stayed up.")
-  :write | 2 => (:desk, "A book of stamps lay on the blotter, with one gone. Her coat had dripped on the carpet.", "I signed it, and went out in the rain and posted it before I could read it over.")
+  :write | 2 => (:desk, "A book of stamps lay on the blotter, with one gone. Her coat had dripped on the carpet.", "I signed the letter, and went out in the rain and posted it before I could read it over.")
   :write | 3 => (:desk, "There was a postcard of the hotel on the blotter, with one window ringed.", "The letter had gone by then, so I bought him a postcard.")
 }
 
@@ -176,9 +176,9 @@ pub fn warming_to(thing: Thing, place: Place) -> Reply {
 }
 
 table gratitude(thing: Thing) -> (Place, Place, Str, Text) {
-  :toffee => (:away, :away, "The gold paper has been smoothed flat with a thumbnail, and kept.", "I ate it in the bath. It's a long time since anybody gave me something that wasn't a leaflet.")
-  :flower => (:windowsill, :telephone, "It has been given a drink, in the tooth glass.", "We called it thrift. It grew on the boat shed roof.")
-  :shell  => (:pillow, :telephone, "It lies mouth up, as a shell does when somebody has been listening to it.", "I listened to it for some time. It's the first sea this week that hasn't wanted anything of me.")
+  :toffee => (:away, :away, "The gold paper has been smoothed flat with a thumbnail, and kept.", "I ate the toffee in the bath. It's a long time since anybody gave me something that wasn't a leaflet.")
+  :flower => (:windowsill, :telephone, "It has been given a drink, in the tooth glass.", "We called that flower thrift. It grew on the boat shed roof.")
+  :shell  => (:pillow, :telephone, "It lies mouth up, as a shell does when somebody has been listening to it.", "I listened to the shell for some time. It's the first sea this week that hasn't wanted anything of me.")
   else    => (:tray, :desk, "It has been nudged toward the door. It is meant for you.", "But I did mean {thing.title} for you.")
 }
 

@@ -93,14 +93,18 @@ fn contents(room: Room, place: Place) -> Text {
   listed(things.map(thing => with_pose(thing, room.state(thing))))
 }
 
-// As in "on the desk, with the letter".
-pub fn whereabouts(room: Room, thing: Thing) -> Text {
+// As in ", with the letter". It's empty for a thing that's alone or out of sight.
+pub fn company(room: Room, thing: Thing) -> Text {
   place = room.place(thing)
-  company: List<Text> =
-    room.things_at(place).filter(other => other != thing).map(other => "{other.title}")
-  if company.is_empty() or place.exposure != :in_view { return place.phrase }
-  "{place.phrase}, with {listed(company)}"
+  others = room.things_at(place).filter(other => other != thing)
+  if others.is_empty() or place.exposure != :in_view { "" } else { ", with {titles(others)}" }
 }
+
+pub fn whereabouts(room: Room, thing: Thing) -> Text {
+  "{room.place(thing).phrase}{company(room, thing)}"
+}
+
+pub fn titles(things: [Thing]) -> Text { listed(things.map(thing => "{thing.title}")) }
 
 // What's put away takes a closer look.
 pub fn overview(room: Room, has_suitcase: Bool) -> Text {

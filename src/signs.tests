@@ -49,3 +49,8 @@ test "a thing can be both turned and moved" {
   expect Comparison { yesterday: found, found, left }.signs()
     == [:turned(:photograph, :open), :placed(:photograph, :pillow)]
 }
+
+test "a belonging that joins a gift is read by its place too" {
+  expect signs_after([(:flower, :pillow)], [(:ticket, :pillow)])
+    == [:placed(:ticket, :pillow), :together(:ticket, :flower, :pillow)]
+}
