@@ -55,6 +55,20 @@ pub fn Game.respond(edit self, line: [u8]) -> Text? {
 }
 
 fn Game.carry_out(edit self, order: Command) -> Text {
+  // Looking costs nothing.
+  claim if order is :look_around | :look_at(_) | :look_in(_) | :read_note | :help {
+    identical(@stay, old @stay)
+  }
+
+  // Cleaning moves nothing.
+  claim if order is :clean(_) { @stay.morning.room == old @stay.morning.room }
+
+  // Nothing reaches the guest until the door is shut.
+  claim if order is not :leave {
+    identical(@stay, Stay { ..old @stay, morning: @stay.morning })
+      and @stay.morning.found == old @stay.morning.found
+  }
+
   is_message = order is :put_back(_) or order is :arrange(_, to, _) and to != :at(:apron)
   if is_message and @stay.day == :sunday { return "There's nobody left to say it to." }
 

@@ -35,6 +35,14 @@ pub fn Guest.steps_taken(self, venture: Venture, room: Room) -> Chapter {
 
 // She comes in to `left`, having gone out from `found`. That's all that she knows of the morning.
 pub fn Guest.spend_night(edit self, found: Room, left: Room) -> Overnight {
+  // Her diary gains exactly the signs that were in the room, and loses nothing.
+  claim @diary.size == (old @diary).size + 1 and @diary[..@diary.size - 1] == old @diary
+  claim @diary[@diary.size - 1].map(reading => reading.sign)
+    == Comparison { yesterday: old @last_seen, found, left }.signs()
+
+  // The changes that are described next morning are measured from the room as it was left.
+  claim result.before == left
+
   signs = Comparison { yesterday: @last_seen, found, left }.signs()
   var night = Overnight.new(left)
   told = @answer(signs, edit night)

@@ -21,8 +21,22 @@ pub fn Morning.changed_things(self) -> List<Thing> { @room.things_changed_since(
 
 pub fn Morning.minutes_left(self) -> Int { spare_minutes - @changed_things().size }
 
-// Every move goes through here. One that's refused changes nothing.
+// Every move goes through here.
 pub fn Morning.arrange(edit self, thing: Thing, place: Place, pose: Pose) {
+  claim if fails { identical(self, old self) }
+  claim if succeeds {
+    @room.state(thing) == State { ..(old @room).state(thing), place, pose }
+  }
+
+  claim every other: Thing {
+    if other != thing { @room.state(other) == (old @room).state(other) }
+  }
+
+  claim @found == old @found
+
+  // Nobody steals.
+  claim if succeeds and thing.kind == :belonging { @room.place(thing).is_in_room() }
+
   current = @room.state(thing)
   wanted = State { ..current, place, pose }
   if current.place == :away or place == :away { fail Refusal.not_here }
@@ -43,7 +57,23 @@ pub fn Morning.undo(edit self) -> Bool {
 
 // Returns false if the chore was already done.
 pub fn Morning.clean(edit self, chore: Chore) -> Bool {
+  claim @room == old @room and @found == old @found
+
   if @chores_done.has(chore) { return false }
   @chores_done.push(chore)
   true
+}
+
+// Any move that's allowed can be undone, and leaves no mark on the room.
+pub fn undoing_restores_the_room(
+  take morning: Morning,
+  thing: Thing,
+  place: Place,
+  pose: Pose,
+) -> Bool {
+  claim if succeeds { result }
+
+  (found, before) = (morning.found, morning.room)
+  morning.arrange(thing, place, pose)
+  morning.undo() and morning.room == before and morning.found == found
 }

@@ -22,16 +22,61 @@ pub fn Sign.subject(self) -> Thing {
   }
 }
 
+spec fn mentions(sign: Sign, thing: Thing) -> Bool {
+  match sign {
+    :turned(named, _) | :placed(named, _) | :put_back(named, _) | :rescued(named, _) =>
+      named == thing
+    :together(first, second, _) => first == thing or second == thing
+  }
+}
+
+spec fn Comparison.is_rearranged(self, thing: Thing) -> Bool {
+  @left.place(thing) != @found.place(thing) or @left.pose(thing) != @found.pose(thing)
+}
+
+// Whether the housekeeper really did what the sign says.
+spec fn Comparison.bears_out(self, sign: Sign) -> Bool {
+  match sign {
+    :turned(thing, pose) => @left.pose(thing) == pose and @found.pose(thing) != pose
+    :placed(thing, place) => @left.place(thing) == place and @found.place(thing) != place
+    :put_back(thing, place) => @left.place(thing) == place
+      and @found.place(thing) != place
+      and @yesterday.place(thing) == place
+    :rescued(thing, from) => @found.place(thing) == from
+      and from.exposure == :put_away
+      and @left.place(thing).exposure == :in_view
+    :together(first, second, place) => @left.place(first) == place
+      and @left.place(second) == place
+      and @found.place(first) != @found.place(second)
+  }
+}
+
 pub fn Comparison.signs(self) -> List<Sign> {
+  // She imagines nothing, and misses nothing.
+  claim every sign in result { @bears_out(sign) }
+  claim every thing: Thing {
+    if @is_rearranged(thing) { result.any(sign => mentions(sign, thing)) }
+  }
+
+  claim if @left == @found { result.is_empty() }
+
+  // A pair comes up twice if both of its things were moved.
   var signs = List<Sign>()
-  for thing in Thing.all {
-    for sign in @signs_of(thing) { signs.push_unique(sign) }
+  for at, thing in Thing.all {
+    invariant every done in Thing.all[..at] {
+      if @is_rearranged(done) { signs.any(sign => mentions(sign, done)) }
+    }
+
+    signs += @signs_of(thing).filter(sign => not signs.has(sign))
   }
 
   signs
 }
 
 fn Comparison.signs_of(self, thing: Thing) -> List<Sign> {
+  claim every sign in result { @bears_out(sign) and mentions(sign, thing) }
+  claim result.is_empty() == not @is_rearranged(thing)
+
   var signs = List<Sign>()
   if @left.pose(thing) != @found.pose(thing) { signs.push(:turned(thing, @left.pose(thing))) }
 

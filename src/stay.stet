@@ -29,6 +29,10 @@ pub fn Stay.new() -> Stay {
 pub fn Stay.next_day(self) -> Stay {
   require @day != :sunday
 
+  // The night's changes are exactly what lies between the room that was left and the one that's
+  // found.
+  claim result.last_night.before == @morning.room and result.last_night.after == result.morning.room
+
   var guest = copy @guest
   var night = guest.spend_night(@morning.found, @morning.room)
   var farewell: Text? = none
@@ -44,4 +48,13 @@ pub fn Stay.next_day(self) -> Stay {
     last_night: night,
     note: farewell,
   }
+}
+
+// Mornings that end with the same room lead to the same tomorrow, whatever moves, undoing and
+// chores went into them. That includes the guest's mind and her note.
+pub proof fn only_the_room_counts(one: Stay, other: Stay) {
+  require one.day == other.day and one.day != :sunday and identical(one.guest, other.guest)
+  require one.morning.found == other.morning.found and one.morning.room == other.morning.room
+
+  claim identical(one.next_day(), other.next_day())
 }
