@@ -218,3 +218,35 @@ test "putting back her move keeps the way that she turned the thing" {
   expect game.stay.morning.room.place(:ticket) == :windowsill
   expect game.stay.morning.room.pose(:ticket) == :open
 }
+
+table Verb  | text: Str {
+  put       | "put"
+  take      | "take"
+  stand     | "stand"
+  wind      | "wind"
+  join      | "join"
+  unfold    | "unfold"
+  turn      | "turn"
+  look      | "look"
+  return_it | "return"
+}
+
+test "a week of typed lines always ends with a note, and nothing is stolen" (
+  days: [[(Verb, Thing, Thing?, Place?); 8]; 7],
+) {
+  var game = Game.new()
+  for lines in days {
+    expect not game.is_over
+    for (verb, thing, other, place) in lines {
+      expect game.say("{verb.text} {thing.title} {other?.title else ""} {place?.phrase else ""}")
+        != ""
+    }
+
+    pocketed = game.stay.morning.room.things_at(:apron)
+    expect pocketed.all(thing => thing.kind != :belonging)
+    _ = game.say("leave")
+    expect game.stay.morning.room.things_at(:apron) == pocketed
+  }
+
+  expect game.is_over and game.has_read_note
+}

@@ -1,0 +1,36 @@
+#!/bin/sh
+# Plays the built program, $PROGRAM, through a whole week.
+set -eu
+
+expect_text() {
+  tr '\n' ' ' < "$1" | grep -qF -- "$2" || { echo "expected '$2' in $1"; exit 1; }
+}
+
+rest_of_week() {
+  printf '%s\n' leave 'put ticket back' 'wind watch' leave 'put ticket back' \
+    leave leave leave leave 'read note' leave
+}
+
+# What's printed from Tuesday on.
+replies() { sed -n '/^--- Tuesday ---$/,$p' "$1"; }
+
+{
+  printf '%s\n' 'set the torn ticket beside the telephone' 'stand the photograph up'
+  rest_of_week
+} | "$PROGRAM" > plain
+expect_text plain 'I thought you were saying, "Ring, and say which boat."'
+expect_text plain 'he came over on the early one'
+expect_text plain 'THE END'
+
+# A Monday of dithering, cleaning, bad bytes and a very long line, which ends with the same room.
+{
+  printf '%s\n' clean 'stand photo up'
+  yes 'put watch in bin
+put watch back' | head -n 20000
+  printf '\377\000\033[2J\n'
+  head -c 5000000 /dev/zero | tr '\0' x
+  printf '\n%s\n' 'put ticket by phone'
+  rest_of_week
+} | "$PROGRAM" > fussy
+replies plain > expected
+replies fussy | diff expected -
