@@ -15,3 +15,27 @@
 4. Whatever I leave different, she reads, and the next morning something shows it.
 5. Her note tells me what she made of each thing I did, and never credits me with one I didn't do.
 6. Nobody steals: her belongings never end up in my apron, and what's in my apron stays there.
+
+## Other rules
+- Nothing is random: the same week always gets the same answers.
+- Two things sit together if they're in the same place in view, and weren't together that morning.
+  She reads every such pair. Company replaces the meaning of the place, except at the telephone, or
+  where a belonging joins only gifts.
+- `put X back` takes back this morning's change to X. If there's none, it returns X to where it was
+  yesterday, which she reads as insisting. Fetching out what she has just put away is a rescue.
+- She has three ventures: ringing her brother, sailing and writing. Each takes three steps, and she
+  faces one in a night, the one that's furthest on. A step spends one nerve. With none, she hides
+  the thing that asked her.
+- She starts with one nerve, and holds three at most. A gift, a rescue, sleeping on a thing, or
+  dwelling on the photograph, the watch or the key gives one. A slight takes it all: binning one of
+  those three or a present, or taking back a gift on a later day.
+- A night's warmth is 1 for any message, 2 if there was a gift or thanks, and -2 if there was a
+  slight. She leaves a present at 2, 5 and 8, one in a night, and warmth sets how she signs the note.
+- From Monday to Friday night she may also move one thing unprompted, even if you've said nothing.
+- Finished ventures decide the ending. With none, being told three times to let things be ends the
+  week at peace.
+- The hotel's own things can't be arranged. Chores left undone are done as you leave.
+- On Sunday you can look, clean and take her presents, but not arrange. Leaving shows the note if
+  you haven't read it. The end of input or `quit` stops the game with no note, and exit code 0.
+- What she does to a belonging on Saturday night leaves with her. Looking shows that it has gone, and
+  the note tells the rest.
