@@ -20,7 +20,7 @@ pub fn dwelling_on(thing: Thing, chapter: Chapter) -> Reply {
 }
 
 table favorite_places(thing: Thing) -> (Place, Place) {
-  :photograph => (:desk, :pillow)
+  :photograph => (:desk, :windowsill)
   :watch      => (:pillow, :desk)
   else        => (:windowsill, :tray)
 }
