@@ -27,8 +27,9 @@
   faces one in a night, the one that's furthest on. A step spends one nerve. With none, she hides
   the thing that asked her.
 - She starts with one nerve, and holds three at most. A gift, a rescue, sleeping on a thing, or
-  dwelling on the photograph, the watch or the key gives one. A slight takes it all: binning one of
-  those three or a present, or taking back a gift on a later day.
+  dwelling on the photograph, the watch or the key gives one. A slight takes it all, including what
+  that morning gave, so she takes no step that night. A slight is binning one of those three or a
+  present, or taking back a gift on a later day.
 - A night's warmth is 1 for any message, 2 if there was a gift or thanks, and -2 if there was a
   slight. She leaves a present at 2, 5 and 8, one in a night, and warmth sets how she signs the note.
 - From Monday to Friday night she may also move one thing unprompted, even if you've said nothing.

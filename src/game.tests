@@ -63,6 +63,14 @@ test "what she puts away is missed from the door, and found by looking" {
   expect game.play("empty bin; look bin").contains("like a question")
 }
 
+test "a slight leaves her no courage, even among kindnesses" {
+  monday = each(
+    "put key in bin; wind watch; put photo on pillow",
+    "put photo in bin; wind watch; put key on pillow",
+  )
+  expect Game.new().play("{monday}; leave").contains("can have no courage left")
+}
+
 test "putting back takes back your own move first, and then hers" {
   var game = Game.new()
   _ = game.play("put ticket by phone; leave; put ticket on sill")

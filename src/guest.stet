@@ -82,10 +82,14 @@ fn Guest.answer(edit self, signs: [Sign], edit night: Overnight) -> Map<Intent, 
   told
 }
 
-// Ventures come last, so that the same morning's kindness helps. The one that's furthest on is
-// the one that she faces.
+// A slight comes after all that gives nerve, so that it takes that too. Ventures come last, so that
+// the same morning's kindness helps. The one that's furthest on is the one that she faces.
 fn Guest.turn_to_answer(self, intent: Intent, room: Room) -> Int {
-  if intent is :urge(venture) { 1 + last_chapter - @steps_taken(venture, room) } else { 0 }
+  match intent {
+    :dwell_on(_) | :hold_on(_) | :let_be(_) | :kindness(_) => 0
+    :slight(_) => 1
+    :urge(venture) => 2 + last_chapter - @steps_taken(venture, room)
+  }
 }
 
 fn Guest.take_to_heart(edit self, intent: Intent, subject: Thing, edit night: Overnight) -> Reply {

@@ -47,6 +47,16 @@ test "a slight costs her nerve and her warmth" {
   expect week.room.place(:watch) == :suitcase
 }
 
+test "a slight outweighs the same morning's kindness, whichever thing was binned" {
+  var week = Week {}
+  keepsakes: List<Thing> = [:photograph, :watch, :key]
+  binned = each(keepsakes)
+  comfort = each(keepsakes.filter(thing => thing != binned) + [:toffee, :flower, :shell])
+  _ = week.pass_day([(binned, :wastebasket), (comfort, :pillow), (:ticket, :telephone)])
+  expect week.steps() == [0, 0, 0]
+  expect week.guest.nerve == 0 and week.guest.warmth == -2
+}
+
 test "warmth brings a present" {
   var week = Week {}
   _ = week.pass_day([(:flower, :pillow)])
