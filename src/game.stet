@@ -41,13 +41,45 @@ pub type Game {
   has_read_note: Bool = false,
   pub readonly is_over: Bool = false,
 }
+  // There's no other way to tomorrow, so `stay.only_the_room_counts` holds of the whole game.
+  claim every method {
+    is_same_morning(old @stay, @stay)
+      or old @stay.day != :sunday and identical(@stay, (old @stay).next_day())
+  }
 
 pub fn Game.new() -> Game { Game { stay: Stay.new() } }
 
 pub fn Game.opening(self) -> Text { paragraphs([introduction, @arrival(), @survey()]) }
 
+spec fn meaning_of(line: [u8], last_named: Thing?) -> Command? {
+  if command.parse(line, last_named) returns order { order } else { none }
+}
+
+spec fn is_same_morning(earlier: Stay, later: Stay) -> Bool {
+  identical(later, Stay { ..earlier, morning: later.morning })
+    and later.morning.found == earlier.morning.found
+}
+
 // Returns none for a blank line.
 pub fn Game.respond(edit self, line: [u8]) -> Text? {
+  // Shutting the door hands the morning to the guest as it stands, and nothing else reaches her.
+  spec meant = meaning_of(line, old @last_named)
+  claim if meant == :leave and old @stay.day != :sunday {
+    identical(@stay, (old @stay).next_day())
+  } else {
+    is_same_morning(old @stay, @stay)
+  }
+
+  // Only a move, a putting back or an undo changes the room. So cleaning doesn't.
+  claim if meant is not some(:arrange(_, _, _) | :put_back(_) | :undo | :leave) {
+    @stay.morning.room == old @stay.morning.room
+  }
+
+  // Looking costs nothing, and nor does a line that isn't understood.
+  claim if meant is none | some(:look_around | :look_at(_) | :look_in(_) | :read_note | :help) {
+    identical(@stay, old @stay) and @is_over == old @is_over
+  }
+
   parsed = command.parse(line, @last_named) catch puzzle { return puzzle.message }
   order = try parsed
   if order is :look_at(thing) | :arrange(thing, _, _) | :put_back(thing) { @last_named = thing }
@@ -64,10 +96,7 @@ fn Game.carry_out(edit self, order: Command) -> Text {
   claim if order is :clean(_) { @stay.morning.room == old @stay.morning.room }
 
   // Nothing reaches the guest until the door is shut.
-  claim if order is not :leave {
-    identical(@stay, Stay { ..old @stay, morning: @stay.morning })
-      and @stay.morning.found == old @stay.morning.found
-  }
+  claim if order is not :leave { is_same_morning(old @stay, @stay) }
 
   is_message = order is :put_back(_) or order is :arrange(_, to, _) and to != :at(:apron)
   if is_message and @stay.day == :sunday { return "There's nobody left to say it to." }
@@ -91,6 +120,8 @@ fn Game.carry_out(edit self, order: Command) -> Text {
 }
 
 fn Game.leave(edit self) -> Text {
+  claim identical(@stay, if old @stay.day == :sunday { old @stay } else { (old @stay).next_day() })
+
   if @stay.day == :sunday {
     @is_over = true
     unread: Text = if @has_read_note {
