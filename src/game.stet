@@ -75,6 +75,11 @@ pub fn Game.respond(edit self, line: [u8]) -> Text? {
     @stay.morning.room == old @stay.morning.room
   }
 
+  // A move changes no thing but the one that it names.
+  claim if meant is some(:arrange(named, _, _) | :put_back(named)) {
+    @stay.morning.room.differs_only_in(named, old @stay.morning.room)
+  }
+
   // Looking costs nothing, and nor does a line that isn't understood.
   claim if meant is none | some(:look_around | :look_at(_) | :look_in(_) | :read_note | :help) {
     identical(@stay, old @stay) and @is_over == old @is_over
@@ -226,6 +231,8 @@ fn Game.survey(self) -> Text {
 }
 
 fn Game.arrange(edit self, thing: Thing, destination: Destination, turn: Turn) -> Text {
+  claim @stay.morning.room.differs_only_in(thing, old @stay.morning.room)
+
   before = @stay.morning.room.state(thing)
   place = match destination {
     :at(named) => named
@@ -260,6 +267,8 @@ fn Game.arrange(edit self, thing: Thing, destination: Destination, turn: Turn) -
 // Takes back this morning's change to the thing, or if there's none, the guest's move. Her pose is
 // kept, since parting a ticket that she has joined would be a second message.
 fn Game.put_back(edit self, thing: Thing) -> Text {
+  claim @stay.morning.room.differs_only_in(thing, old @stay.morning.room)
+
   found = @stay.morning.found.state(thing)
   if @stay.morning.room.state(thing) != found {
     return @arrange(thing, :at(found.place), :to(found.pose))

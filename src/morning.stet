@@ -14,6 +14,26 @@ pub type Morning {
   pub readonly chores_done: List<Chore> = [],
   before_each_move: List<Room> = [],
 }
+  claim could_be_left(@found, @room)
+  claim every earlier in @before_each_move { could_be_left(@found, earlier) }
+
+// Whether a morning that begins with `found` may end with `left`.
+pub spec fn could_be_left(found: Room, left: Room) -> Bool {
+  changes_among(Thing.all, found, left) <= 3
+    and every thing: Thing { is_fair_change(thing, found.state(thing), left.state(thing)) }
+}
+
+pub spec fn changes_among(things: [Thing], found: Room, left: Room) -> Int {
+  things.count(thing => left.state(thing) != found.state(thing))
+}
+
+// The housekeeper can't make a thing come or go, pocket a belonging, or do the guest's part.
+pub spec fn is_fair_change(thing: Thing, was: State, now: State) -> Bool {
+  is_pocketed = now.place == :apron and was.place != :apron
+  now.chapter == was.chapter
+    and (if was.place == :away { now == was } else { now.place != :away })
+    and (if thing.kind == :belonging { not is_pocketed } else { now.pose == was.pose })
+}
 
 pub fn Morning.new(found: Room) -> Morning { Morning { found, room: found } }
 
@@ -47,6 +67,21 @@ pub fn Morning.arrange(edit self, thing: Thing, place: Place, pose: Pose) {
 
   @before_each_move.push(@room)
   @room.set(thing, wanted)
+  proof a_thing_is_counted_once(Thing.all, thing, @found, old @room, @room)
+}
+
+proof fn a_thing_is_counted_once(
+  things: [Thing],
+  moved: Thing,
+  found: Room,
+  before: Room,
+  after: Room,
+) {
+  require after.differs_only_in(moved, before)
+
+  claim changes_among(things, found, after)
+    <= changes_among(things, found, before)
+      + if before.state(moved) == found.state(moved) { things.count_of(moved) } else { 0 }
 }
 
 // Takes back the latest move, and returns false if there's none.

@@ -81,6 +81,10 @@ pub fn Room.things_changed_since(self, earlier: Room) -> List<Thing> {
   Thing.all.filter(thing => @state(thing) != earlier.state(thing))
 }
 
+pub spec fn Room.differs_only_in(self, thing: Thing, earlier: Room) -> Bool {
+  every other: Thing { other == thing or @state(other) == earlier.state(other) }
+}
+
 pub fn Room.can_turn(self, thing: Thing) -> Bool {
   match thing {
     :ticket => @chapter(:ticket) < ticket_mended
