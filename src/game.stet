@@ -41,6 +41,8 @@ pub type Game {
   has_read_note: Bool = false,
   pub readonly is_over: Bool = false,
 }
+  claim @stay.morning.found.has_nothing_stolen() and @stay.morning.room.has_nothing_stolen()
+
   // There's no other way to tomorrow, so `stay.only_the_room_counts` holds of the whole game.
   claim every method {
     is_same_morning(old @stay, @stay)
@@ -79,6 +81,9 @@ pub fn Game.respond(edit self, line: [u8]) -> Text? {
   claim if meant is some(:arrange(named, _, _) | :put_back(named)) {
     @stay.morning.room.differs_only_in(named, old @stay.morning.room)
   }
+
+  // She takes nothing from the apron, and slips nothing into it.
+  claim if meant == :leave { @stay.morning.room.has_same_apron(old @stay.morning.room) }
 
   // Looking costs nothing, and nor does a line that isn't understood.
   claim if meant is none | some(:look_around | :look_at(_) | :look_in(_) | :read_note | :help) {

@@ -1,5 +1,6 @@
 // The guest's state of mind, and how she answers the room each night.
 import ./meanings { Intent, Venture }
+import ./morning { could_be_left }
 import ./overnight { Overnight }
 import ./replies { Gesture, Reply }
 import ./room { Chapter, Room, Thing, last_chapter }
@@ -43,7 +44,18 @@ pub fn Guest.spend_night(edit self, found: Room, left: Room) -> Overnight {
   // The changes that are described next morning are measured from the room as it was left.
   claim result.before == left
 
-  signs = Comparison { yesterday: @last_seen, found, left }.signs()
+  // She never touches the apron.
+  spec is_real_morning = could_be_left(found, left) and left.has_nothing_stolen()
+  claim if is_real_morning { result.after.has_same_apron(left) }
+
+  rooms = Comparison { yesterday: @last_seen, found, left }
+  signs = rooms.signs()
+  prove every sign in signs {
+    if is_real_morning { can_answer(sign, left) }
+  } by {
+    true_signs_can_be_answered(rooms, sign)
+  }
+
   var night = Overnight.new(left)
   told = @answer(signs, edit night)
   @warmth += warmth_from(signs.map(sign => meanings.of(sign).intent))
@@ -59,8 +71,37 @@ pub fn Guest.spend_night(edit self, found: Room, left: Room) -> Overnight {
   night
 }
 
+// Whether the thing that she'd answer this intent with is there to be picked up.
+spec fn is_within_reach(intent: Intent, subject: Thing, room: Room) -> Bool {
+  match intent {
+    :urge(_) => room.place(subject).is_in_room()
+    :dwell_on(thing) | :hold_on(thing) | :let_be(thing) => room.place(thing).is_in_room()
+    :slight(thing) => thing.kind == :offering or room.place(thing).is_in_room()
+    :kindness(thing) => room.place(thing) != :away
+  }
+}
+
+spec fn can_answer(sign: Sign, room: Room) -> Bool {
+  is_within_reach(meanings.of(sign).intent, sign.subject(), room)
+}
+
+proof fn true_signs_can_be_answered(rooms: Comparison, sign: Sign) {
+  require could_be_left(rooms.found, rooms.left) and rooms.left.has_nothing_stolen()
+  require rooms.bears_out(sign)
+
+  claim can_answer(sign, rooms.left)
+}
+
 // Answers each intent once, however many signs said it, and returns her account of each.
 fn Guest.answer(edit self, signs: [Sign], edit night: Overnight) -> Map<Intent, Text> {
+  spec left = old night.before
+  claim night.before == left
+  claim if left.has_nothing_stolen()
+      and (old night.after) == left
+      and signs.all(sign => can_answer(sign, left)) {
+    night.after.has_same_apron(left)
+  }
+
   var told = Map<Intent, Text>(), has_faced_venture = false
   in_turn = signs.sorted_by(sign => @turn_to_answer(meanings.of(sign).intent, night.before))
   for sign in in_turn {
@@ -93,6 +134,12 @@ fn Guest.turn_to_answer(self, intent: Intent, room: Room) -> Int {
 }
 
 fn Guest.take_to_heart(edit self, intent: Intent, subject: Thing, edit night: Overnight) -> Reply {
+  claim night.before == old night.before
+  claim every thing: Thing { night.after.place(thing) == (old night.after).place(thing) }
+  claim if night.before.has_nothing_stolen() and is_within_reach(intent, subject, night.before) {
+    if result.gesture is some(gesture) { gesture.spares_apron(night.before) }
+  }
+
   left = night.before
   match intent {
     :urge(venture) => @face(venture, subject, edit night)

@@ -14,6 +14,9 @@ pub fn Overnight.new(left: Room) -> Overnight { Overnight { before: left, after:
 
 // If two gestures move the same thing, the later one stands.
 pub fn Overnight.make(edit self, gesture: Gesture) {
+  claim @before == old @before and @after.differs_only_in(gesture.thing, old @after)
+  claim @after.place(gesture.thing) == gesture.to or @after.place(gesture.thing) == gesture.or_else
+
   thing = gesture.thing
   state = @after.state(thing)
   place = @choose_place(gesture)
@@ -45,6 +48,8 @@ pub fn Overnight.advance(edit self, thing: Thing) {
 
 // She takes her belongings and whatever she was given, and leaves her presents.
 pub fn Overnight.check_out(edit self, last_sight: Str) {
+  claim @before == old @before and @after.has_same_apron(old @after)
+
   for thing in Thing.all {
     state = @after.state(thing)
     if thing.kind != :present and state.place.is_in_room() {

@@ -1,9 +1,13 @@
 // The guest's side of the conversation: what she does overnight, and what she later says about it.
 import ./meanings { Venture }
-import ./room { Chapter, Place, Pose, Thing, last_chapter }
+import ./room { Chapter, Place, Pose, Room, Thing, last_chapter }
 
 // She moves a thing to `to`, or else to `or_else`, so that there's always a place where it wasn't.
 pub data Gesture { thing: Thing, to: Place, or_else: Place, pose: Pose? = none, manner: Text }
+
+pub spec fn Gesture.spares_apron(self, room: Room) -> Bool {
+  room.place(@thing) != :apron and @to != :apron and @or_else != :apron
+}
 
 // Something that she left among the hotel's own things. It's in the past tense, since it's still
 // told after the housekeeper has cleaned.

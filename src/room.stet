@@ -61,6 +61,8 @@ table starting_place(thing: Thing) -> Place {
 }
 
 pub fn Room.at_check_in() -> Room {
+  claim result.has_nothing_stolen()
+
   var room = Room { states: [State { place: :away }; 11] }
   for thing in Thing.all { room.set(thing, State { place: starting_place(thing) }) }
   room
@@ -83,6 +85,16 @@ pub fn Room.things_changed_since(self, earlier: Room) -> List<Thing> {
 
 pub spec fn Room.differs_only_in(self, thing: Thing, earlier: Room) -> Bool {
   every other: Thing { other == thing or @state(other) == earlier.state(other) }
+}
+
+pub spec fn Room.has_nothing_stolen(self) -> Bool {
+  every thing: Thing { thing.kind != :belonging or @place(thing) != :apron }
+}
+
+pub spec fn Room.has_same_apron(self, earlier: Room) -> Bool {
+  every thing: Thing {
+    (@place(thing) == :apron) == (earlier.place(thing) == :apron)
+  }
 }
 
 pub fn Room.can_turn(self, thing: Thing) -> Bool {

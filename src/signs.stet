@@ -35,7 +35,7 @@ spec fn Comparison.is_rearranged(self, thing: Thing) -> Bool {
 }
 
 // Whether the housekeeper really did what the sign says.
-spec fn Comparison.bears_out(self, sign: Sign) -> Bool {
+pub spec fn Comparison.bears_out(self, sign: Sign) -> Bool {
   match sign {
     :turned(thing, pose) => @left.pose(thing) == pose and @found.pose(thing) != pose
     :placed(thing, place) => @left.place(thing) == place and @found.place(thing) != place
@@ -47,6 +47,7 @@ spec fn Comparison.bears_out(self, sign: Sign) -> Bool {
       and @left.place(thing).exposure == :in_view
     :together(first, second, place) => @left.place(first) == place
       and @left.place(second) == place
+      and place.exposure == :in_view
       and @found.place(first) != @found.place(second)
   }
 }

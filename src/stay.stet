@@ -33,6 +33,9 @@ pub fn Stay.next_day(self) -> Stay {
   // found.
   claim result.last_night.before == @morning.room and result.last_night.after == result.morning.room
 
+  claim if @morning.room.has_nothing_stolen() { result.morning.room.has_same_apron(@morning.room) }
+  claim result.morning.found == result.morning.room
+
   var guest = copy @guest
   var night = guest.spend_night(@morning.found, @morning.room)
   var farewell: Text? = none
