@@ -6,13 +6,17 @@
   Looking and cleaning are free, and putting a thing back returns its minute.
 - "Puts back" is read two ways, and both hold. Undoing your own move of this morning means nothing.
   Undoing what the guest did overnight changes the room, so she reads it.
+- Does "every overnight change can be discovered" cover what she does on Saturday night to a thing
+  that she then packs? It's taken not to. Looking shows that the thing has gone, and the note tells
+  the rest. So Sunday's room can look the same whether or not you changed anything on Saturday.
 
 ## Rules that must always hold
 1. She answers only the room as I left it. A move that I undid means nothing, and nor does the order
    of my moves.
 2. My cleaning is never taken as a message.
 3. I can find everything that changed overnight by looking, and looking costs me nothing.
-4. Whatever I leave different, she reads, and the next morning something shows it.
+4. Whatever I leave different, she reads, and the next morning something shows it. On Sunday that may
+   be her note alone.
 5. Her note tells me what she made of each thing I did, and never credits me with one I didn't do.
 6. Nobody steals: her belongings never end up in my apron, and what's in my apron stays there.
 
@@ -38,5 +42,3 @@
 - The hotel's own things can't be arranged. Chores left undone are done as you leave.
 - On Sunday you can look, clean and take her presents, but not arrange. Leaving shows the note if
   you haven't read it. The end of input or `quit` stops the game with no note, and exit code 0.
-- What she does to a belonging on Saturday night leaves with her. Looking shows that it has gone, and
-  the note tells the rest.

@@ -158,6 +158,52 @@ test "every overnight change is found by following the hints, even after cleanin
   }
 }
 
+test "until Saturday, a changed room makes the next morning look different" (days: [[Deed; 3]; 5]) {
+  var game = Game.new()
+  for deeds in days {
+    var idle = copy game
+    for deed in deeds { game.perform(deed) }
+    is_changed = game.stay.morning.room != idle.stay.morning.room
+    arrival = game.play("clean; leave")
+    _ = idle.play("clean; leave")
+    expect (game.follow_hints() != idle.follow_hints()) == is_changed
+    if is_changed {
+      expect not arrival.contains("Everything is where you left it.")
+    }
+  }
+}
+
+test "an answer that looks like a whim from the door is told apart by a closer look" {
+  var idle = Game.new()
+  _ = idle.play("leave; leave; put flower in bin; leave; turn photo; leave")
+  var game = copy idle
+  expect game.play("turn photo; leave") == idle.say("leave")
+  expect game.follow_hints().contains("wrapped in a cardigan")
+  expect idle.follow_hints().contains("She has begun to pack")
+}
+
+test "she may pack her answer to Saturday, and then only the note shows it" {
+  var idle = Game.new()
+  _ = idle.play("leave toffee on pillow; wind watch; leave; leave; leave; leave; leave")
+  var game = copy idle
+  expect game.play("stop watch; leave") == idle.say("leave")
+  for title in Place.all.map(place => place.title) + Thing.all.map(thing => thing.title) {
+    expect game.say("look {title}") == idle.say("look {title}")
+  }
+
+  note = game.say("read note")
+  expect note.contains("On Saturday you stopped the watch")
+    and note.contains("That night I didn't.")
+  expect idle.say("read note").contains("and Saturday everything was as I had left it.")
+}
+
+test "an answer that she can't pack still shows on Sunday" {
+  var game = Game.new()
+  sunday = game.play("leave; leave; leave; leave; leave; put key by phone; leave")
+  expect sunday.contains("Worth a closer look: the telephone and the tea tray.")
+  expect game.say("look telephone").contains("first four digits")
+}
+
 fn note_after(week: Str) -> Text { Game.new().play("{week}; read note") }
 
 table walkthrough(outcome: Ending) -> Str {

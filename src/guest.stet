@@ -48,6 +48,9 @@ pub fn Guest.spend_night(edit self, found: Room, left: Room) -> Overnight {
   spec is_real_morning = could_be_left(found, left) and left.has_nothing_stolen()
   claim if is_real_morning { result.after.has_same_apron(left) }
 
+  // A changed room always gets an answer.
+  claim if is_real_morning and left != found { result.shows_something() }
+
   rooms = Comparison { yesterday: @last_seen, found, left }
   signs = rooms.signs()
   prove every sign in signs {
@@ -96,15 +99,16 @@ proof fn true_signs_can_be_answered(rooms: Comparison, sign: Sign) {
 fn Guest.answer(edit self, signs: [Sign], edit night: Overnight) -> Map<Intent, Text> {
   spec left = old night.before
   claim night.before == left
-  claim if left.has_nothing_stolen()
-      and (old night.after) == left
-      and signs.all(sign => can_answer(sign, left)) {
-    night.after.has_same_apron(left)
-  }
+  spec can_answer_all = left.has_nothing_stolen() and signs.all(sign => can_answer(sign, left))
+  claim if can_answer_all and (old night.after) == left { night.after.has_same_apron(left) }
+  claim if can_answer_all and not signs.is_empty() { night.shows_something() }
 
   var told = Map<Intent, Text>(), has_faced_venture = false
   in_turn = signs.sorted_by(sign => @turn_to_answer(meanings.of(sign).intent, night.before))
-  for sign in in_turn {
+  for at, sign in in_turn {
+    invariant told.is_empty() == (at == 0)
+    invariant if can_answer_all and at > 0 { night.shows_something() }
+
     intent = meanings.of(sign).intent
     if told.has(intent) { continue }
 
@@ -137,7 +141,8 @@ fn Guest.take_to_heart(edit self, intent: Intent, subject: Thing, edit night: Ov
   claim night.before == old night.before
   claim every thing: Thing { night.after.place(thing) == (old night.after).place(thing) }
   claim if night.before.has_nothing_stolen() and is_within_reach(intent, subject, night.before) {
-    if result.gesture is some(gesture) { gesture.spares_apron(night.before) }
+    result.would_show(night.before)
+      and if result.gesture is some(gesture) { gesture.spares_apron(night.before) }
   }
 
   left = night.before
@@ -195,6 +200,8 @@ fn warmth_from(intents: [Intent]) -> Int {
 
 // A whim never disturbs an answer, or a thing that the housekeeper has just changed.
 fn Guest.follow_whim(self, changed: [Thing], edit night: Overnight) {
+  claim if (old night).shows_something() { night.shows_something() }
+
   (thing, place, manner) = replies.whims.get(@diary.size) else return
   is_stuck = night.after.chapter(thing) < replies.chapter_past_whims
   is_spoken_of = changed.has(thing) or night.manners.has(thing)
@@ -204,6 +211,8 @@ fn Guest.follow_whim(self, changed: [Thing], edit night: Overnight) {
 }
 
 fn Guest.leave_present(self, edit night: Overnight) {
+  claim if (old night).shows_something() { night.shows_something() }
+
   (thing, warmth) =
     presents.first_where(((present, _)) => night.after.place(present) == :away) else return
   if @warmth >= warmth {

@@ -12,6 +12,18 @@ pub data Overnight {
 
 pub fn Overnight.new(left: Room) -> Overnight { Overnight { before: left, after: left } }
 
+// Whether she has set the thing down somewhere other than where it was left.
+pub spec fn Overnight.has_moved(self, thing: Thing) -> Bool {
+  @manners.has(thing)
+    and @before.place(thing) != :away
+    and @after.place(thing) != @before.place(thing)
+    and (thing.kind != :present or @after.place(thing) != :away)
+}
+
+pub spec fn Overnight.shows_something(self) -> Bool {
+  not @traces.is_empty() or any thing: Thing { @has_moved(thing) }
+}
+
 // If two gestures move the same thing, the later one stands.
 pub fn Overnight.make(edit self, gesture: Gesture) {
   claim @before == old @before and @after.differs_only_in(gesture.thing, old @after)
@@ -35,6 +47,8 @@ fn Overnight.choose_place(self, gesture: Gesture) -> Place {
 }
 
 pub fn Overnight.show(edit self, reply: Reply) {
+  claim if reply.would_show(@before) { @shows_something() }
+
   if reply.gesture is some(gesture) { @make(gesture) }
   if reply.trace is some(left_behind) { @traces.push_unique(left_behind) }
 }

@@ -9,11 +9,20 @@ pub spec fn Gesture.spares_apron(self, room: Room) -> Bool {
   room.place(@thing) != :apron and @to != :apron and @or_else != :apron
 }
 
+pub spec fn Gesture.always_moves(self) -> Bool {
+  if @to == :away or @or_else == :away { @thing.kind != :present } else { @to != @or_else }
+}
+
 // Something that she left among the hotel's own things. It's in the past tense, since it's still
 // told after the housekeeper has cleaned.
 pub data Trace { place: Place, text: Text }
 
 pub data Reply { gesture: Gesture? = none, trace: Trace? = none, told: Text }
+
+pub spec fn Reply.would_show(self, room: Room) -> Bool {
+  @trace is not none
+    or @gesture is some(gesture) and gesture.always_moves() and room.place(gesture.thing) != :away
+}
 
 // `chapter` is how far she had got with the thing before tonight.
 pub fn dwelling_on(thing: Thing, chapter: Chapter) -> Reply {

@@ -33,8 +33,16 @@ pub fn Stay.next_day(self) -> Stay {
   // found.
   claim result.last_night.before == @morning.room and result.last_night.after == result.morning.room
 
-  claim if @morning.room.has_nothing_stolen() { result.morning.room.has_same_apron(@morning.room) }
   claim result.morning.found == result.morning.room
+  claim if @morning.room.has_nothing_stolen() { result.morning.room.has_same_apron(@morning.room) }
+
+  // A changed room gets an answer that's still there in the morning. That stops at Saturday, whose
+  // answer she may pack.
+  claim if @morning.room.has_nothing_stolen()
+      and @morning.room != @morning.found
+      and @day != :saturday {
+    result.last_night.shows_something()
+  }
 
   var guest = copy @guest
   var night = guest.spend_night(@morning.found, @morning.room)
