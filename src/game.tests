@@ -1,6 +1,6 @@
 import ./day { Day }
 import ./ending { Ending }
-import ./room { Room }
+import ./room { Chapter, Exposure, Room, State }
 
 fn Game.say(edit self, line: Str) -> Text { @respond(line) else "" }
 
@@ -102,60 +102,119 @@ fn Game.perform(edit self, deed: Deed) {
   })
 }
 
-// What a player reads who follows only the hints: each place and thing that an earlier look named.
+// What follows the first `opening`, to the end of its line.
+fn rest_of_line(text: Str, opening: Str) -> Text { (text.cut_text(opening).1 else "").cut('\n').0 }
+
+// What a player reads who looks only where the game says to, and on Sunday at what it says has
+// gone.
 fn Game.follow_hints(edit self) -> Text {
   door = @say("look")
-  (_, hints) = door.cut_text("Worth a closer look: ")
-  var read = copy door
-  for place in Place.all {
-    if (hints else "").cut('\n').0.contains(place.title) { read.add(@say("look {place.title}")) }
+  var read = copy door, hints = rest_of_line(door, "Worth a closer look: ")
+  for place in Place.all.filter(place => hints.contains(place.title)) {
+    seen = @say("look {place.title}")
+    read.add("\n{seen}")
+
+    var subject = ""
+    for sentence in seen.split('.').map(part => part.trim()) {
+      if sentence.starts_with("Yesterday ") { subject = sentence.cut_text(" was ").0 }
+      if sentence.starts_with("Something new ") { subject = sentence.cut(',').0 }
+      if sentence == "It's worth a closer look" { hints.add(subject) }
+    }
   }
 
+  hints.add(rest_of_line(door, "The suitcase has gone, and so have "))
   for thing in Thing.all {
-    if read.contains(thing.title) { read.add(@say("look {thing.title}")) }
+    if hints.contains(thing.title) { read.add("\n{@say("look {thing.title}")}") }
   }
 
   read
 }
 
-test "every overnight change is found by following the hints, even after cleaning" (
+// These words are kept apart from the game's own, so that a slip in those is noticed.
+table how_it_lies(thing: Thing, pose: Pose, exposure: Exposure) -> Str {
+  :ticket     | :open   | _        => "halves together"
+  :ticket     | :closed | _        => "halves apart"
+  :photograph | :open   | :in_view => "standing up"
+  :photograph | :open   | _        => "face up"
+  :photograph | :closed | _        => "face down"
+  :watch      | :open   | _        => "ticking"
+  :watch      | :closed | _        => "stopped"
+  :letter     | :open   | _        => "lying open"
+  _           | _       | _        => "folded"
+}
+
+fn expect_change_is_told(read: Str, thing: Thing, was: State, now: State) {
+  if now == was {
+    expect not read.contains("Yesterday {thing.title}")
+    expect not read.contains("{capitalized(thing.title)} is no longer")
+    return
+  }
+
+  if now.place == :away {
+    expect read.contains("{capitalized(thing.title)}, which was {was.place.phrase}, has gone.")
+    return
+  }
+
+  // The hints lead to a thing itself just when there's something new to see on it.
+  is_new = was.place == :away
+  expect read.contains(scenery.appearance(thing, now.chapter))
+    == (is_new or now.chapter != was.chapter)
+  if is_new {
+    expect read.contains("Something new has come: {thing.title}, {now.place.phrase}")
+    return
+  }
+
+  var from: Text = was.place.phrase, to: Text = now.place.phrase
+  if now.pose != was.pose {
+    from.add(", {how_it_lies(thing, was.pose, was.place.exposure)}")
+    to.add(", {how_it_lies(thing, now.pose, now.place.exposure)}")
+  }
+
+  expect read.contains("Yesterday {thing.title} was {from}. She has put it {to}")
+}
+
+fn Game.expect_hints_find_all(edit self, left: Room, found: Room) {
+  read = @follow_hints()
+  for left_behind in @stay.last_night.traces { expect read.contains(left_behind.text) }
+  for _, manner in @stay.last_night.manners { expect read.contains(manner) }
+  for thing in Thing.all {
+    expect_change_is_told(read, thing, left.state(thing), found.state(thing))
+    if found.place(thing) != :away {
+      expect @say("look {thing.title}").contains(scenery.appearance(thing, found.chapter(thing)))
+    }
+  }
+}
+
+test "every overnight change is found by following the hints, even after cleaning and moving" (
   days: [[Deed; 6]; 6],
 ) {
-  var game = Game.new()
+  var game = Game.new(), left = Room.at_check_in(), found = Room.at_check_in()
   for deeds in days {
     for deed in deeds { game.perform(deed) }
+    game.expect_hints_find_all(left, found)
+
     left = game.stay.morning.room
     _ = game.play("leave; clean")
-    now = game.stay.morning.room
-    read = game.follow_hints()
-
-    for left_behind in game.stay.last_night.traces { expect read.contains(left_behind.text) }
-    for _, manner in game.stay.last_night.manners { expect read.contains(manner) }
-    for thing in Thing.all.filter(thing => now.state(thing) != left.state(thing)) {
-      (was, place) = (left.place(thing), now.place(thing))
-      if place == :away {
-        expect read.contains("{capitalized(thing.title)}, which was {was.phrase}, has gone.")
-        continue
-      }
-
-      expect read.contains(scenery.appearance(thing, now.chapter(thing)))
-      if was == :away {
-        expect read.contains("Something new has come: {thing.title}, {place.phrase}")
-        continue
-      }
-
-      (_, some(rest)) =
-        read.cut_text("Yesterday {thing.title} was {was.phrase}") else panic("untold")
-      (_, some(contrast)) = rest.cut_text("She has put it ") else panic("untold")
-      expect contrast.starts_with(place.phrase)
-      if now.pose(thing) != left.pose(thing) {
-        pose = scenery.pose_words(thing, now.pose(thing), place)
-        expect contrast.starts_with("{place.phrase}, {pose}")
-      }
-    }
-
-    expect game.stay.morning.room == now and game.stay.morning.minutes_left() == 3
+    found = game.stay.morning.room
+    game.expect_hints_find_all(left, found)
+    expect game.stay.morning.room == found and game.stay.morning.minutes_left() == 3
   }
+}
+
+test "a place says when a thing that's hidden in it is worth a closer look" {
+  var game = Game.new()
+  expect game.play("wind watch; put watch in bin; leave").contains("closer look: the suitcase.")
+  expect game.say("look suitcase").ends_with("everything she owns. It's worth a closer look.")
+  expect game.follow_hints().contains("A funeral card")
+}
+
+test "a belonging looks different after each step that she takes with it" {
+  thing = each(Thing.all.filter(thing => thing.kind == :belonging))
+
+  // The letter's last step posts it.
+  chapters: List<Chapter> = if thing == :letter { [0, 1, 2] } else { [0, 1, 2, 3] }
+  looks: List<Text> = chapters.map(chapter => "{scenery.appearance(thing, chapter)}")
+  expect Set.of(looks).size == chapters.size
 }
 
 test "until Saturday, a changed room makes the next morning look different" (days: [[Deed; 3]; 5]) {

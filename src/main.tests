@@ -20,3 +20,14 @@ test "the end of input ends the game quietly" with scenarios {
     expect run.stdout.lines().all(line => line.size <= 76)
   })
 }
+
+test "every word of every reply is printed, and nothing else" with scenarios {
+  scenarios.run(main, autostart: false, () => {
+    input = "put ticket by phone\nwind watch\n\nleave\nlook phone\n{"leave\n".repeat(6)}"
+    var game = Game.new(), said = game.opening()
+    for line in input.lines() { said.add(" {game.respond(line) else ""}") }
+    run = run_command("", input: "{input}look\n")
+    expect run.stdout.words().list() == said.words().list()
+    expect run.exit_code == 0 and run.stdout.ends_with("THE END\n\n")
+  })
+}
