@@ -43,6 +43,14 @@ pub type Game {
 }
   claim @stay.morning.found.has_nothing_stolen() and @stay.morning.room.has_nothing_stolen()
 
+  // Her diary has a page for each day that's past, and the note comes on Sunday and no sooner.
+  claim @stay.guest.diary.size == Int(@stay.day)
+  claim (@stay.note is not none) == (@stay.day == :sunday)
+
+  // She and the descriptions remember the same yesterday, and the night led to this very room.
+  claim @stay.guest.last_seen == @stay.last_night.before
+  claim @stay.last_night.after == @stay.morning.found
+
   // There's no other way to tomorrow, so `stay.only_the_room_counts` holds of the whole game.
   claim every method {
     is_same_morning(old @stay, @stay)

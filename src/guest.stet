@@ -40,6 +40,7 @@ pub fn Guest.spend_night(edit self, found: Room, left: Room) -> Overnight {
   claim @diary.size == (old @diary).size + 1 and @diary[..@diary.size - 1] == old @diary
   claim @diary[@diary.size - 1].map(reading => reading.sign)
     == Comparison { yesterday: old @last_seen, found, left }.signs()
+  claim @last_seen == left
 
   // The changes that are described next morning are measured from the room as it was left.
   claim result.before == left

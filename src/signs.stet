@@ -44,12 +44,31 @@ pub spec fn Comparison.bears_out(self, sign: Sign) -> Bool {
       and @yesterday.place(thing) == place
     :rescued(thing, from) => @found.place(thing) == from
       and from.exposure == :put_away
+      and @yesterday.place(thing) != from
       and @left.place(thing).exposure == :in_view
     :together(first, second, place) => @left.place(first) == place
       and @left.place(second) == place
       and place.exposure == :in_view
       and @found.place(first) != @found.place(second)
   }
+}
+
+// Whether the signs have all that was done to the thing. Only company can hide where it was put.
+pub spec fn Comparison.is_told_in_full(self, thing: Thing, signs: [Sign]) -> Bool {
+  (pose, place) = (@left.pose(thing), @left.place(thing))
+  is_moved = place != @found.place(thing)
+  is_place_told = signs.has(:placed(thing, place)) or signs.has(:put_back(thing, place))
+  has_company = any other: Thing { @bears_out(:together(thing, other, place)) }
+  is_company_told = every other: Thing {
+    if @bears_out(:together(thing, other, place)) {
+      signs.has(:together(thing, other, place)) or signs.has(:together(other, thing, place))
+    }
+  }
+
+  (pose == @found.pose(thing) or signs.has(:turned(thing, pose)))
+    and if is_moved {
+      is_company_told and (is_place_told or has_company and place != :telephone)
+    }
 }
 
 pub fn Comparison.signs(self) -> List<Sign> {
@@ -59,6 +78,7 @@ pub fn Comparison.signs(self) -> List<Sign> {
     if @is_rearranged(thing) { result.any(sign => mentions(sign, thing)) }
   }
 
+  claim every thing: Thing { @is_told_in_full(thing, result) }
   claim if @left == @found { result.is_empty() }
 
   // A pair comes up twice if both of its things were moved.
@@ -67,6 +87,8 @@ pub fn Comparison.signs(self) -> List<Sign> {
     invariant every done in Thing.all[..at] {
       if @is_rearranged(done) { signs.any(sign => mentions(sign, done)) }
     }
+
+    invariant every done in Thing.all[..at] { @is_told_in_full(done, signs) }
 
     signs += @signs_of(thing).filter(sign => not signs.has(sign))
   }
@@ -77,6 +99,7 @@ pub fn Comparison.signs(self) -> List<Sign> {
 fn Comparison.signs_of(self, thing: Thing) -> List<Sign> {
   claim every sign in result { @bears_out(sign) and mentions(sign, thing) }
   claim result.is_empty() == not @is_rearranged(thing)
+  claim @is_told_in_full(thing, result)
 
   var signs = List<Sign>()
   if @left.pose(thing) != @found.pose(thing) { signs.push(:turned(thing, @left.pose(thing))) }

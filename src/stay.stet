@@ -6,6 +6,7 @@ import ./morning { Morning }
 import ./note
 import ./overnight { Overnight }
 import ./room { Room }
+import ./signs { Comparison }
 
 pub data Stay {
   day: Day,
@@ -35,6 +36,16 @@ pub fn Stay.next_day(self) -> Stay {
 
   claim result.morning.found == result.morning.room
   claim if @morning.room.has_nothing_stolen() { result.morning.room.has_same_apron(@morning.room) }
+
+  // Her diary gains a page with just the signs that were in the room.
+  spec diary = result.guest.diary
+  claim diary.size == @guest.diary.size + 1 and diary[..diary.size - 1] == @guest.diary
+  claim diary[diary.size - 1].map(reading => reading.sign)
+    == Comparison {
+      yesterday: @guest.last_seen,
+      found: @morning.found,
+      left: @morning.room,
+    }.signs()
 
   // A changed room gets an answer that's still there in the morning. That stops at Saturday, whose
   // answer she may pack.
