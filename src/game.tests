@@ -323,6 +323,14 @@ test "the note speaks of just the things that were left different each day" (day
     expect (account is none) == things.is_empty()
     for thing in things { expect (account else "").contains(thing.title) }
   }
+
+  quiet_days: List<Text> =
+    Day.all[..6].filter(day => changed[Int(day)].is_empty()).map(day => "{day.title}")
+  expect note.contains(Ending.unspoken.farewell) == (quiet_days.size == 6)
+  expect note.contains("everything was as I had left it") == (0 < quiet_days.size < 6)
+  if 0 < quiet_days.size < 6 {
+    expect note.contains("\nOn {listed(quiet_days)} everything was")
+  }
 }
 
 test "putting back her move keeps the way that she turned the thing" {

@@ -1,0 +1,113 @@
+import ./stay { Stay }
+
+type Move { thing: Thing, place: Place, pose: Pose = :closed }
+
+fn Stay.pass_day(edit self, moves: [Move]) {
+  for move in moves {
+    @morning.arrange(move.thing, move.place, move.pose) catch _ {}
+  }
+
+  self = @next_day()
+}
+
+// These words are kept apart from the note's own, so that a slip in those is noticed.
+const turns: List<(Text, Thing, Pose)> = [
+  ("fitted the halves of the ticket together", :ticket, :open),
+  ("parted the halves of the ticket", :ticket, :closed),
+  ("turned the photograph up", :photograph, :open),
+  ("laid the photograph on its face", :photograph, :closed),
+  ("wound the watch", :watch, :open),
+  ("stopped the watch", :watch, :closed),
+  ("unfolded the letter", :letter, :open),
+  ("folded the letter", :letter, :closed),
+]
+
+// All that could truthfully follow "you" in an account of a morning, judged by the rooms alone.
+fn truths(yesterday: Room, found: Room, left: Room) -> Map<Text, Sign> {
+  var deeds = Map<Text, Sign>()
+  for (words, thing, pose) in turns {
+    if found.pose(thing) != pose and left.pose(thing) == pose {
+      deeds[words] = :turned(thing, pose)
+    }
+  }
+
+  for thing in Thing.all {
+    (from, to) = (found.place(thing), left.place(thing))
+    for other in left.things_at(to).filter(other => found.place(other) != from) {
+      deeds["brought {thing.title} and {other.title} together"] = :together(thing, other, to)
+    }
+
+    if from == to { continue }
+    deeds["got {thing.title} out of {from.title}"] = :rescued(thing, from)
+    if to == :apron {
+      verb = if thing.kind == :offering { "took back" } else { "took" }
+      deeds["{verb} {thing.title}"] = :placed(thing, to)
+    } else {
+      deeds["put {thing.title} {to.phrase}"] = :placed(thing, to)
+    }
+
+    if to == yesterday.place(thing) {
+      deeds["put {thing.title} back {to.phrase}"] = :put_back(thing, to)
+    }
+  }
+
+  deeds
+}
+
+type Recollection { deed: Text, heard: Text, sequel: Text }
+
+// Splits what follows "On Monday you " into what she says of each deed.
+fn read_account(account: Str) -> List<Recollection> {
+  var marked: Text = account
+  for link in links { marked = marked.replace(" {link} ", "\n") }
+  for hearing in hearings { marked = marked.replace("{hearing} \"", "\"") }
+  marked.lines().map(line => {
+    (did, rest) = line.cut('"')
+    (heard, sequel) = (rest else "").cut('"')
+    Recollection { deed: did, heard, sequel: (sequel else "").trim() }
+  })
+}
+
+test "the note credits you with just what you did, and says what she made of it" (
+  days: [[Move; 6]; 6],
+) {
+  var week = Stay.new(), yesterday = Room.at_check_in(), true_of = List<Map<Text, Sign>>()
+  for moves in days {
+    found = week.morning.room
+    week.pass_day(moves)
+    true_of.push(truths(yesterday, found, week.last_night.before))
+    yesterday = week.last_night.before
+  }
+
+  note = week.note else ""
+  var sequels = Set<Text>()
+  for at, readings in week.guest.diary {
+    account = (note.cut_text("\nOn {Day.all[at].title} you ").1 else "").cut('\n').0
+    recalled = read_account(account)
+    expect recalled.size == readings.size
+    for position, reading in readings {
+      said = recalled[position]
+      expect true_of[at].get(said.deed) == reading.sign
+      expect said.heard == meanings.of(reading.sign).words
+      expect said.sequel == if sequels.has(reading.told) { "" } else { reading.told }
+      sequels.add(reading.told)
+    }
+  }
+}
+
+test "each deed of a busy morning is followed by what came of that one" {
+  var week = Stay.new()
+  week.pass_day([
+    Move { thing: :ticket, place: :telephone },
+    Move { thing: :watch, place: :drawer, pose: :open },
+    Move { thing: :shell, place: :pillow },
+  ])
+  for _ in 0..5 { week.pass_day([]) }
+
+  account = ((week.note else "").cut_text("On Monday you ").1 else "").cut('\n').0
+  expect read_account(account).map(said => "{said.deed}: {said.sequel.first_bytes(23)}") == [
+    "put the ticket beside the telephone: I looked up my brother'",
+    "wound the watch: The watch was my father",
+    "put the shell on the pillow: I listened to the shell",
+  ]
+}
