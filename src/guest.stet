@@ -34,6 +34,15 @@ pub fn Guest.steps_taken(self, venture: Venture, room: Room) -> Chapter {
   }
 }
 
+// A slight is binning a keepsake or a present, or taking back a gift.
+spec fn is_slighted(thing: Thing, found: Room, left: Room) -> Bool {
+  left.place(thing) != found.place(thing) and match left.place(thing) {
+    :wastebasket => thing is :photograph | :watch | :key or thing.kind == :present
+    :apron => thing.kind == :offering
+    else => false
+  }
+}
+
 // She comes in to `left`, having gone out from `found`. That's all that she knows of the morning.
 pub fn Guest.spend_night(edit self, found: Room, left: Room) -> Overnight {
   // Her diary gains exactly the signs that were in the room, and loses nothing.
@@ -52,12 +61,23 @@ pub fn Guest.spend_night(edit self, found: Room, left: Room) -> Overnight {
   // A changed room always gets an answer.
   claim if is_real_morning and left != found { result.shows_something() }
 
+  // A slight takes all her nerve, whatever else was done that morning.
+  claim every thing: Thing {
+    if is_slighted(thing, found, left) { @nerve == 0 and @warmth == old @warmth - 2 }
+  }
+
   rooms = Comparison { yesterday: @last_seen, found, left }
   signs = rooms.signs()
   prove every sign in signs {
     if is_real_morning { can_answer(sign, left) }
   } by {
     true_signs_can_be_answered(rooms, sign)
+  }
+
+  prove every thing: Thing {
+    if is_slighted(thing, found, left) { signs.any(sign => meanings.of(sign).intent is :slight(_)) }
+  } by {
+    a_slight_is_felt(rooms, thing, signs)
   }
 
   var night = Overnight.new(left)
@@ -96,6 +116,12 @@ proof fn true_signs_can_be_answered(rooms: Comparison, sign: Sign) {
   claim can_answer(sign, rooms.left)
 }
 
+proof fn a_slight_is_felt(rooms: Comparison, thing: Thing, signs: [Sign]) {
+  require is_slighted(thing, rooms.found, rooms.left) and rooms.is_told_in_full(thing, signs)
+
+  claim signs.any(sign => meanings.of(sign).intent is :slight(_))
+}
+
 // Answers each intent once, however many signs said it, and returns her account of each.
 fn Guest.answer(edit self, signs: [Sign], edit night: Overnight) -> Map<Intent, Text> {
   spec left = old night.before
@@ -103,12 +129,22 @@ fn Guest.answer(edit self, signs: [Sign], edit night: Overnight) -> Map<Intent, 
   spec can_answer_all = left.has_nothing_stolen() and signs.all(sign => can_answer(sign, left))
   claim if can_answer_all and (old night.after) == left { night.after.has_same_apron(left) }
   claim if can_answer_all and not signs.is_empty() { night.shows_something() }
+  claim if signs.any(sign => meanings.of(sign).intent is :slight(_)) { @nerve == 0 }
 
   var told = Map<Intent, Text>(), has_faced_venture = false
   in_turn = signs.sorted_by(sign => @turn_to_answer(meanings.of(sign).intent, night.before))
   for at, sign in in_turn {
     invariant told.is_empty() == (at == 0)
     invariant if can_answer_all and at > 0 { night.shows_something() }
+    invariant every done in in_turn[..at] { told.has(meanings.of(done).intent) }
+
+    // Once she has been slighted, nothing that's still to come gives nerve.
+    invariant every thing: Thing {
+      if told.has(:slight(thing)) {
+        @nerve == 0
+          and every later in in_turn[at..] { meanings.of(later).intent is :slight(_) | :urge(_) }
+      }
+    }
 
     intent = meanings.of(sign).intent
     if told.has(intent) { continue }
@@ -140,6 +176,7 @@ fn Guest.turn_to_answer(self, intent: Intent, room: Room) -> Int {
 
 fn Guest.take_to_heart(edit self, intent: Intent, subject: Thing, edit night: Overnight) -> Reply {
   claim night.before == old night.before
+  claim if intent is :slight(_) or intent is :urge(_) and old @nerve == 0 { @nerve == 0 }
   claim every thing: Thing { night.after.place(thing) == (old night.after).place(thing) }
   claim if night.before.has_nothing_stolen() and is_within_reach(intent, subject, night.before) {
     result.would_show(night.before)
