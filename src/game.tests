@@ -63,6 +63,18 @@ test "what she puts away is missed from the door, and found by looking" {
   expect game.play("empty bin; look bin").contains("like a question")
 }
 
+test "the bed shows her nerve, on arrival and at a closer look" {
+  (monday, bed) = each(
+    ("put ticket by phone", "She has fought the sheets"),
+    ("look", "She has slept a little"),
+    ("wind watch", "She has slept well"),
+    ("wind watch; stand photo up", "She has slept in the very middle"),
+  )
+  var game = Game.new()
+  expect game.play("{monday}; leave").contains(bed)
+  expect game.say("look bed").contains(bed)
+}
+
 test "a slight leaves her no courage, even among kindnesses" {
   monday = each(
     "put key in bin; wind watch; put photo on pillow",

@@ -99,3 +99,80 @@ test "every night answers, and takes nothing from the apron" (days: [[Move; 6]; 
     room = night.after
   }
 }
+
+// The rules in NOTES.md for nerve, warmth and ventures, with no order among the morning's signs.
+type Model { nerve: Int = 1, warmth: Int = 0, times_let_be: Int = 0, steps: List<Int> = [0, 0, 0] }
+
+fn Model.hear(edit self, intents: [Intent]) {
+  distinct = Set.of(intents).keys()
+  comforts = distinct.count(intent => intent is :kindness(_) | :hold_on(_) | :dwell_on(_))
+  @times_let_be += distinct.count(intent => {
+    intent is :let_be(thing) and (thing != :ticket or @steps[Int(Venture.sail)] < 3)
+  })
+
+  if distinct.any(intent => intent is :slight(_)) {
+    @nerve = 0
+    @warmth -= 2
+    return
+  }
+
+  @nerve = min(@nerve + comforts, 3)
+  if not distinct.is_empty() { @warmth += 1 }
+  if distinct.any(intent => intent is :kindness(_)) { @warmth += 1 }
+
+  urged =
+    distinct.filter_map(intent => if intent is :urge(venture) { some(Int(venture)) } else { none })
+  faced = urged.filter(at => @steps[at] < 3).min_by(at => -@steps[at]) else return
+  if @nerve > 0 {
+    @nerve -= 1
+    @steps[faced] += 1
+  }
+}
+
+// Random moves seldom finish a venture, so a day also asks again for what was asked before.
+test "her nerve, warmth, ventures and presents agree with a plain model" (
+  refrain: Move,
+  days: [[Move; 4]; 6],
+) {
+  var week = Week {}, model = Model {}, most_warmth = 0
+  for moves in days {
+    var morning = Morning.new(week.room)
+    for move in [refrain] + moves[..] {
+      pose = if week.room.can_turn(move.thing) { move.pose } else { week.room.pose(move.thing) }
+      morning.arrange(move.thing, move.place, pose) catch _ {}
+    }
+
+    week.room = week.guest.spend_night(morning.found, morning.room).after
+    readings = week.guest.diary.last() else []
+    model.hear(readings.map(reading => meanings.of(reading.sign).intent))
+    expect model == Model {
+      nerve: week.guest.nerve,
+      warmth: week.guest.warmth,
+      times_let_be: week.guest.times_let_be,
+      steps: week.steps(),
+    }
+
+    most_warmth = max(most_warmth, model.warmth)
+    expect (week.room.place(:boat) != :away) == (most_warmth >= 2)
+    expect (week.room.place(:orange) != :away) == (most_warmth >= 5)
+    expect (week.room.place(:drawing) != :away) == (most_warmth >= 8)
+  }
+}
+
+test "the presents come at 2, 5 and 8, one in a night" {
+  warmth = each(0..=9)
+  var week = Week { guest: Guest { warmth } }, given = List<Thing>()
+  for (present, due) in [(Thing.boat, 2), (Thing.orange, 5), (Thing.drawing, 8)] {
+    _ = week.pass_day([])
+    if warmth >= due { given.push(present) }
+    expect week.room.things_at(:tray).filter(thing => thing.kind == :present) == given
+  }
+}
+
+test "left alone, she moves one thing on each night but Saturday" {
+  var week = Week {}
+  for moved in [1, 1, 1, 1, 1, 0] {
+    night = week.pass_day([])
+    expect night.after.things_changed_since(night.before).size == moved
+  }
+}
