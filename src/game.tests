@@ -291,6 +291,7 @@ table walkthrough(outcome: Ending) -> Str {
 test "every ending can be reached" {
   outcome = each(Ending.all)
   expect note_after(walkthrough(outcome)).contains(outcome.farewell)
+  expect Game.new().play("{walkthrough(outcome)}; look tray").contains(outcome.sight)
 }
 
 test "the note tells what she thought you were saying, day by day" {

@@ -1,3 +1,4 @@
+import ./room { State }
 import ./stay { Stay }
 
 type Move { thing: Thing, place: Place, pose: Pose = :closed }
@@ -110,4 +111,39 @@ test "each deed of a busy morning is followed by what came of that one" {
     "wound the watch: The watch was my father",
     "put the shell on the pillow: I listened to the shell",
   ]
+}
+
+// A gift is worth 2, and any other message 1.
+fn guest_with(warmth: Int) -> Guest {
+  var guest = Guest.new()
+  while guest.warmth < warmth {
+    var left = Room.at_check_in()
+    left.set(if warmth - guest.warmth >= 2 { :shell } else { :key }, State { place: :pillow })
+    _ = guest.spend_night(Room.at_check_in(), left)
+  }
+
+  guest
+}
+
+test "she signs more warmly at 2, and again at 8" {
+  warmth = each(1..=12)
+  expect write(guest_with(warmth), Room.at_check_in()).ends_with(match warmth {
+    1 => "Yours sincerely,\nI. Marwick"
+    2..=7 => "Yours ever,\nIsobel Marwick"
+    else => "With love, if that's allowed,\nIsobel"
+  })
+}
+
+test "a postscript needs a keepsake that she has finished with" {
+  (thing, outcome, words) = each(
+    (Thing.watch, Ending.visited, "He will have the watch"),
+    (Thing.watch, Ending.posted, "I shall send him the watch"),
+    (Thing.key, Ending.begun, "Lift AND push"),
+    (Thing.photograph, Ending.begun, "It was a pollack"),
+  )
+  var room = Room.at_check_in()
+  room.set(thing, State { place: :desk, chapter: 2 })
+  expect postscript(outcome, room) == ""
+  room.set(thing, State { place: :desk, chapter: 3 })
+  expect postscript(outcome, room).starts_with("P.S. {words}")
 }
