@@ -133,6 +133,10 @@ fn Sentence.naming(self) -> Command {
 }
 
 fn Sentence.looking(self) -> Command {
+  claim if succeeds {
+    result is :look_around | :look_at(_) | :look_in(_) | :read_note
+  }
+
   match @nouns.first() {
     some(:thing(thing)) => :look_at(thing)
     some(:place(place)) => :look_in(place)
@@ -209,6 +213,8 @@ fn Sentence.turning(self) -> Command {
 }
 
 fn Sentence.cleaning(self) -> Command {
+  claim if succeeds { result is :clean(_) }
+
   match @nouns.first() {
     some(:place(:pillow)) => :clean(:bed)
     some(:place(:tray)) => :clean(:cup)

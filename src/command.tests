@@ -47,6 +47,48 @@ test "chores and going" {
   expect read(each("", "  ", "...")) == none
 }
 
+const rests_of_lines: List<Text> = [
+  "",
+  "it",
+  "the photo",
+  "bed",
+  "tray",
+  "cup",
+  "towels",
+  "bin",
+  "suitcase",
+  "chair",
+  "note",
+  "key back",
+  "key away",
+  "ticket beside phone",
+  "photo face up",
+  "and leave",
+  "for today",
+]
+
+test "a line that begins with a cleaning verb can only clean" {
+  verb = each("clean", "tidy", "make", "change", "wash", "empty", "dust", "vacuum")
+  expect read(verb) is some(:clean(_))
+  for rest in rests_of_lines {
+    order = read("{verb} {rest}") catch _ { continue }
+    expect order is some(:clean(_))
+  }
+}
+
+test "a line that begins with a looking verb can only look" {
+  verb = each("look", "l", "examine", "x", "inspect", "read", "search", "check")
+  for thing in Thing.all { expect read("{verb} {thing.title}") == :look_at(thing) }
+  for place in Place.all.filter(place => place != :away) {
+    expect read("{verb} {place.title}") == :look_in(place)
+  }
+
+  for rest in rests_of_lines {
+    order = read("{verb} {rest}") catch _ { continue }
+    expect order is some(:look_around | :look_at(_) | :look_in(_) | :read_note)
+  }
+}
+
 test "a line that isn't understood says why" {
   expect read(each("juggle key", "finish letter", "go to desk")) fails :unknown_verb
   expect read(each("leave the biscuit", "look at zebra", "put")) fails :which_thing

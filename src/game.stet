@@ -90,6 +90,11 @@ pub fn Game.respond(edit self, line: [u8]) -> Text? {
     @stay.morning.room.differs_only_in(named, old @stay.morning.room)
   }
 
+  // Putting back a thing that was changed this morning always leaves it just as it was found.
+  claim if meant is some(:put_back(named)) and old @stay.day != :sunday {
+    if (old @stay).morning.is_changed(named) { not @stay.morning.is_changed(named) }
+  }
+
   // She takes nothing from the apron, and slips nothing into it.
   claim if meant == :leave { @stay.morning.room.has_same_apron(old @stay.morning.room) }
 
@@ -281,6 +286,7 @@ fn Game.arrange(edit self, thing: Thing, destination: Destination, turn: Turn) -
 // kept, since parting a ticket that she has joined would be a second message.
 fn Game.put_back(edit self, thing: Thing) -> Text {
   claim @stay.morning.room.differs_only_in(thing, old @stay.morning.room)
+  claim if (old @stay).morning.is_changed(thing) { not @stay.morning.is_changed(thing) }
 
   found = @stay.morning.found.state(thing)
   if @stay.morning.room.state(thing) != found {

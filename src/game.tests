@@ -114,6 +114,17 @@ fn Game.perform(edit self, deed: Deed) {
   })
 }
 
+test "a week in which every move is put back is a week of silence" (days: [[Deed; 6]; 6]) {
+  var game = Game.new(), idle = Game.new()
+  for deeds in days {
+    for deed in deeds { game.perform(deed) }
+    for thing in game.stay.morning.changed_things() { _ = game.say("put {thing.title} back") }
+    expect game.play("clean; leave") == idle.play("clean; leave")
+  }
+
+  expect game.say("read note") == idle.say("read note")
+}
+
 // What follows the first `opening`, to the end of its line.
 fn rest_of_line(text: Str, opening: Str) -> Text { (text.cut_text(opening).1 else "").cut('\n').0 }
 

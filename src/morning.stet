@@ -21,6 +21,9 @@ pub type Morning {
 pub spec fn could_be_left(found: Room, left: Room) -> Bool {
   changes_among(Thing.all, found, left) <= 3
     and every thing: Thing { is_fair_change(thing, found.state(thing), left.state(thing)) }
+    and every thing: Thing {
+      found.can_turn(thing) or left.pose(thing) == found.pose(thing)
+    }
 }
 
 pub spec fn changes_among(things: [Thing], found: Room, left: Room) -> Int {
@@ -38,6 +41,10 @@ pub spec fn is_fair_change(thing: Thing, was: State, now: State) -> Bool {
 pub fn Morning.new(found: Room) -> Morning { Morning { found, room: found } }
 
 pub fn Morning.changed_things(self) -> List<Thing> { @room.things_changed_since(@found) }
+
+pub spec fn Morning.is_changed(self, thing: Thing) -> Bool {
+  @room.state(thing) != @found.state(thing)
+}
 
 pub fn Morning.minutes_left(self) -> Int { spare_minutes - @changed_things().size }
 
@@ -92,7 +99,7 @@ pub fn Morning.undo(edit self) -> Bool {
 
 // Returns false if the chore was already done.
 pub fn Morning.clean(edit self, chore: Chore) -> Bool {
-  claim @room == old @room and @found == old @found
+  claim identical(self, Morning { ..old self, chores_done: @chores_done })
 
   if @chores_done.has(chore) { return false }
   @chores_done.push(chore)
