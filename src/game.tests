@@ -22,6 +22,18 @@ test "a move says what it did, and what time is left" {
   expect game.say("undo").contains("The ticket is as it was a moment ago.")
 }
 
+test "a turn says which way it went" {
+  (thing, opening, closing) = each(
+    ("photo", "You stand the photograph up", "You lay the photograph on its face"),
+    ("ticket", "You slide the halves of the ticket together", "You draw the halves"),
+    ("watch", "You wind the watch", "You ease out the crown"),
+    ("letter", "You open the letter", "You fold the letter"),
+  )
+  var game = Game.new()
+  expect game.say("turn {thing}").starts_with(opening)
+  expect game.say("turn {thing}").starts_with(closing)
+}
+
 test "her belongings can't be pocketed by any wording" {
   var game = Game.new()
   line = each("take key", "put key in apron", "put key beside toffee")
@@ -217,7 +229,8 @@ test "every overnight change is found by following the hints, even after cleanin
     game.expect_hints_find_all(left, found)
 
     left = game.stay.morning.room
-    _ = game.play("leave; clean")
+    expect game.say("leave").contains(differences.from_the_door(game.stay.last_night))
+    _ = game.say("clean")
     found = game.stay.morning.room
     game.expect_hints_find_all(left, found)
     expect game.stay.morning.room == found and game.stay.morning.minutes_left() == 3
@@ -322,10 +335,17 @@ test "the note comes at checkout, and can't be missed" {
   expect game.say("leave").contains("To whoever does Room Twenty") and game.is_over
 }
 
+test "a note that has been read isn't shown again on leaving" {
+  var game = Game.new()
+  _ = game.play("leave; leave; leave; leave; leave; leave; read note")
+  expect game.say("look").ends_with("(Type leave when you're ready.)")
+  expect game.say("leave").starts_with("You strip the bed")
+}
+
 test "on Sunday a present can be kept, and nothing more can be said" {
   var game = Game.new()
   _ = game.play("leave; leave; leave; leave; leave; leave shell on pillow; leave")
-  expect game.say("put boat on desk") == "There's nobody left to say it to."
+  expect game.say(each("put boat on desk", "put boat back")) == "There's nobody left to say it to."
   expect not game.say("look").contains("In the suitcase")
   expect game.play("take boat; leave").contains("with the paper boat and the note in your apron")
 }

@@ -63,6 +63,13 @@ pub fn Overnight.advance(edit self, thing: Thing) {
 // She takes her belongings and whatever she was given, and leaves her presents.
 pub fn Overnight.check_out(edit self, last_sight: Str) {
   claim @before == old @before and @after.has_same_apron(old @after)
+  claim every thing: Thing {
+    if thing.kind == :present {
+      @after.state(thing) == (old @after).state(thing)
+    } else {
+      not @after.place(thing).is_in_room()
+    }
+  }
 
   for thing in Thing.all {
     state = @after.state(thing)
