@@ -176,3 +176,27 @@ test "left alone, she moves one thing on each night but Saturday" {
     expect night.after.things_changed_since(night.before).size == moved
   }
 }
+
+test "a whim passes over a thing that you have just moved" {
+  var week = Week {}
+  _ = week.pass_day([(:ticket, :telephone), (:watch, :telephone)])
+  expect week.room.place(:watch) == :telephone
+}
+
+test "a whim passes over a thing that she's no longer stuck on" {
+  var week = Week {}
+  _ = week.pass_day([(:ticket, :windowsill), (:toffee, :drawer)])
+  _ = week.pass_day([(:ticket, :windowsill)])
+  night = week.pass_day([])
+  expect week.steps() == [0, 2, 0] and night.after == night.before
+}
+
+test "each night of dwelling on a keepsake takes it a chapter further" {
+  var week = Week {}
+  thing = each(Thing.photograph, Thing.watch, Thing.key)
+  _ = week.pass_day([(:ticket, :suitcase)])
+  for chapter in [1, 2, 3, 3] {
+    _ = week.pass_day([(thing, :tray)])
+    expect week.room.chapter(thing) == chapter
+  }
+}

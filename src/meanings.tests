@@ -28,3 +28,23 @@ test "a gift is a kindness, unless it's taken back or thrown out" {
   expect of(:placed(:orange, :wastebasket)).intent == :slight(:orange)
   expect of(:placed(:shell, :apron)).intent == :slight(:shell)
 }
+
+test "a thing's place means what the rules say, and nothing else is a slight" {
+  thing = each(Thing.all)
+  place = each(Place.all.filter(place => place.is_in_room()))
+  intent = of(each(Sign.placed(thing, place), Sign.put_back(thing, place))).intent
+  is_precious = thing is :photograph | :watch | :key or thing.kind == :present
+  if place == :wastebasket and is_precious {
+    expect intent == :slight(thing)
+  } else if thing.kind != :belonging {
+    expect intent == :kindness(thing)
+  } else if place == :telephone {
+    expect intent == :urge(:ring)
+  } else if place.exposure == :put_away {
+    expect intent == :let_be(thing)
+  } else {
+    expect intent is :urge(:sail | :write)
+      or intent == :dwell_on(thing)
+      or intent == :hold_on(thing)
+  }
+}
