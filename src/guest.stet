@@ -76,8 +76,6 @@ pub fn Guest.spend_night(edit self, found: Room, left: Room) -> Overnight {
 
   prove every thing: Thing {
     if is_slighted(thing, found, left) { signs.any(sign => meanings.of(sign).intent is :slight(_)) }
-  } by {
-    a_slight_is_felt(rooms, thing, signs)
   }
 
   var night = Overnight.new(left)
@@ -114,12 +112,6 @@ proof fn true_signs_can_be_answered(rooms: Comparison, sign: Sign) {
   require rooms.bears_out(sign)
 
   claim can_answer(sign, rooms.left)
-}
-
-proof fn a_slight_is_felt(rooms: Comparison, thing: Thing, signs: [Sign]) {
-  require is_slighted(thing, rooms.found, rooms.left) and rooms.is_told_in_full(thing, signs)
-
-  claim signs.any(sign => meanings.of(sign).intent is :slight(_))
 }
 
 // Answers each intent once, however many signs said it, and returns her account of each.
