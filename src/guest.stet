@@ -35,7 +35,7 @@ pub fn Guest.steps_taken(self, venture: Venture, room: Room) -> Chapter {
 }
 
 // A slight is binning a keepsake or a present, or taking back a gift.
-spec fn is_slighted(thing: Thing, found: Room, left: Room) -> Bool {
+pub spec fn is_slighted(thing: Thing, found: Room, left: Room) -> Bool {
   left.place(thing) != found.place(thing) and match left.place(thing) {
     :wastebasket => thing is :photograph | :watch | :key or thing.kind == :present
     :apron => thing.kind == :offering

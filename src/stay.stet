@@ -1,11 +1,11 @@
 // The week: a morning, then a night, until the guest checks out.
 import ./day { Day }
 import ./ending
-import ./guest { Guest }
+import ./guest { Guest, is_slighted }
 import ./morning { Morning }
 import ./note
 import ./overnight { Overnight }
-import ./room { Room }
+import ./room { Room, Thing }
 import ./signs { Comparison }
 
 pub data Stay {
@@ -53,6 +53,10 @@ pub fn Stay.next_day(self) -> Stay {
       and @morning.room != @morning.found
       and @day != :saturday {
     result.last_night.shows_something()
+  }
+
+  claim every thing: Thing {
+    if is_slighted(thing, @morning.found, @morning.room) { result.guest.nerve == 0 }
   }
 
   var guest = copy @guest
