@@ -20,23 +20,45 @@ Build it with `stet build`, and run `tmp/main`. Type one command on each line:
 Advice alone wears her out, and the bed shows how much courage she has left.
 
 ## What's proved
-- Two mornings that begin alike and end with the same room lead to the same next day, and the same
-  note. So undone moves, the order of moves and cleaning mean nothing to her.
-- A cleaning command moves nothing, and a look changes nothing in the room, the guest or your time.
-  Undoing a move restores the room. Which command a typed line stands for is only tested.
-- She notices every thing that you left moved or turned, and nothing that you didn't do, and her
-  diary records just that. Writing the note from the diary is only tested.
-- No move of yours takes one of her belongings out of the room or into your apron.
+The proofs begin once a typed line has been read as a command, and end before anything is put into
+words. They hold for every week that can be played.
+- **Only the room counts.** Nothing reaches her until `leave`, which hands over the room as it
+  stands. Two mornings that begin alike and end with the same room lead to the same next day, and
+  the same note. So undone moves, the order of moves and cleaning mean nothing to her.
+- **Nothing moves unasked.** Cleaning moves nothing, and a move changes only the thing that it names.
+  A look, or a line that isn't understood, changes nothing in the room, the guest or your time.
+- **You can change your mind.** From Monday to Saturday, `put X back` always restores a thing that
+  you have changed that morning.
+- **No more than three things are left different.**
+- **She notices all that you did, and nothing else.** Her diary has a page for each day, with every
+  turn, every new pair in view, and where each moved thing was put, unless its new company speaks
+  for it. There's a note on Sunday, and no sooner.
+- **Nobody steals.** None of her belongings is ever in your apron, and no move or undo takes one out
+  of the room. No night takes a thing from your apron or adds one, and nor does checkout.
+- **A changed room gets an answer, from Monday to Friday.** By the next morning she has moved
+  something or left a trace. That's at least one answer for the room, and not one for each thing.
+- **A slight leaves her no courage,** whatever else you did that morning.
+
+The rule about answers stops at Saturday. She answers that too, but then she packs, and the answer
+may leave with her. So Sunday's room can look the same whether or not you changed anything on
+Saturday, and then only the note shows that she noticed. A test plays such a week.
 
 ## What's only tested
 These are tried on generated weeks:
-- Every overnight change is found by following the hints from `look`, even after cleaning.
-- A changed room always gets an answer that shows, and she never touches your apron.
-- The note has an account of each day on which you left something different, and of no other day.
-  It names each thing that you changed.
+- Every overnight change is found by following just the hints from `look`, even after cleaning and
+  moving things. Of a thing that she has packed, you find only that it has gone.
+- Her answer to a change made from Monday to Friday reads differently from what you'd have found if
+  you had changed nothing, though it may take a closer look.
+- The note tells each thing in her diary, and what she made of it. Each deed that it credits you with
+  is true of that day's room, and so is its list of quiet days.
+- Her courage, her warmth, her ventures and her presents follow a plain model of the rules.
+- A week of typed lines runs to its end. No proof rules out a crash.
 
-Examples test the limit of three things, what she takes a sign to mean, and that each ending can be
-reached.
+Examples test which command a line stands for (so that a line about cleaning only cleans), that a
+fair move is allowed and does what you asked, `undo`, what she takes a sign to mean, her whims, what
+the bed shows, the choice of ending, signature and postscript, and what the program prints.
+
+That she has something to say about each sign is checked every night as the game runs.
 
 ## The code
 It's all in src/. `command` reads a line, `game` carries it out on a `morning`, and `stay` hands the
