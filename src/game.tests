@@ -114,6 +114,15 @@ test "undone moves, their order and cleaning make no difference to the next day"
   expect fussy.stay == plain.stay
 }
 
+test "a line about something else doesn't end the week or the morning, or undo a move" {
+  var game = Game.new()
+  _ = game.play("put ticket by phone; wind watch")
+  before = copy game.stay
+  _ = game.say(each("exit the bathroom", "quit cleaning", "leave 🌸", "undo the ticket"))
+  expect not game.is_over
+  expect game.stay == before
+}
+
 type Deed = move(Thing, Place) | turn(Thing) | put_back(Thing) | undo | clean
 
 fn Game.perform(edit self, deed: Deed) {
