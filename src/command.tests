@@ -89,6 +89,31 @@ test "a line that begins with a looking verb can only look" {
   }
 }
 
+test "leaving, quitting and undoing are understood when the line is about nothing else" {
+  expect read(each("leave now", "go out", "done for today", "Leave!", "exit the room")) == :leave
+  expect read(each("quit", "exit", "quit the game", "QUIT now.")) == :quit
+  expect read(each("undo", "u", "undo that", "undo it", "undo my last move")) == :undo
+}
+
+const verbs: List<Text> =
+  "look i leave done go next finish exit quit undo u put take turn hide stand clean help".words()
+    .map(word => "{word}")
+
+// There's no taking back a leave, a quit or an undo.
+test "no line that names something can leave, quit or undo" (character: Char) {
+  foreign = if Int(character) > 127 { "{character}" } else { "é" }
+  known: List<Text> =
+    Thing.all.map(thing => "{thing.title}") + Place.all.map(place => "{place.title}")
+  for verb in verbs {
+    for named in known + ["the towels", "the note", "the biscuit", foreign] {
+      for line in ["{verb} {named}", "{verb} the room {named}", "{verb} {named} now"] {
+        order = read(line) catch _ { continue }
+        expect order is not some(:leave | :quit | :undo)
+      }
+    }
+  }
+}
+
 test "a line that isn't understood says why" {
   expect read(each("juggle key", "finish letter", "go to desk")) fails :unknown_verb
   expect read(each("leave the biscuit", "look at zebra", "put")) fails :which_thing
