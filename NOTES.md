@@ -42,3 +42,5 @@
 - The hotel's own things can't be arranged. Chores left undone are done as you leave.
 - On Sunday you can look, clean and take her presents, but not arrange. Leaving shows the note if
   you haven't read it. The end of input or `quit` stops the game with no note, and exit code 0.
+- `leave`, `quit` (or `exit`) and `undo` can't be taken back, so a line that names anything else,
+  such as `exit the bathroom` or `undo the ticket`, does none of them.

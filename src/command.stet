@@ -25,6 +25,8 @@ pub table Misunderstanding | message: Str {
   where_to                 | "Where? Name a place, or another thing to set it beside."
   not_like_that            | "That isn't something you can do to it."
   one_at_a_time            | "One thing at a time."
+  leave_or_quit            | "Type leave to end the morning, or quit to give up the game."
+  undo_alone               | "Type undo by itself for your latest move, or put a thing back by name."
   hotel_property           | "That's the hotel's, and the same as in every other room. It would say nothing."
   words                    | "Staff don't address the guests. Whatever you have to say, the room must say it."
 }
@@ -73,7 +75,7 @@ table pose_for(verb: Str, thing: Thing) -> Pose? {
   _                                  | _           => none
 }
 
-type Sentence { verb: Text, words: List<Text>, nouns: List<Noun> }
+type Sentence { verb: Text, words: List<Text>, nouns: List<Noun>, is_ascii: Bool }
 
 const letters = ascii_set_where(c => c is 'a'..='z' | '0'..='9' | '?')
 
@@ -90,7 +92,7 @@ pub fn parse(line: [u8], last_named: Thing?) -> Command? {
   }
 
   nouns.dedup()  // "ticket halves" is one noun.
-  Sentence { verb, words, nouns }.command()
+  Sentence { verb, words, nouns, is_ascii: line.is_ascii() }.command()
 }
 
 fn Sentence.says(self, word: Str) -> Bool { @words.any(said => said == word) }
@@ -105,26 +107,31 @@ fn Sentence.command(self) -> Command {
     "open" if not @nouns.has(:thing(:letter)) => @looking()
     "inventory" | "i" => :look_in(:apron)
     "leave" | "done" | "go" | "next" | "finish" if @is_about_going() => :leave
-    "exit" if @says("room") => :leave
+    "exit" if @says("room") and @is_about_going() => :leave
     "put" | "move" | "set" | "place" | "leave" | "give" | "drop" | "return" | "replace" => @moving()
     "take" | "get" | "keep" | "pick" => @taking()
     "pack" => :arrange(@subject(), :at(:suitcase), :as_it_is)
     "hide" => :arrange(@subject(), @destination() else :at(:drawer), :as_it_is)
     "throw" | "discard" => :arrange(@subject(), @destination() else :at(:wastebasket), :as_it_is)
     "turn" | "flip" => :arrange(@subject(), :where_it_is, @stated_turn() else :over)
-    "undo" | "u" => :undo
+    "undo" | "u" if @adds_only("that it the my last latest move") => :undo
+    "undo" | "u" => fail Misunderstanding.undo_alone
     "clean" | "tidy" | "make" | "change" | "wash" | "empty" | "dust" | "vacuum" => @cleaning()
     "write" | "say" | "talk" | "ask" | "call" | "ring" | "dial" => fail Misunderstanding.words
     "help" | "h" | "?" => :help
-    "quit" | "exit" => :quit
+    "quit" | "exit" if @adds_only("the game now") => :quit
+    "quit" | "exit" => fail Misunderstanding.leave_or_quit
     else => if noun_for(@verb) is none { @turning() } else { @naming() }
   }
 }
 
-// Leaving can't be taken back, so "leave the biscuit" or "finish letter" mustn't end the morning.
-fn Sentence.is_about_going(self) -> Bool {
-  @words[1..].all(word => word is "the" | "room" | "now" | "out" | "for" | "day" | "today")
+// Leaving, quitting and undoing can't be taken back, so "leave the biscuit" or "exit the bathroom"
+// mustn't do them. What isn't ASCII never gets into `words`, and may name anything.
+fn Sentence.adds_only(self, fillers: Str) -> Bool {
+  @is_ascii and @words[1..].all(word => fillers.words().has(word))
 }
+
+fn Sentence.is_about_going(self) -> Bool { @adds_only("the room now out for day today") }
 
 // A noun by itself asks for a look.
 fn Sentence.naming(self) -> Command {

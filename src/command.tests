@@ -122,6 +122,8 @@ test "a line that isn't understood says why" {
   expect read(each("wind photo", "empty suitcase")) fails :not_like_that
   expect read("put key and watch on desk") fails :one_at_a_time
   expect read(each("move phone to bed", "put cup on sill")) fails :hotel_property
+  expect read(each("exit the bathroom", "quit the room")) fails :leave_or_quit
+  expect read("undo the ticket") fails :undo_alone
   expect read(each("write a note", "leave note")) fails :words
 }
 
