@@ -123,6 +123,19 @@ test "a line about something else doesn't end the week or the morning, or undo a
   expect game.stay == before
 }
 
+test "it doesn't stand for a thing that you've gone on from" {
+  (typed, meant) = each(
+    ("put ticket by phone; stand photo up; put the ticket back where it was", "stand photo up"),
+    ("look watch; leave toffee; put it on the pillow", "put toffee on pillow"),
+    ("look watch; leave the ticket where it is", "look"),
+    ("look letter; look suitcase; open it", "look"),
+  )
+  var game = Game.new(), plain = Game.new()
+  _ = game.play(typed)
+  _ = plain.play(meant)
+  expect game.stay.morning.room == plain.stay.morning.room
+}
+
 type Deed = move(Thing, Place) | turn(Thing) | put_back(Thing) | undo | clean
 
 fn Game.perform(edit self, deed: Deed) {
