@@ -95,6 +95,32 @@ test "leaving, quitting and undoing are understood when the line is about nothin
   expect read(each("undo", "u", "undo that", "undo it", "undo my last move")) == :undo
 }
 
+test "a remark about the thing doesn't change what a line asks for" {
+  thing = each(Thing.all)
+  (opening, ending) = each(
+    ("put", "back"),
+    ("put", "on the desk"),
+    ("move", "beside the shell"),
+    ("leave", ""),
+    ("turn", "over"),
+    ("stand", "up"),
+    ("take", ""),
+    ("hide", ""),
+  )
+  line = "{opening} {thing.title} {ending}"
+  plain = parse(line, none) catch _ { none }
+  for remark in ["where it was", "where I found it", "so that she sees it", "as it is"] {
+    for earlier in Thing.all {
+      expect (parse("{line} {remark}", earlier) catch _ { none }) == plain
+    }
+  }
+}
+
+test "it can be what a thing is set beside" {
+  expect read("put key {each("beside", "by", "next to", "with", "on top of", "under")} it")
+    == :arrange(:key, :beside(:watch), :as_it_is)
+}
+
 const verbs: List<Text> =
   "look i leave done go next finish exit quit undo u put take turn hide stand clean help".words()
     .map(word => "{word}")

@@ -136,6 +136,24 @@ test "it doesn't stand for a thing that you've gone on from" {
   expect game.stay.morning.room == plain.stay.morning.room
 }
 
+test "it is the thing that the line before was about, whatever came of that line" {
+  things: List<Text> = Thing.all.map(thing => "{thing.title}")
+  others: List<Text> = ["the drawer", "the bed", "the cup", "the towels", "the note", "the zebra"]
+  verb = each("look at", "put", "wind", "take", "juggle")
+  named = each(things + others)
+  var game = Game.new()
+  _ = game.play("look {each("letter", "shell")}; {verb} {named}")
+  var spelled_out = copy game
+  for order in ["look at NOUN", "put NOUN by phone", "turn NOUN"] {
+    reply = game.say(order.replace("NOUN", "it"))
+    if things.has(named) {
+      expect reply == spelled_out.say(order.replace("NOUN", named))
+    }
+
+    expect game.stay == spelled_out.stay
+  }
+}
+
 type Deed = move(Thing, Place) | turn(Thing) | put_back(Thing) | undo | clean
 
 fn Game.perform(edit self, deed: Deed) {
