@@ -44,3 +44,5 @@
   you haven't read it. The end of input or `quit` stops the game with no note, and exit code 0.
 - `leave`, `quit` (or `exit`) and `undo` can't be taken back, so a line that names anything else,
   such as `exit the bathroom` or `undo the ticket`, does none of them.
+- "It" is the thing that you last spoke of, even in a line that was refused. After a line about a
+  place or the hotel's things, or one that isn't understood and names nothing, it's nothing.

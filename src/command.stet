@@ -79,20 +79,51 @@ type Sentence { verb: Text, words: List<Text>, nouns: List<Noun>, is_ascii: Bool
 
 const letters = ascii_set_where(c => c is 'a'..='z' | '0'..='9' | '?')
 
+// The words that can come before where a thing is to go.
+const prepositions = "to onto into on in at by beside near with under behind against of"
+
 // Returns none for a line with no words. `last_named` is what "it" refers to.
 pub fn parse(line: [u8], last_named: Thing?) -> Command? {
+  sentence = try read_sentence(line, last_named)
+  sentence.command()
+}
+
+// What "it" refers to after this line, even if the line was refused. It's none if the line was
+// about something that isn't a Thing, so that "it" never reaches back past that.
+pub fn topic(line: [u8], last_named: Thing?) -> Thing? {
+  sentence = read_sentence(line, last_named) else return last_named
+  match sentence.nouns.first() {
+    some(:thing(thing)) => thing
+    some(_) => none
+    none => {
+      _ = sentence.command() catch _ { return none }
+      last_named
+    }
+  }
+}
+
+fn read_sentence(line: [u8], last_named: Thing?) -> Sentence? {
   cleaned = line.lower_ascii().map(byte => if letters.has(byte) { byte } else { ' ' })
   words: List<Text> = cleaned.words().map(word => word.utf8_lossy())
   verb = try words.first()
 
   var nouns = List<Noun>()
-  for word in words {
-    if word == "it" and last_named is some(thing) { nouns.push(:thing(thing)) }
-    if noun_for(word) is some(noun) { nouns.push(noun) }
+  for at, word in words {
+    named = if word == "it" { pronoun(words[..at], nouns, last_named) } else { noun_for(word) }
+
+    // "ticket halves" is one noun.
+    if named is some(noun) and nouns.last() != noun { nouns.push(noun) }
   }
 
-  nouns.dedup()  // "ticket halves" is one noun.
-  Sentence { verb, words, nouns, is_ascii: line.is_ascii() }.command()
+  Sentence { verb, words, nouns, is_ascii: line.is_ascii() }
+}
+
+// Once a line has named its own thing, "it" is that one again, as in "put the key back where it
+// was", unless it's where the thing is to go, as in "put the key beside it".
+fn pronoun(words_before: [Text], nouns_before: [Noun], last_named: Thing?) -> Noun? {
+  is_destination = nouns_before.size == 1 and prepositions.words().has(try words_before.last())
+  if nouns_before.first() is some(:thing(_)) and not is_destination { return none }
+  :thing(try last_named)
 }
 
 fn Sentence.says(self, word: Str) -> Bool { @words.any(said => said == word) }

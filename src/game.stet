@@ -103,10 +103,10 @@ pub fn Game.respond(edit self, line: [u8]) -> Text? {
     identical(@stay, old @stay) and @is_over == old @is_over
   }
 
-  parsed = command.parse(line, @last_named) catch puzzle { return puzzle.message }
-  order = try parsed
-  if order is :look_at(thing) | :arrange(thing, _, _) | :put_back(thing) { @last_named = thing }
-  @carry_out(order)
+  earlier = @last_named
+  @last_named = command.topic(line, earlier)
+  order = command.parse(line, earlier) catch puzzle { return puzzle.message }
+  @carry_out(try order)
 }
 
 fn Game.carry_out(edit self, order: Command) -> Text {

@@ -136,6 +136,11 @@ test "it doesn't stand for a thing that you've gone on from" {
   expect game.stay.morning.room == plain.stay.morning.room
 }
 
+test "it outlasts a line that's understood and names nothing" {
+  between = each("", "look", "help", "clean", "undo", "leave")
+  expect Game.new().play("look key; {between}; look at it").starts_with("An iron key")
+}
+
 test "it is the thing that the line before was about, whatever came of that line" {
   things: List<Text> = Thing.all.map(thing => "{thing.title}")
   others: List<Text> = ["the drawer", "the bed", "the cup", "the towels", "the note", "the zebra"]
