@@ -24,6 +24,13 @@ test "moving" {
   expect read(each("put key back", "put back the key", "return key")) == :put_back(:key)
 }
 
+test "a thing doesn't go where the line says that it shouldn't" {
+  expect read("put toffee on the pillow from my apron")
+    == :arrange(:toffee, :at(:pillow), :as_it_is)
+  expect read("put ticket on desk instead of pillow") == :arrange(:ticket, :at(:desk), :as_it_is)
+  expect read("move the ticket away from the telephone") fails :where_to
+}
+
 test "turning" {
   expect read(each("stand the photograph up", "stand up photo", "turn photo face up"))
     == :arrange(:photograph, :where_it_is, :to(:open))
