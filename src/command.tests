@@ -31,6 +31,22 @@ test "a thing doesn't go where the line says that it shouldn't" {
   expect read("move the ticket away from the telephone") fails :where_to
 }
 
+test "a move goes where it's sent, wherever the line puts the place that it rules out" {
+  places = Place.all.filter(place => place != :away)
+  verb = each("put", "move", "take", "hide")
+  ruling_out = each("from", "from beside", "away from", "off", "out of", "instead of", "not on")
+  for other in places.map(place => place.title) + ["the letter", "the desk drawer"] {
+    for place in places {
+      (to, not_to) = (place.phrase, "{ruling_out} {other}")
+      for line in ["{verb} key {not_to} {to}", "{verb} key {to}, {not_to}"] {
+        expect read(line) == :arrange(:key, :at(place), :as_it_is)
+      }
+    }
+
+    expect read("move key {ruling_out} {other}") fails :where_to
+  }
+}
+
 test "turning" {
   expect read(each("stand the photograph up", "stand up photo", "turn photo face up"))
     == :arrange(:photograph, :where_it_is, :to(:open))
