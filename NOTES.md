@@ -46,3 +46,5 @@
   such as `exit the bathroom` or `undo the ticket`, does none of them.
 - "It" is the thing that you last spoke of, even in a line that was refused. After a line about a
   place or the hotel's things, or one that isn't understood and names nothing, it's nothing.
+- A move goes to the last place or thing that its line names, leaving out any that comes after
+  "from", "off", "out of", "instead of" or "not".

@@ -75,12 +75,19 @@ table pose_for(verb: Str, thing: Thing) -> Pose? {
   _                                  | _           => none
 }
 
-type Sentence { verb: Text, words: List<Text>, nouns: List<Noun>, is_ascii: Bool }
+type Sentence {
+  verb: Text,
+  words: List<Text>,
+  nouns: List<Noun>,
+  goal: Noun?,  // the last noun after the first that isn't ruled out
+  is_ascii: Bool,
+}
+
+// Whether the nouns being read say where a thing isn't to go, as in "from beside the telephone" or
+// "instead of the pillow". That lasts until a preposition follows one of them.
+type RulingOut = no | before_noun | after_noun
 
 const letters = ascii_set_where(c => c is 'a'..='z' | '0'..='9' | '?')
-
-// The words that can come before where a thing is to go.
-const prepositions = "to onto into on in at by beside near with under behind against of"
 
 // Returns none for a line with no words. `last_named` is what "it" refers to.
 pub fn parse(line: [u8], last_named: Thing?) -> Command? {
@@ -107,21 +114,35 @@ fn read_sentence(line: [u8], last_named: Thing?) -> Sentence? {
   words: List<Text> = cleaned.words().map(word => word.utf8_lossy())
   verb = try words.first()
 
-  var nouns = List<Noun>()
+  var nouns = List<Noun>(), goal: Noun? = none, ruling_out = RulingOut.no
   for at, word in words {
-    named = if word == "it" { pronoun(words[..at], nouns, last_named) } else { noun_for(word) }
+    if rules_out(words[..=at]) {
+      ruling_out = :before_noun
+    } else if ruling_out == :after_noun and is_preposition(word) {
+      ruling_out = :no
+    }
 
-    // "ticket halves" is one noun.
-    if named is some(noun) and nouns.last() != noun { nouns.push(noun) }
+    named = if word == "it" { pronoun(words[..at], nouns, last_named) } else { noun_for(word) }
+    noun = named else continue
+    if nouns.last() != noun { nouns.push(noun) }  // "ticket halves" is one noun.
+    if ruling_out != :no { ruling_out = :after_noun } else if noun != nouns[0] { goal = noun }
   }
 
-  Sentence { verb, words, nouns, is_ascii: line.is_ascii() }
+  Sentence { verb, words, nouns, goal, is_ascii: line.is_ascii() }
+}
+
+fn rules_out(words_so_far: [Text]) -> Bool {
+  words_so_far is [.., "from" | "off" | "not"] | [.., "out" | "instead", "of"]
+}
+
+fn is_preposition(word: Str) -> Bool {
+  "to onto into on in at by beside near with under behind against of".words().has(word)
 }
 
 // Once a line has named its own thing, "it" is that one again, as in "put the key back where it
 // was", unless it's where the thing is to go, as in "put the key beside it".
 fn pronoun(words_before: [Text], nouns_before: [Noun], last_named: Thing?) -> Noun? {
-  is_destination = nouns_before.size == 1 and prepositions.words().has(try words_before.last())
+  is_destination = nouns_before.size == 1 and is_preposition(try words_before.last())
   if nouns_before.first() is some(:thing(_)) and not is_destination { return none }
   :thing(try last_named)
 }
@@ -195,11 +216,8 @@ fn Sentence.subject(self) -> Thing {
   }
 }
 
-// The last noun, unless it only says where the thing comes from.
 fn Sentence.destination(self) -> Destination? {
-  names_origin = @says("from") or @says("off") or @says("of") and @says("out")
-  if @nouns.size < (if names_origin { 3 } else { 2 }) { return none }
-  match try @nouns.last() {
+  match try @goal {
     :thing(other) => :beside(other)
     :place(place) => :at(place)
     :fixture(some(:cup)) => :at(:tray)
@@ -228,7 +246,7 @@ fn Sentence.moving(self) -> Command {
 
   if turn is some(stated) { return :arrange(thing, :where_it_is, stated) }
   if @says("back") or @verb is "return" | "replace" { return :put_back(thing) }
-  if @says("away") { return :arrange(thing, :at(:drawer), :as_it_is) }
+  if @says("away") and not @says("from") { return :arrange(thing, :at(:drawer), :as_it_is) }
   fail Misunderstanding.where_to
 }
 
