@@ -60,6 +60,13 @@ test "turning" {
   expect read("turn photo over") == :arrange(:photograph, :where_it_is, :over)
 }
 
+test "a line isn't carried out by half, or backwards" {
+  expect read("set the photograph upright beside the telephone")
+    == :arrange(:photograph, :at(:telephone), :to(:open))
+  expect read("turn off the watch") == :arrange(:watch, :where_it_is, :to(:closed))
+  expect read("put key and watch together on the desk") fails :one_at_a_time
+}
+
 test "chores and going" {
   expect read(each("clean", "tidy up", "clean the room")) == :clean(none)
   expect read("make the bed") == :clean(:bed)
