@@ -67,6 +67,49 @@ test "a line isn't carried out by half, or backwards" {
   expect read("put key and watch together on the desk") fails :one_at_a_time
 }
 
+const stated_turns: List<(Text, Thing, Pose)> = [
+  ("stand photo", :photograph, :open),
+  ("set photo upright", :photograph, :open),
+  ("put photo face up", :photograph, :open),
+  ("turn photo face up", :photograph, :open),
+  ("turn photo face down", :photograph, :closed),
+  ("lay photo down", :photograph, :closed),
+  ("join ticket", :ticket, :open),
+  ("put the ticket together", :ticket, :open),
+  ("put the ticket halves together", :ticket, :open),
+  ("move the halves apart", :ticket, :closed),
+  ("wind watch", :watch, :open),
+  ("turn on the watch", :watch, :open),
+  ("turn the watch on", :watch, :open),
+  ("turn off the watch", :watch, :closed),
+  ("turn the watch off", :watch, :closed),
+  ("unfold letter", :letter, :open),
+  ("put the letter open", :letter, :open),
+  ("leave the letter folded", :letter, :closed),
+  ("leave the watch ticking", :watch, :open),
+  ("put the photo standing up", :photograph, :open),
+]
+
+test "a stated turn is the one that's made, with or without a move" {
+  (line, thing, pose) = each(stated_turns)
+  expect read(line) == :arrange(thing, :where_it_is, :to(pose))
+  for place in Place.all.filter(place => place.is_in_room()) {
+    expect read("{line} {place.phrase}") == :arrange(thing, :at(place), :to(pose))
+  }
+}
+
+test "two things are put together just as they are, and only where one of them is" {
+  thing = each(Thing.all)
+  for other in Thing.all.filter(other => other != thing) {
+    pair = "put {thing.title} and {other.title} together"
+    for line in [pair, "put {thing.title} together with {other.title}"] {
+      expect read(line) == :arrange(thing, :beside(other), :as_it_is)
+    }
+
+    expect read("{pair} on the pillow") fails :one_at_a_time
+  }
+}
+
 test "chores and going" {
   expect read(each("clean", "tidy up", "clean the room")) == :clean(none)
   expect read("make the bed") == :clean(:bed)
