@@ -132,6 +132,7 @@ fn read_sentence(line: [u8], last_named: Thing?) -> Sentence? {
 }
 
 fn rules_out(words_so_far: [Text]) -> Bool {
+  if words_so_far is ["turn", .., "off"] { return false }
   words_so_far is [.., "from" | "off" | "not"] | [.., "out" | "instead", "of"]
 }
 
@@ -150,9 +151,8 @@ fn pronoun(words_before: [Text], nouns_before: [Noun], last_named: Thing?) -> No
 fn Sentence.says(self, word: Str) -> Bool { @words.any(said => said == word) }
 
 fn Sentence.command(self) -> Command {
-  if (@says("and") or @says("then")) and not @says("together") {
-    fail Misunderstanding.one_at_a_time
-  }
+  is_pairing = @says("together") and @nouns.size <= 2
+  if (@says("and") or @says("then")) and not is_pairing { fail Misunderstanding.one_at_a_time }
 
   match @verb {
     "look" | "l" | "examine" | "x" | "inspect" | "read" | "search" | "check" => @looking()
@@ -165,7 +165,8 @@ fn Sentence.command(self) -> Command {
     "pack" => :arrange(@subject(), :at(:suitcase), :as_it_is)
     "hide" => :arrange(@subject(), @destination() else :at(:drawer), :as_it_is)
     "throw" | "discard" => :arrange(@subject(), @destination() else :at(:wastebasket), :as_it_is)
-    "turn" | "flip" => :arrange(@subject(), :where_it_is, @stated_turn() else :over)
+    "turn" | "flip" =>
+      :arrange(@subject(), @destination() else :where_it_is, @stated_turn() else :over)
     "undo" | "u" if @adds_only("that it the my last latest move") => :undo
     "undo" | "u" => fail Misunderstanding.undo_alone
     "clean" | "tidy" | "make" | "change" | "wash" | "empty" | "dust" | "vacuum" => @cleaning()
@@ -228,13 +229,28 @@ fn Sentence.destination(self) -> Destination? {
 // A turn that's given by words other than the verb, as in "put the photograph face down".
 fn Sentence.stated_turn(self) -> Turn? {
   is_about_facing = @says("face") or @nouns.size == 1
+  has_partner = @nouns.size > 1 and (@says("and") or @says("with"))
   match @subject() {
-    :photograph if is_about_facing and (@says("up") or @says("upright")) => :to(:open)
+    :photograph if @says_after_noun("upright") or @says_after_noun("standing") => :to(:open)
     :photograph if is_about_facing and @says("down") => :to(:closed)
-    :ticket if @nouns.size == 1 and @says("together") => :to(:open)
+    :photograph if is_about_facing and (@says("up") or @says("upright")) => :to(:open)
+    :ticket if @says("together") and not has_partner => :to(:open)
     :ticket if @says("apart") => :to(:closed)
+    :watch if @verb == "turn" and @says("off") or @says_after_noun("stopped") => :to(:closed)
+    :watch if @verb == "turn" and @says("on") or @says_after_noun("ticking") => :to(:open)
+    :letter if @says_after_noun("open") or @says_after_noun("unfolded") => :to(:open)
+    :letter if @says_after_noun("folded") => :to(:closed)
     else => none
   }
+}
+
+// Tells "leave the watch stopped" from "wind the stopped watch".
+fn Sentence.says_after_noun(self, word: Str) -> Bool {
+  for at, said in @words[1..] {
+    if said == word and (@words[at] == "it" or noun_for(@words[at]) is not none) { return true }
+  }
+
+  false
 }
 
 fn Sentence.moving(self) -> Command {

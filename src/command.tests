@@ -98,6 +98,13 @@ test "a stated turn is the one that's made, with or without a move" {
   }
 }
 
+test "a word that only describes something isn't a turn" {
+  expect read("wind the stopped watch") == :arrange(:watch, :where_it_is, :to(:open))
+  expect read("fold the open letter") == :arrange(:letter, :where_it_is, :to(:closed))
+  expect read("lay the upright photo down") == :arrange(:photograph, :where_it_is, :to(:closed))
+  expect read("put letter in the open drawer") == :arrange(:letter, :at(:drawer), :as_it_is)
+}
+
 test "two things are put together just as they are, and only where one of them is" {
   thing = each(Thing.all)
   for other in Thing.all.filter(other => other != thing) {
