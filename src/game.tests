@@ -95,6 +95,12 @@ test "a slight leaves her no courage, even among kindnesses" {
   expect Game.new().play("{monday}; leave").contains("can have no courage left")
 }
 
+test "a gift that's left beside an earlier one is noticed too" {
+  var game = Game.new()
+  _ = game.play("put flower on pillow; pack photo; leave; put toffee beside flower")
+  expect game.say("leave").contains("The toffee, which was on the windowsill, has gone.")
+}
+
 test "putting back takes back your own move first, and then hers" {
   var game = Game.new()
   _ = game.play("put ticket by phone; leave; put ticket on sill")
