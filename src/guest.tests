@@ -100,6 +100,28 @@ test "every night answers, and takes nothing from the apron" (days: [[Move; 6]; 
   }
 }
 
+// Gifts seldom meet by chance, so one of the morning's moves takes a gift to another.
+test "she picks up every gift and present that's left for her, whatever it's left with" (
+  days: [(Thing, Thing, [Move; 4]); 6],
+) {
+  var week = Week {}
+  gifts = Thing.all.filter(thing => thing.kind != :belonging)
+  for (one, other, moves) in days {
+    var morning = Morning.new(week.room)
+    (gift, company) = (gifts[Int(one) % gifts.size], gifts[Int(other) % gifts.size])
+    morning.arrange(gift, week.room.place(company), :closed) catch _ {}
+    for move in moves {
+      morning.arrange(move.thing, move.place, week.room.pose(move.thing)) catch _ {}
+    }
+
+    left = morning.room
+    week.room = week.guest.spend_night(morning.found, left).after
+    for thing in gifts.filter(thing => morning.changed_things().has(thing)) {
+      expect left.place(thing) == :apron or week.room.place(thing) != left.place(thing)
+    }
+  }
+}
+
 // The rules in NOTES.md for nerve, warmth and ventures, with no order among the morning's signs.
 type Model { nerve: Int = 1, warmth: Int = 0, times_let_be: Int = 0, steps: List<Int> = [0, 0, 0] }
 

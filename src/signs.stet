@@ -53,12 +53,16 @@ pub spec fn Comparison.bears_out(self, sign: Sign) -> Bool {
   }
 }
 
-// Whether the signs have all that was done to the thing. Only company can hide where it was put.
+// Whether the signs have all that was done to the thing. Only the company of a belonging can hide
+// where it was put.
 pub spec fn Comparison.is_told_in_full(self, thing: Thing, signs: [Sign]) -> Bool {
   (pose, place) = (@left.pose(thing), @left.place(thing))
   is_moved = place != @found.place(thing)
   is_place_told = signs.has(:placed(thing, place)) or signs.has(:put_back(thing, place))
-  has_company = any other: Thing { @bears_out(:together(thing, other, place)) }
+  has_company = any other: Thing {
+    other.kind == :belonging and @bears_out(:together(thing, other, place))
+  }
+
   is_company_told = every other: Thing {
     if @bears_out(:together(thing, other, place)) {
       signs.has(:together(thing, other, place)) or signs.has(:together(other, thing, place))
