@@ -117,9 +117,8 @@ fn Comparison.signs_of(self, thing: Thing) -> List<Sign> {
   is_rescued = from != earlier and from.exposure == :put_away and to.exposure == :in_view
   if is_rescued { signs.push(:rescued(thing, from)) }
 
-  // Company speaks louder than a place, but a gift doesn't drown out where a belonging is put, and
-  // nothing drowns out the telephone.
-  is_drowned_out = company.any(other => other.kind == :belonging or thing.kind != :belonging)
+  // The company of a belonging speaks louder than any place but the telephone.
+  is_drowned_out = company.any(other => other.kind == :belonging)
   if to == earlier and not is_rescued {
     signs.push(:put_back(thing, to))
   } else if not is_drowned_out or to == :telephone {
