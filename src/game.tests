@@ -379,6 +379,15 @@ test "the note tells what she thought you were saying, day by day" {
   expect note.contains("On Tuesday, Thursday, Friday and Saturday everything was as I had left it.")
 }
 
+test "two things that come out of one hiding place are read together" {
+  (monday, tuesday, pair) = each(
+    ("look", "put toffee by phone; put flower by phone", "the toffee and the flower"),
+    ("put letter in drawer", "put letter on desk; put key on desk", "the letter and the key"),
+  )
+  expect note_after("{monday}; leave; {tuesday}; leave; leave; leave; leave; leave")
+    .contains("brought {pair} together")
+}
+
 test "the note comes at checkout, and can't be missed" {
   var game = Game.new()
   expect game.play("leave; leave; leave; leave; leave; read note").starts_with("There's no note.")
