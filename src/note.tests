@@ -34,7 +34,8 @@ fn truths(yesterday: Room, found: Room, left: Room) -> Map<Text, Sign> {
 
   for thing in Thing.all {
     (from, to) = (found.place(thing), left.place(thing))
-    for other in left.things_at(to).filter(other => found.place(other) != from) {
+    old_company = if from.exposure == :in_view { found.things_at(from) } else { [thing] }
+    for other in left.things_at(to).filter(other => not old_company.has(other)) {
       deeds["brought {thing.title} and {other.title} together"] = :together(thing, other, to)
     }
 

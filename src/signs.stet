@@ -34,6 +34,10 @@ spec fn Comparison.is_rearranged(self, thing: Thing) -> Bool {
   @left.place(thing) != @found.place(thing) or @left.pose(thing) != @found.pose(thing)
 }
 
+spec fn sit_together(room: Room, one: Thing, other: Thing) -> Bool {
+  one != other and room.place(one) == room.place(other) and room.place(one).exposure == :in_view
+}
+
 // Whether the housekeeper really did what the sign says.
 pub spec fn Comparison.bears_out(self, sign: Sign) -> Bool {
   match sign {
@@ -47,9 +51,8 @@ pub spec fn Comparison.bears_out(self, sign: Sign) -> Bool {
       and @yesterday.place(thing) != from
       and @left.place(thing).exposure == :in_view
     :together(first, second, place) => @left.place(first) == place
-      and @left.place(second) == place
-      and place.exposure == :in_view
-      and @found.place(first) != @found.place(second)
+      and sit_together(@left, first, second)
+      and not sit_together(@found, first, second)
   }
 }
 
