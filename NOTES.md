@@ -22,9 +22,9 @@
 
 ## Other rules
 - Nothing is random: the same week always gets the same answers.
-- Two things sit together if they're in the same place in view, and weren't together that morning.
-  She reads every such pair. The company of a belonging replaces the meaning of the place, except at
-  the telephone. So she picks up every gift that you leave.
+- Two things sit together if they're in the same place in view, so not in the drawer or your apron.
+  She reads every pair that sits together and didn't that morning. The new company of a belonging
+  replaces the meaning of the place, except at the telephone. She picks up every gift that you leave.
 - `put X back` takes back this morning's change to X. If there's none, it returns X to where it was
   yesterday, which she reads as insisting. Fetching out what she has just put away is a rescue.
 - She has three ventures: ringing her brother, sailing and writing. Each takes three steps, and she

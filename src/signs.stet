@@ -132,10 +132,9 @@ fn Comparison.signs_of(self, thing: Thing) -> List<Sign> {
 }
 
 fn Comparison.are_newly_together(self, thing: Thing, other: Thing) -> Bool {
-  place = @left.place(thing)
-  place.exposure == :in_view
-    and @left.place(other) == place
-    and @found.place(other) != @found.place(thing)
+  (from, to) = (@found.place(thing), @left.place(thing))
+  were_together = from.exposure == :in_view and @found.place(other) == from
+  other != thing and to.exposure == :in_view and @left.place(other) == to and not were_together
 }
 
 fn pair(thing: Thing, other: Thing, place: Place) -> Sign {
