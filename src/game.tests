@@ -288,6 +288,13 @@ test "every overnight change is found by following the hints, even after cleanin
   }
 }
 
+test "looking at the pen that she has run dry leads to the desk" {
+  var game = Game.new()
+  _ = game.play("open letter; stand photo up; leave; put letter back; leave")
+  expect game.say("look desk").contains("The hotel's pen had run dry")
+  expect rest_of_line(game.say("look at the pen"), "Worth a closer look: ").contains("the desk")
+}
+
 test "a place says when a thing that's hidden in it is worth a closer look" {
   var game = Game.new()
   expect game.play("wind watch; put watch in bin; leave").contains("closer look: the suitcase.")
