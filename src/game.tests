@@ -295,6 +295,19 @@ test "looking at the pen that she has run dry leads to the desk" {
   expect rest_of_line(game.say("look at the pen"), "Worth a closer look: ").contains("the desk")
 }
 
+test "looking at whatever a trace mentions never says that it's as in every other room" {
+  var game = Game.new()
+  for line in walkthrough(each(Ending.all)).split(';') {
+    _ = game.say(line)
+    if line.trim() != "leave" { continue }
+    night = copy game.stay.last_night
+    told = night.traces.map(left => left.text) + night.manners.values() + [game.reminder()]
+    for word in told.join(" ").words() {
+      expect game.say("look at {word}") != command.Misunderstanding.hotel_property.message
+    }
+  }
+}
+
 test "a place says when a thing that's hidden in it is worth a closer look" {
   var game = Game.new()
   expect game.play("wind watch; put watch in bin; leave").contains("closer look: the suitcase.")
