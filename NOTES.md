@@ -39,7 +39,8 @@
 - From Monday to Friday night she may also move one thing unprompted, even if you've said nothing.
 - Finished ventures decide the ending. With none, being told three times to let things be ends the
   week at peace.
-- The hotel's own things can't be arranged. Chores left undone are done as you leave.
+- The hotel's own things can't be arranged. A look at one that she may have used, such as the chair
+  or the pen, is a look at the whole room. Chores left undone are done as you leave.
 - On Sunday you can look, clean and take her presents, but not arrange. Leaving shows the note if
   you haven't read it. The end of input or `quit` stops the game with no note, and exit code 0.
 - `leave`, `quit` (or `exit`) and `undo` can't be taken back, so a line that names anything else,

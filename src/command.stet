@@ -202,6 +202,7 @@ fn Sentence.looking(self) -> Command {
     some(:place(place)) => :look_in(place)
     some(:note) => :read_note
     some(:fixture(some(:cup))) => :look_in(:tray)
+    some(:fixture(none)) => :look_around  // She leaves traces on these, and this says where.
     some(:fixture(_)) => fail Misunderstanding.hotel_property
     none if @words.size == 1 or @says("around") or @says("room") => :look_around
     none => fail Misunderstanding.which_thing
