@@ -308,6 +308,12 @@ test "looking at whatever a trace mentions never says that it's as in every othe
   }
 }
 
+test "the second cup isn't both upside down and set out" {
+  tray = Game.new().play("put flower on pillow; leave; take flower; take boat; leave; look tray")
+  expect tray.contains("The second cup had been set out")
+  expect not tray.contains("The second cup had been turned upside down")
+}
+
 test "a place says when a thing that's hidden in it is worth a closer look" {
   var game = Game.new()
   expect game.play("wind watch; put watch in bin; leave").contains("closer look: the suitcase.")
