@@ -1,5 +1,7 @@
 import ./day { Day }
 import ./ending { Ending }
+import ./meanings
+import ./replies
 import ./room { Chapter, Exposure, Room, State }
 
 fn Game.say(edit self, line: Str) -> Text { @respond(line) else "" }
@@ -312,6 +314,30 @@ test "the second cup isn't both upside down and set out" {
   tray = Game.new().play("put flower on pillow; leave; take flower; take boat; leave; look tray")
   expect tray.contains("The second cup had been set out")
   expect not tray.contains("The second cup had been turned upside down")
+}
+
+// Any answers may fall on one night, along with a present, so they can't share a prop.
+test "only one thing that she can do in a night makes use of the second cup" {
+  var answers = List<replies.Reply>(), sights = Set<Text>()
+  answers += [replies.putting_off(), replies.standing_firm()]
+  chapters: List<Chapter> = [0, 1, 2, 3]
+  for thing in Thing.all {
+    if thing.kind == :present { sights.add(replies.presenting(thing)) }
+    answers += [replies.holding_on(thing), replies.letting_be(thing), replies.smarting(thing)]
+    answers += Place.all.map(place => replies.warming_to(thing, place))
+    answers += chapters.map(chapter => replies.dwelling_on(thing, chapter))
+    for venture in meanings.Venture.all {
+      answers.push(replies.balking(venture, thing))
+      answers += chapters.map(steps => replies.venturing(venture, steps, thing))
+    }
+  }
+
+  for answer in answers {
+    sights.extend([answer.trace?.text else "", answer.gesture?.manner else ""])
+  }
+
+  for (_, _, manner) in replies.whims { sights.add(manner) }
+  expect sights.count(sight => sight.contains("second cup")) == 1
 }
 
 test "a place says when a thing that's hidden in it is worth a closer look" {
