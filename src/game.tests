@@ -314,6 +314,7 @@ test "the second cup isn't both upside down and set out" {
   tray = Game.new().play("put flower on pillow; leave; take flower; take boat; leave; look tray")
   expect tray.contains("The second cup had been set out")
   expect not tray.contains("The second cup had been turned upside down")
+  expect tray.contains("DO NOT DISTURB")
 }
 
 // Any answers may fall on one night, along with a present, so they can't share a prop.

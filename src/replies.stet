@@ -167,7 +167,10 @@ pub fn smarting(thing: Thing) -> Reply {
       told: "I felt that I had presumed.",
     }
     :offering => Reply {
-      trace: Trace { place: :tray, text: "The second cup had been turned upside down." },
+      trace: Trace {
+        place: :tray,
+        text: "The DO NOT DISTURB card had been got out, and left on the tray.",
+      },
       told: "I missed {thing.title} more than a sensible person would.",
     }
   }
@@ -197,7 +200,7 @@ table gratitude(thing: Thing) -> (Place, Place, Str, Text) {
 
 pub table presenting(present: Thing) -> Str {
   :boat   => "Its bow points at the door, where you come in."
-  :orange => "It sits in the second cup, like an egg."
+  :orange => "It sits in the sugar bowl, like an egg."
   else    => "It is leaning against the kettle, at the height of somebody bending to a tray."
 }
 
