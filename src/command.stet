@@ -143,7 +143,8 @@ fn is_preposition(word: Str) -> Bool {
 // Once a line has named its own thing, "it" is that one again, as in "put the key back where it
 // was", unless it's where the thing is to go, as in "put the key beside it".
 fn pronoun(words_before: [Text], nouns_before: [Noun], last_named: Thing?) -> Noun? {
-  is_destination = nouns_before.size == 1 and is_preposition(try words_before.last())
+  previous = words_before.last() else ""
+  is_destination = nouns_before.size == 1 and (is_preposition(previous) or previous == "and")
   if nouns_before.first() is some(:thing(_)) and not is_destination { return none }
   :thing(try last_named)
 }

@@ -199,6 +199,7 @@ test "a remark about the thing doesn't change what a line asks for" {
 test "it can be what a thing is set beside" {
   expect read("put key {each("beside", "by", "next to", "with", "on top of", "under")} it")
     == :arrange(:key, :beside(:watch), :as_it_is)
+  expect read("put the ticket and it together") == :arrange(:ticket, :beside(:watch), :as_it_is)
 }
 
 const verbs: List<Text> =
