@@ -9,6 +9,11 @@
 - Does "every overnight change can be discovered" cover what she does on Saturday night to a thing
   that she then packs? It's taken not to. Looking shows that the thing has gone, and the note tells
   the rest. So Sunday's room can look the same whether or not you changed anything on Saturday.
+- Should each thing get an answer of its own? Gifts do, but two belongings that say the same get one.
+  Set the ticket and the key by the telephone, and the key stays there until you move it.
+- Should an answer be told from a whim at the door? Now and then only the hinted closer look does it.
+- Should binning a gift that she has kept be a slight? It's read as a kindness, like any other move
+  of a gift within the room, so moving one flower each day gives her nerve and warmth each day.
 
 ## Rules that must always hold
 1. She answers only the room as I left it. A move that I undid means nothing, and nor does the order
@@ -23,8 +28,8 @@
 ## Other rules
 - Nothing is random: the same week always gets the same answers.
 - Two things sit together if they're in the same place in view, so not in the drawer or your apron.
-  She reads every pair that sits together and didn't that morning. The new company of a belonging
-  replaces the meaning of the place, except at the telephone. She picks up every gift that you leave.
+  She reads every pair that sits together and didn't that morning. A thing that joins a belonging
+  isn't read by its place too, unless it's at the telephone or has been put back.
 - `put X back` takes back this morning's change to X. If there's none, it returns X to where it was
   yesterday, which she reads as insisting. Fetching out what she has just put away is a rescue.
 - She has three ventures: ringing her brother, sailing and writing. Each takes three steps, and she
@@ -48,4 +53,5 @@
 - "It" is the thing that you last spoke of, even in a line that was refused. After a line about a
   place or the hotel's things, or one that isn't understood and names nothing, it's nothing.
 - A move goes to the last place or thing that its line names, leaving out any that comes after
-  "from", "off", "out of", "instead of" or "not".
+  "from", "off", "out of", "instead of" or "not". A place that the game doesn't know is ignored, so
+  `hide key in wardrobe` is `hide key`, which puts it in the drawer.

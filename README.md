@@ -31,8 +31,8 @@ words. They hold for every week that can be played.
   you have changed that morning.
 - **No more than three things are left different.**
 - **She notices all that you did, and nothing else.** Her diary has a page for each day, with every
-  turn, every new pair in view, and where each moved thing was put, unless its new company speaks
-  for it. There's a note on Sunday, and no sooner.
+  turn, every new pair in view, and where each moved thing was put, unless it has joined one of her
+  belongings. There's a note on Sunday, and no sooner.
 - **Nobody steals.** None of her belongings is ever in your apron, and no move or undo takes one out
   of the room. No night takes a thing from your apron or adds one, and nor does checkout.
 - **A changed room gets an answer, from Monday to Friday.** By the next morning she has moved
@@ -49,14 +49,17 @@ These are tried on generated weeks:
   moving things. Of a thing that she has packed, you find only that it has gone.
 - Her answer to a change made from Monday to Friday reads differently from what you'd have found if
   you had changed nothing, though it may take a closer look.
+- She picks up every gift that you leave, whatever it's left with.
 - The note tells each thing in her diary, and what she made of it. Each deed that it credits you with
   is true of that day's room, and so is its list of quiet days.
 - Her courage, her warmth, her ventures and her presents follow a plain model of the rules.
 - A week of typed lines runs to its end. No proof rules out a crash.
 
-Examples test which command a line stands for (so that a line about cleaning only cleans), that a
-fair move is allowed and does what you asked, `undo`, what she takes a sign to mean, her whims, what
-the bed shows, the choice of ending, signature and postscript, and what the program prints.
+Examples test which command a line stands for: that a line about cleaning only cleans, that a line
+about something else doesn't leave or quit, and which thing "it" is. They also test that a fair move
+is allowed and does what you asked, `undo`, that she notices a rescue or a putting back, what she
+takes a sign to mean, her whims, what the bed shows, the choice of ending, signature and postscript,
+and what the program prints.
 
 That she has something to say about each sign is checked every night as the game runs.
 
