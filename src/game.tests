@@ -97,6 +97,44 @@ test "a slight leaves her no courage, even among kindnesses" {
   expect Game.new().play("{monday}; leave").contains("can have no courage left")
 }
 
+test "binning a gift that she has kept hurts her" {
+  var game = Game.new()
+  wednesday = game.play("leave flower on pillow; leave; throw flower in bin; leave")
+  expect wednesday.contains("can have no courage left")
+  expect rest_of_line(wednesday, "Worth a closer look: ").contains("the drawer")
+  expect game.stay.morning.room.place(:flower) == :drawer
+  expect game.say("look drawer").contains("too hurt to look at it")
+
+  note = game.play("leave; leave; leave; leave; read note")
+  tuesday = rest_of_line(note, "On Tuesday you ")
+  expect tuesday.contains("I was more hurt") and not tuesday.contains("It's nothing, really")
+  expect note.contains("Yours sincerely")
+}
+
+test "a gift is binned kindly only if it began the morning in your apron" {
+  tuesday = Game.new().play("throw flower in bin; leave")
+  expect tuesday.contains("She has slept well")
+  expect tuesday.contains("Something new has come: the paper boat")
+  expect note_after("throw flower in bin{"; leave".repeat(6)}").contains("It's nothing, really")
+
+  var game = Game.new(), plain = Game.new()
+  expect game.play("leave flower on pillow; leave; take flower; throw flower in bin; leave")
+    == plain.play("leave flower on pillow; leave; throw flower in bin; leave")
+  expect game.stay == plain.stay
+  expect Game.new()
+    .play("throw flower in bin; leave; put flower back; leave")
+    .contains("can have no courage left")
+}
+
+test "a gift that's binned and then put back was never binned" {
+  var idle = Game.new()
+  _ = idle.play("leave flower on pillow; leave")
+  var game = copy idle
+  expect game.play("throw flower in bin; {each("undo", "put flower back")}; leave")
+    == idle.say("leave")
+  expect game.stay == idle.stay
+}
+
 test "a gift that's left beside an earlier one is noticed too" {
   var game = Game.new()
   _ = game.play("put flower on pillow; pack photo; leave; put toffee beside flower")
