@@ -34,9 +34,10 @@ pub fn Guest.steps_taken(self, venture: Venture, room: Room) -> Chapter {
   }
 }
 
-// A slight is binning a keepsake or a present, or taking back a gift.
+// A slight is binning a keepsake, a present or a gift that she has kept, or taking back a gift.
 pub spec fn is_slighted(thing: Thing, found: Room, left: Room) -> Bool {
   left.place(thing) != found.place(thing) and match left.place(thing) {
+    :wastebasket if thing.kind == :offering => found.place(thing) != :apron
     :wastebasket => thing is :photograph | :watch | :key or thing.kind == :present
     :apron => thing.kind == :offering
     else => false

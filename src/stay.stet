@@ -59,6 +59,15 @@ pub fn Stay.next_day(self) -> Stay {
     if is_slighted(thing, @morning.found, @morning.room) { result.guest.nerve == 0 }
   }
 
+  // Throwing away anything that she has kept hurts her, unless it's the ticket or the letter.
+  claim every thing: Thing {
+    was = @morning.found.place(thing)
+    is_kept = was.is_in_room() and was != :wastebasket and thing is not :ticket | :letter
+    if is_kept and @morning.room.place(thing) == :wastebasket {
+      result.guest.nerve == 0 and result.guest.warmth < @guest.warmth
+    }
+  }
+
   var guest = copy @guest
   var night = guest.spend_night(@morning.found, @morning.room)
   var farewell: Text? = none
