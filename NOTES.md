@@ -12,8 +12,6 @@
 - Should each thing get an answer of its own? Gifts do, but two belongings that say the same get one.
   Set the ticket and the key by the telephone, and the key stays there until you move it.
 - Should an answer be told from a whim at the door? Now and then only the hinted closer look does it.
-- Should binning a gift that she has kept be a slight? It's read as a kindness, like any other move
-  of a gift within the room, so moving one flower each day gives her nerve and warmth each day.
 
 ## Rules that must always hold
 1. She answers only the room as I left it. A move that I undid means nothing, and nor does the order
@@ -24,6 +22,8 @@
    be her note alone.
 5. Her note tells me what she made of each thing I did, and never credits me with one I didn't do.
 6. Nobody steals: her belongings never end up in my apron, and what's in my apron stays there.
+7. Throwing away something that she has kept always hurts her, unless I take the move back before I
+   leave. The ticket and the letter are exceptions.
 
 ## Other rules
 - Nothing is random: the same week always gets the same answers.
@@ -37,8 +37,10 @@
   the thing that asked her.
 - She starts with one nerve, and holds three at most. A gift, a rescue, sleeping on a thing, or
   dwelling on the photograph, the watch or the key gives one. A slight takes it all, including what
-  that morning gave, so she takes no step that night. A slight is binning one of those three or a
-  present, or taking back a gift on a later day.
+  that morning gave, so she takes no step that night. A slight is binning one of those three, a
+  present or a gift that was in the room that morning, or taking back a gift on a later day.
+- She puts a gift that she had kept, and you binned, in the drawer. One that began the morning in your
+  apron is a kindness even in the bin, and even if you had taken it back on an earlier day.
 - A night's warmth is 1 for any message, 2 if there was a gift or thanks, and -2 if there was a
   slight. She leaves a present at 2, 5 and 8, one in a night, and warmth sets how she signs the note.
 - From Monday to Friday night she may also move one thing unprompted, even if you've said nothing.

@@ -362,7 +362,8 @@ test "only one thing that she can do in a night makes use of the second cup" {
   chapters: List<Chapter> = [0, 1, 2, 3]
   for thing in Thing.all {
     if thing.kind == :present { sights.add(replies.presenting(thing)) }
-    answers += [replies.holding_on(thing), replies.letting_be(thing), replies.smarting(thing)]
+    answers += [replies.holding_on(thing), replies.letting_be(thing)]
+    answers += Place.all.map(place => replies.smarting(thing, place))
     answers += Place.all.map(place => replies.warming_to(thing, place))
     answers += chapters.map(chapter => replies.dwelling_on(thing, chapter))
     for venture in meanings.Venture.all {

@@ -199,7 +199,7 @@ fn Guest.take_to_heart(edit self, intent: Intent, subject: Thing, edit night: Ov
     }
     :slight(thing) => {
       @nerve = 0
-      replies.smarting(thing)
+      replies.smarting(thing, left.place(thing))
     }
   }
 }

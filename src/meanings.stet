@@ -19,6 +19,7 @@ pub fn of(sign: Sign) -> Meaning {
   (intent, words) = match sign {
     :turned(thing, pose) => of_turning(thing, pose)
     :placed(thing, place) | :put_back(thing, place) => of_placing(thing, place)
+    :tossed(gift) => (Intent.kindness(gift), "It's nothing, really. Don't make a fuss.")
     :rescued(thing, _) => (Intent.hold_on(thing), "Don't give up on this.")
     :together(first, second, _) => of_pair(first, second)
   }
@@ -86,7 +87,7 @@ table of_placing(thing: Thing, place: Place) -> (Intent, Str) {
   :boat or :orange or :drawing | :apron       => (:kindness(thing), "Thank you. I'll keep this.")
   :boat or :orange or :drawing | :wastebasket => (:slight(thing), "No, thank you. I only work here.")
   _                            | :apron       => (:slight(thing), "I didn't mean you to keep that.")
-  _                            | :wastebasket => (:kindness(thing), "It's nothing, really. Don't make a fuss.")
+  _                            | :wastebasket => (:slight(thing), "You didn't think that it meant anything, did you?")
   _                            | :telephone   => (:kindness(thing), "Whoever it is, I'm on your side.")
   _                            | :pillow      => (:kindness(thing), "Sleep well, for once.")
   _                            | :desk        => (:kindness(thing), "Give yourself a rest.")

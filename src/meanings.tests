@@ -27,13 +27,15 @@ test "a gift is a kindness, unless it's taken back or thrown out" {
   expect of(:placed(:orange, :apron)).intent == :kindness(:orange)
   expect of(:placed(:orange, :wastebasket)).intent == :slight(:orange)
   expect of(:placed(:shell, :apron)).intent == :slight(:shell)
+  expect of(:placed(:shell, :wastebasket)).intent == :slight(:shell)
+  expect of(:tossed(:shell)).intent == :kindness(:shell)
 }
 
 test "a thing's place means what the rules say, and nothing else is a slight" {
   thing = each(Thing.all)
   place = each(Place.all.filter(place => place.is_in_room()))
   intent = of(each(Sign.placed(thing, place), Sign.put_back(thing, place))).intent
-  is_precious = thing is :photograph | :watch | :key or thing.kind == :present
+  is_precious = thing is :photograph | :watch | :key or thing.kind != :belonging
   if place == :wastebasket and is_precious {
     expect intent == :slight(thing)
   } else if thing.kind != :belonging {

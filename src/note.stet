@@ -72,6 +72,7 @@ fn deed(sign: Sign) -> Text {
       if thing.kind == :present { "took {thing.title}" } else { "took back {thing.title}" }
     }
     :placed(thing, place) => "put {thing.title} {place.phrase}"
+    :tossed(gift) => "put {gift.title} {Place.wastebasket.phrase}"
     :put_back(thing, place) => "put {thing.title} back {place.phrase}"
     :rescued(thing, from) => "got {thing.title} out of {from.title}"
     :together(first, second, _) => "brought {first.title} and {second.title} together"

@@ -44,6 +44,8 @@ fn truths(yesterday: Room, found: Room, left: Room) -> Map<Text, Sign> {
     if to == :apron {
       verb = if thing.kind == :offering { "took back" } else { "took" }
       deeds["{verb} {thing.title}"] = :placed(thing, to)
+    } else if thing.kind == :offering and from == :apron and to == :wastebasket {
+      deeds["put {thing.title} in the wastebasket"] = :tossed(thing)
     } else {
       deeds["put {thing.title} {to.phrase}"] = :placed(thing, to)
     }

@@ -145,7 +145,7 @@ pub fn standing_firm() -> Reply {
   }
 }
 
-pub fn smarting(thing: Thing) -> Reply {
+pub fn smarting(thing: Thing, place: Place) -> Reply {
   match thing.kind {
     :belonging => Reply {
       gesture: Gesture {
@@ -165,6 +165,15 @@ pub fn smarting(thing: Thing) -> Reply {
         manner: "It has been put where it can't embarrass anybody.",
       },
       told: "I felt that I had presumed.",
+    }
+    :offering if place == :wastebasket => Reply {
+      gesture: Gesture {
+        thing,
+        to: :drawer,
+        or_else: :suitcase,
+        manner: "It has been brushed off and covered with a handkerchief, by somebody too hurt to look at it.",
+      },
+      told: "I fished {thing.title} out, and shut it in the drawer. I was more hurt than I had any right to be.",
     }
     :offering => Reply {
       trace: Trace {

@@ -5,6 +5,7 @@ import ./room { Place, Pose, Room, Thing }
 pub type Sign =
   | turned(Thing, Pose)
   | placed(Thing, Place)
+  | tossed(Thing)                  // a gift, straight from the apron into the wastebasket
   | put_back(Thing, Place)         // to where it was before she moved it
   | rescued(Thing, Place)          // from where she had just put it away
   | together(Thing, Thing, Place)  // in the order of Thing.all, so a belonging comes first
@@ -18,6 +19,7 @@ pub data Comparison {
 pub fn Sign.subject(self) -> Thing {
   match self {
     :turned(thing, _) | :placed(thing, _) | :put_back(thing, _) | :rescued(thing, _) => thing
+    :tossed(gift) => gift
     :together(first, _, _) => first
   }
 }
@@ -26,6 +28,7 @@ spec fn mentions(sign: Sign, thing: Thing) -> Bool {
   match sign {
     :turned(named, _) | :placed(named, _) | :put_back(named, _) | :rescued(named, _) =>
       named == thing
+    :tossed(gift) => gift == thing
     :together(first, second, _) => first == thing or second == thing
   }
 }
@@ -43,6 +46,8 @@ pub spec fn Comparison.bears_out(self, sign: Sign) -> Bool {
   match sign {
     :turned(thing, pose) => @left.pose(thing) == pose and @found.pose(thing) != pose
     :placed(thing, place) => @left.place(thing) == place and @found.place(thing) != place
+    :tossed(gift) =>
+      gift.kind == :offering and @found.place(gift) == :apron and @left.place(gift) == :wastebasket
     :put_back(thing, place) => @left.place(thing) == place
       and @found.place(thing) != place
       and @yesterday.place(thing) == place
@@ -61,7 +66,9 @@ pub spec fn Comparison.bears_out(self, sign: Sign) -> Bool {
 pub spec fn Comparison.is_told_in_full(self, thing: Thing, signs: [Sign]) -> Bool {
   (pose, place) = (@left.pose(thing), @left.place(thing))
   is_moved = place != @found.place(thing)
-  is_place_told = signs.has(:placed(thing, place)) or signs.has(:put_back(thing, place))
+  is_place_told = signs.has(:placed(thing, place))
+    or signs.has(:put_back(thing, place))
+    or place == :wastebasket and signs.has(:tossed(thing))
   has_company = any other: Thing {
     other.kind == :belonging and @bears_out(:together(thing, other, place))
   }
@@ -122,7 +129,9 @@ fn Comparison.signs_of(self, thing: Thing) -> List<Sign> {
 
   // The company of a belonging speaks louder than any place but the telephone.
   is_drowned_out = company.any(other => other.kind == :belonging)
-  if to == earlier and not is_rescued {
+  if thing.kind == :offering and from == :apron and to == :wastebasket {
+    signs.push(:tossed(thing))
+  } else if to == earlier and not is_rescued {
     signs.push(:put_back(thing, to))
   } else if not is_drowned_out or to == :telephone {
     signs.push(:placed(thing, to))
