@@ -135,6 +135,40 @@ test "a gift that's binned and then put back was never binned" {
   expect game.stay == idle.stay
 }
 
+type Courtship { warmth: List<Int> = [], nerve: List<Int> = [], presents: List<(Day, Thing)> = [] }
+
+// Plays each morning, and records what its night led to.
+fn Game.court(edit self, mornings: [Str]) -> Courtship {
+  var week = Courtship {}
+  for lines in mornings {
+    arrival = @play("{lines}; leave")
+    week.warmth.push(@stay.guest.warmth)
+    week.nerve.push(@stay.guest.nerve)
+    for thing in Thing.all {
+      if arrival.contains("new has come: {thing.title}") { week.presents.push((@stay.day, thing)) }
+    }
+  }
+
+  week
+}
+
+test "one flower, put back each day, gives her nerve but doesn't win her heart" {
+  var game = Game.new()
+  again = "put flower back"
+  week = game.court(["leave flower on pillow", again, again, again, again, again])
+  expect week.nerve == [2, 3, 3, 3, 3, 3]
+  expect week.warmth == [2, 3, 4, 5, 6, 7]
+  expect week.presents == [(:tuesday, :boat), (:friday, :orange)]
+  expect game.say("read note").contains("Yours ever")
+}
+
+test "giving and taking wins all her presents, and her love" {
+  var game = Game.new()
+  week = game.court(["leave flower on pillow", "take boat", "leave shell on desk", "take orange"])
+  expect week.presents == [(:tuesday, :boat), (:thursday, :orange), (:friday, :drawing)]
+  expect game.play("leave; leave; read note").contains("With love")
+}
+
 test "a gift that's left beside an earlier one is noticed too" {
   var game = Game.new()
   _ = game.play("put flower on pillow; pack photo; leave; put toffee beside flower")
