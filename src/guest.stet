@@ -67,6 +67,21 @@ pub fn Guest.spend_night(edit self, found: Room, left: Room) -> Overnight {
     if is_slighted(thing, found, left) { @nerve == 0 and @warmth == old @warmth - 2 }
   }
 
+  // With no slight, a night's warmth is 2 if something changed hands, and 1 for any other message.
+  spec is_unhurt = every thing: Thing { not is_slighted(thing, found, left) }
+  spec is_exchange = any thing: Thing {
+    (was_mine, is_mine) = (found.place(thing) == :apron, left.place(thing) == :apron)
+    thing.kind == :offering and was_mine and not is_mine
+      or thing.kind == :present and is_mine and not was_mine
+  }
+
+  claim if is_real_morning and is_unhurt {
+    @warmth - old @warmth == if is_exchange { 2 } else if left != found { 1 } else { 0 }
+  }
+
+  // Nothing that leaves the apron as it was is worth more than 1.
+  claim if left.has_same_apron(found) { @warmth <= old @warmth + 1 }
+
   rooms = Comparison { yesterday: @last_seen, found, left }
   signs = rooms.signs()
   prove every sign in signs {

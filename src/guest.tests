@@ -125,7 +125,7 @@ test "she picks up every gift and present that's left for her, whatever it's lef
 // The rules in NOTES.md for nerve, warmth and ventures, with no order among the morning's signs.
 type Model { nerve: Int = 1, warmth: Int = 0, times_let_be: Int = 0, steps: List<Int> = [0, 0, 0] }
 
-fn Model.hear(edit self, intents: [Intent]) {
+fn Model.hear(edit self, intents: [Intent], apron_before: [Thing], apron_after: [Thing]) {
   distinct = Set.of(intents).keys()
   comforts = distinct.count(intent => intent is :kindness(_) | :hold_on(_) | :dwell_on(_))
   @times_let_be += distinct.count(intent => {
@@ -140,7 +140,9 @@ fn Model.hear(edit self, intents: [Intent]) {
 
   @nerve = min(@nerve + comforts, 3)
   if not distinct.is_empty() { @warmth += 1 }
-  if distinct.any(intent => intent is :kindness(_)) { @warmth += 1 }
+  has_given = apron_before.any(thing => thing.kind == :offering and not apron_after.has(thing))
+  has_taken = apron_after.any(thing => thing.kind == :present and not apron_before.has(thing))
+  if has_given or has_taken { @warmth += 1 }
 
   urged =
     distinct.filter_map(intent => if intent is :urge(venture) { some(Int(venture)) } else { none })
@@ -166,7 +168,8 @@ test "her nerve, warmth, ventures and presents agree with a plain model" (
 
     week.room = week.guest.spend_night(morning.found, morning.room).after
     readings = week.guest.diary.last() else []
-    model.hear(readings.map(reading => meanings.of(reading.sign).intent))
+    intents = readings.map(reading => meanings.of(reading.sign).intent)
+    model.hear(intents, morning.found.things_at(:apron), morning.room.things_at(:apron))
     expect model == Model {
       nerve: week.guest.nerve,
       warmth: week.guest.warmth,
