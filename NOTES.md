@@ -35,14 +35,16 @@
 - She has three ventures: ringing her brother, sailing and writing. Each takes three steps, and she
   faces one in a night, the one that's furthest on. A step spends one nerve. With none, she hides
   the thing that asked her.
-- She starts with one nerve, and holds three at most. A gift, a rescue, sleeping on a thing, or
-  dwelling on the photograph, the watch or the key gives one. A slight takes it all, including what
-  that morning gave, so she takes no step that night. A slight is binning one of those three, a
-  present or a gift that was in the room that morning, or taking back a gift on a later day.
+- She starts with one nerve, and holds three at most. Leaving or moving a gift, taking or moving a
+  present, a rescue, sleeping on a thing, or dwelling on the photograph, the watch or the key gives
+  one. A slight takes it all, including what that morning gave, so she takes no step that night.
+- A slight is binning the photograph, the watch, the key, a present, or a gift that was in the room
+  that morning. So is taking back a gift on a later day.
 - She puts a gift that she had kept, and you binned, in the drawer. One that began the morning in your
   apron is a kindness even in the bin, and even if you had taken it back on an earlier day.
-- A night's warmth is 1 for any message, 2 if there was a gift or thanks, and -2 if there was a
-  slight. She leaves a present at 2, 5 and 8, one in a night, and warmth sets how she signs the note.
+- A night's warmth is -2 if there was a slight. Otherwise it's 2 if a gift has come out of your apron
+  or a present has gone into it, between the room as found and as left, and 1 for any other message.
+  She leaves a present at 2, 5 and 8, one in a night, and warmth sets how she signs the note.
 - From Monday to Friday night she may also move one thing unprompted, even if you've said nothing.
 - Finished ventures decide the ending. With none, being told three times to let things be ends the
   week at peace.

@@ -96,7 +96,7 @@ pub fn Guest.spend_night(edit self, found: Room, left: Room) -> Overnight {
 
   var night = Overnight.new(left)
   told = @answer(signs, edit night)
-  @warmth += warmth_from(signs.map(sign => meanings.of(sign).intent))
+  @warmth += warmth_from(signs.map(sign => meanings.of(sign).intent), found, left)
   @follow_whim(left.things_changed_since(found), edit night)
   @leave_present(edit night)
 
@@ -238,10 +238,19 @@ fn Guest.face(edit self, venture: Venture, subject: Thing, edit night: Overnight
   replies.venturing(venture, steps, subject)
 }
 
-fn warmth_from(intents: [Intent]) -> Int {
+fn warmth_from(intents: [Intent], found: Room, left: Room) -> Int {
   if intents.is_empty() { return 0 }
   if intents.any(intent => intent is :slight(_)) { return -2 }
-  if intents.any(intent => intent is :kindness(_)) { 2 } else { 1 }
+  if Thing.all.any(thing => is_handed_over(thing, found, left)) { 2 } else { 1 }
+}
+
+fn is_handed_over(thing: Thing, found: Room, left: Room) -> Bool {
+  (from, to) = (found.place(thing), left.place(thing))
+  from != to and match thing.kind {
+    :offering => from == :apron
+    :present => to == :apron
+    :belonging => false
+  }
 }
 
 // A whim never disturbs an answer, or a thing that the housekeeper has just changed.

@@ -41,16 +41,21 @@ spec fn sit_together(room: Room, one: Thing, other: Thing) -> Bool {
   one != other and room.place(one) == room.place(other) and room.place(one).exposure == :in_view
 }
 
+spec fn Comparison.is_tossed(self, thing: Thing) -> Bool {
+  thing.kind == :offering and @found.place(thing) == :apron and @left.place(thing) == :wastebasket
+}
+
+spec fn Comparison.is_placed(self, thing: Thing, place: Place) -> Bool {
+  @left.place(thing) == place and @found.place(thing) != place and not @is_tossed(thing)
+}
+
 // Whether the housekeeper really did what the sign says.
 pub spec fn Comparison.bears_out(self, sign: Sign) -> Bool {
   match sign {
     :turned(thing, pose) => @left.pose(thing) == pose and @found.pose(thing) != pose
-    :placed(thing, place) => @left.place(thing) == place and @found.place(thing) != place
-    :tossed(gift) =>
-      gift.kind == :offering and @found.place(gift) == :apron and @left.place(gift) == :wastebasket
-    :put_back(thing, place) => @left.place(thing) == place
-      and @found.place(thing) != place
-      and @yesterday.place(thing) == place
+    :placed(thing, place) => @is_placed(thing, place)
+    :tossed(gift) => @is_tossed(gift)
+    :put_back(thing, place) => @is_placed(thing, place) and @yesterday.place(thing) == place
     :rescued(thing, from) => @found.place(thing) == from
       and from.exposure == :put_away
       and @yesterday.place(thing) != from
