@@ -43,6 +43,24 @@ test "her belongings can't be pocketed by any wording" {
   expect game.stay.morning.room == Room.at_check_in()
 }
 
+test "a thing that's sent to an unknown place stays put, and a known place wins" {
+  var game = Game.new()
+  for line in [
+    "throw watch on the sofa",
+    "hide key in wardrobe",
+    "throw photo at wall",
+    "put ticket away in the wardrobe",
+    "pack letter in wardrobe",
+  ] {
+    expect game.say(line).starts_with("Where?")
+  }
+
+  expect game.stay == Stay.new() and game.say("look").contains("three spare minutes")
+  expect game.say("pack ticket in drawer").starts_with("You put the ticket in the drawer.")
+  expect game.say("hide key").starts_with("You put the key in the drawer.")
+  expect game.say("throw the letter away").starts_with("You put the letter in the wastebasket.")
+}
+
 test "cleaning does the chores that are left" {
   var game = Game.new()
   expect game.say("make bed").starts_with("You make the bed")
