@@ -47,6 +47,67 @@ test "a move goes where it's sent, wherever the line puts the place that it rule
   }
 }
 
+const usual_places: List<(Text, Place)> = [
+  ("hide NOUN", :drawer),
+  ("throw NOUN", :wastebasket),
+  ("throw away NOUN", :wastebasket),
+  ("discard NOUN", :wastebasket),
+  ("pack NOUN", :suitcase),
+  ("take NOUN", :apron),
+  ("get NOUN", :apron),
+  ("keep NOUN", :apron),
+  ("pick NOUN up", :apron),
+]
+
+const ways_to_put_away: List<(Text, Place)> =
+  "put move set place leave give drop lay stand prop".words()
+    .map(verb => ("{verb} NOUN away", Place.drawer))
+
+// These words are kept apart from the game's own, so that a slip in those is noticed.
+const leading_words: List<Text> =
+  "on onto in into to at by beside near under behind against".words().map(word => "{word}")
+
+test "a verb's usual place is used only when the line gives no other" {
+  (wording, usual) = each(usual_places + ways_to_put_away)
+  line = wording.replace("NOUN", each("the watch", "it"))
+  expect read(line) == :arrange(:watch, :at(usual), :as_it_is)
+  expect read("{line} quickly") == read(line)
+  for word in leading_words + ["next to", "carefully on top of"] {
+    expect read("{line} {word} the sofa") fails :where_to
+    expect read("{line} {word} the chair") fails :where_to
+    expect read("{line} {word}") fails :where_to
+    expect read("{line}, not {word} {usual.title}") fails :where_to
+    expect read("{line} {word} the key") == :arrange(:watch, :beside(:key), :as_it_is)
+    for place in Place.all.filter(place => place != :away) {
+      expect read("{line} {word} {place.title}") == :arrange(:watch, :at(place), :as_it_is)
+    }
+  }
+}
+
+test "where a thing comes from is neither taken for where it goes, nor hides that" {
+  (wording, usual) = each(usual_places)
+  origins: List<Text> = ["from", "off", "out of", "from next to", "from on top of", "from right by"]
+  for origin in origins + leading_words.map(word => "from {word}") {
+    for source in ["the phone", "the shelf"] {
+      line = "{wording.replace("NOUN", "the boat")} {origin} {source}"
+      expect read(line) == :arrange(:boat, :at(usual), :as_it_is)
+      for word in ["to", "onto", "into"] {
+        expect read("{line} {word} the sofa") fails :where_to
+        expect read("{line} {word} the bed") == :arrange(:boat, :at(:pillow), :as_it_is)
+      }
+    }
+  }
+}
+
+test "a place can follow other words" {
+  expect read("hide key from her under the pillow") == :arrange(:key, :at(:pillow), :as_it_is)
+  expect read("take orange from the bowl on the tray") == :arrange(:orange, :at(:apron), :as_it_is)
+  expect read("hide key from her in the wardrobe") fails :where_to
+  expect read("throw watch off into the sea") fails :where_to
+  expect read("put photo away face up in the wardrobe") fails :where_to
+  expect read("put key back away in the wardrobe") fails :where_to
+}
+
 test "turning" {
   expect read(each("stand the photograph up", "stand up photo", "turn photo face up"))
     == :arrange(:photograph, :where_it_is, :to(:open))
