@@ -57,5 +57,9 @@
 - "It" is the thing that you last spoke of, even in a line that was refused. After a line about a
   place or the hotel's things, or one that isn't understood and names nothing, it's nothing.
 - A move goes to the last place or thing that its line names, leaving out any that comes after
-  "from", "off", "out of", "instead of" or "not". A place that the game doesn't know is ignored, so
-  `hide key in wardrobe` is `hide key`, which puts it in the drawer.
+  "from", "off", "out of", "instead of" or "not".
+- With no known destination, hiding and putting away use the drawer, throwing the wastebasket,
+  packing the suitcase and taking the apron. But they ask "Where?" if the thing is followed anywhere
+  by on, onto, in, into, to, at, by, beside, near, under, behind or against, unless that word only
+  says where the thing comes from, as in `from beside the phone`. A line with "from" is never read
+  as putting away.

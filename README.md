@@ -17,6 +17,11 @@ Build it with `stet build`, and run `tmp/main`. Type one command on each line:
     put the ticket back
     help
 
+The places are the telephone, the pillow, the desk, the windowsill, the tea tray, the drawer, the
+suitcase, the wastebasket and your apron. A thing can also go beside another thing. Words that the
+game doesn't know are ignored, so `stand the photograph on the sofa` stands it where it is. But
+hiding, throwing, packing, taking or putting away a thing in an unknown place gets "Where?".
+
 Advice alone wears her out, and the bed shows how much courage she has left.
 
 ## What's proved

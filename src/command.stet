@@ -79,13 +79,15 @@ type Sentence {
   verb: Text,
   words: List<Text>,
   nouns: List<Noun>,
-  goal: Noun?,  // the last noun after the first that isn't ruled out
+  goal: Noun?,     // the last noun after the first that isn't ruled out
+  is_aimed: Bool,  // whether the first noun is sent somewhere, even to a place that's unknown
   is_ascii: Bool,
 }
 
 // Whether the nouns being read say where a thing isn't to go, as in "from beside the telephone" or
-// "instead of the pillow". That lasts until a preposition follows one of them.
-type RulingOut = no | before_noun | after_noun
+// "instead of the pillow". That lasts until a preposition follows one of them, or until the line
+// goes on from a source that the game doesn't know.
+type RulingOut = no | before_source | before_noun | after_noun
 
 const letters = ascii_set_where(c => c is 'a'..='z' | '0'..='9' | '?')
 
@@ -114,12 +116,11 @@ fn read_sentence(line: [u8], last_named: Thing?) -> Sentence? {
   words: List<Text> = cleaned.words().map(word => word.utf8_lossy())
   verb = try words.first()
 
-  var nouns = List<Noun>(), goal: Noun? = none, ruling_out = RulingOut.no
+  var nouns = List<Noun>(), goal: Noun? = none, is_aimed = false, ruling_out = RulingOut.no
   for at, word in words {
-    if rules_out(words[..=at]) {
-      ruling_out = :before_noun
-    } else if ruling_out == :after_noun and is_preposition(word) {
-      ruling_out = :no
+    ruling_out = ruling_out.after(words[..=at])
+    if not nouns.is_empty() and ruling_out != :before_source and leads_to_place(word) {
+      is_aimed = true
     }
 
     named = if word == "it" { pronoun(words[..at], nouns, last_named) } else { noun_for(word) }
@@ -128,17 +129,34 @@ fn read_sentence(line: [u8], last_named: Thing?) -> Sentence? {
     if ruling_out != :no { ruling_out = :after_noun } else if noun != nouns[0] { goal = noun }
   }
 
-  Sentence { verb, words, nouns, goal, is_ascii: line.is_ascii() }
+  Sentence { verb, words, nouns, goal, is_aimed, is_ascii: line.is_ascii() }
 }
 
-fn rules_out(words_so_far: [Text]) -> Bool {
-  if words_so_far is ["turn", .., "off"] { return false }
-  words_so_far is [.., "from" | "off" | "not"] | [.., "out" | "instead", "of"]
+fn RulingOut.after(self, words_so_far: [Text]) -> RulingOut {
+  match words_so_far {
+    ["turn", .., "off"] => self
+    [.., "from" | "off"] | [.., "out", "of"] => :before_source
+    [.., "not"] | [.., "instead", "of"] => :before_noun
+    [.., word] if self == :after_noun and is_preposition(word) => :no
+    _ if self == :before_source and goes_on_from_source(words_so_far) => :no
+    else => self
+  }
 }
 
-fn is_preposition(word: Str) -> Bool {
-  "to onto into on in at by beside near with under behind against of".words().has(word)
+// It does in "move the key from the shelf to" and "hide the key from her in", but not in "take the
+// boat from next to" or "take the orange from the bowl on".
+fn goes_on_from_source(words_so_far: [Text]) -> Bool {
+  [verb, .., previous, word] = words_so_far else return false
+  if not leads_to_place(word) or previous == "from" or is_preposition(previous) { return false }
+  if word is "to" | "onto" | "into" { return previous is not "next" | "close" }
+  verb is "hide" | "throw" | "discard" | "pack" and previous is not "right" | "just" | "close"
 }
+
+fn leads_to_place(word: Str) -> Bool {
+  "on onto in into to at by beside near under behind against".words().has(word)
+}
+
+fn is_preposition(word: Str) -> Bool { leads_to_place(word) or word is "with" | "of" }
 
 // Once a line has named its own thing, "it" is that one again, as in "put the key back where it
 // was", unless it's where the thing is to go, as in "put the key beside it".
@@ -163,9 +181,9 @@ fn Sentence.command(self) -> Command {
     "exit" if @says("room") and @is_about_going() => :leave
     "put" | "move" | "set" | "place" | "leave" | "give" | "drop" | "return" | "replace" => @moving()
     "take" | "get" | "keep" | "pick" => @taking()
-    "pack" => :arrange(@subject(), :at(:suitcase), :as_it_is)
-    "hide" => :arrange(@subject(), @destination() else :at(:drawer), :as_it_is)
-    "throw" | "discard" => :arrange(@subject(), @destination() else :at(:wastebasket), :as_it_is)
+    "pack" => @stowing(usual: :suitcase)
+    "hide" => @stowing(usual: :drawer)
+    "throw" | "discard" => @stowing(usual: :wastebasket)
     "turn" | "flip" =>
       :arrange(@subject(), @destination() else :where_it_is, @stated_turn() else :over)
     "undo" | "u" if @adds_only("that it the my last latest move") => :undo
@@ -262,6 +280,7 @@ fn Sentence.moving(self) -> Command {
     return :arrange(thing, destination, turn else :as_it_is)
   }
 
+  if @says("away") and @is_aimed { fail Misunderstanding.where_to }
   if turn is some(stated) { return :arrange(thing, :where_it_is, stated) }
   if @says("back") or @verb is "return" | "replace" { return :put_back(thing) }
   if @says("away") and not @says("from") { return :arrange(thing, :at(:drawer), :as_it_is) }
@@ -270,7 +289,14 @@ fn Sentence.moving(self) -> Command {
 
 fn Sentence.taking(self) -> Command {
   if @nouns.first() is some(:note) { return :read_note }
-  :arrange(@subject(), @destination() else :at(:apron), :as_it_is)
+  @stowing(usual: :apron)
+}
+
+fn Sentence.stowing(self, usual: Place) -> Command {
+  thing = @subject()
+  destination = @destination()
+  if destination is none and @is_aimed { fail Misunderstanding.where_to }
+  :arrange(thing, destination else :at(usual), :as_it_is)
 }
 
 fn Sentence.turning(self) -> Command {

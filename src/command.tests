@@ -91,7 +91,7 @@ test "where a thing comes from is neither taken for where it goes, nor hides tha
     for source in ["the phone", "the shelf"] {
       line = "{wording.replace("NOUN", "the boat")} {origin} {source}"
       expect read(line) == :arrange(:boat, :at(usual), :as_it_is)
-      for word in ["to", "onto", "into"] {
+      for word in ["to", "onto", "into", "over to", "right into"] {
         expect read("{line} {word} the sofa") fails :where_to
         expect read("{line} {word} the bed") == :arrange(:boat, :at(:pillow), :as_it_is)
       }
