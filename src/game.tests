@@ -61,6 +61,26 @@ test "a thing that's sent to an unknown place stays put, and a known place wins"
   expect game.say("throw the letter away").starts_with("You put the letter in the wastebasket.")
 }
 
+test "an answer to Where? finishes the move, with its turn" {
+  var game = Game.new()
+  expect game.play("give toffee; pillow").starts_with("You put the toffee on the pillow.")
+  _ = game.play("stand photograph on the chair; ; on the desk")
+  expect game.stay.morning.room.state(:photograph) == State { place: :desk, pose: :open }
+  expect game.play("give shell; beside the ticket")
+    == "You put the shell on the tea tray, with the ticket. (You have no spare minutes.)"
+  _ = game.say("undo")
+  expect game.stay.morning.changed_things() == [:photograph, :toffee]
+}
+
+test "another line drops the question, and so does an answer that's refused" {
+  var game = Game.new()
+  expect game.play("give toffee; look pillow") == Game.new().say("look pillow")
+  expect game.say("pillow") == Game.new().say("look pillow")
+  expect game.play("put key; apron") == Game.new().say("put key in apron")
+  expect game.say("desk") == Game.new().say("look desk")
+  expect game.stay == Stay.new()
+}
+
 test "cleaning does the chores that are left" {
   var game = Game.new()
   expect game.say("make bed").starts_with("You make the bed")
