@@ -289,6 +289,96 @@ fn Game.perform(edit self, deed: Deed) {
   })
 }
 
+// Lines that get "Where?", each with the whole line that it should have been.
+const questions: List<(Text, Text)> = [
+  ("give NOUN", "give NOUN WHERE"),
+  ("put it", "put it WHERE"),
+  ("leave NOUN on the sofa", "leave NOUN WHERE"),
+  ("put NOUN by the note", "put NOUN WHERE"),
+  ("put NOUN back on the chair", "put NOUN back WHERE"),
+  ("put NOUN and the lamp together", "put NOUN and WHERE together"),
+  ("move NOUN away from the phone", "move NOUN WHERE away from the phone"),
+  ("move NOUN from", "move NOUN WHERE from"),
+  ("hide NOUN in the wardrobe", "hide NOUN WHERE"),
+  ("throw NOUN at the wall", "throw NOUN WHERE"),
+  ("pack NOUN, not in the case", "pack NOUN WHERE, not in the case"),
+  ("take NOUN to the laundry", "take NOUN WHERE"),
+  ("put NOUN away in the wardrobe", "put NOUN away WHERE"),
+  ("put NOUN away down behind the sofa", "put NOUN away down WHERE"),
+  ("stand NOUN on the chair", "stand NOUN WHERE"),
+  ("flip NOUN onto the floor", "flip NOUN WHERE"),
+  ("put NOUN face up on the carpet", "put NOUN face up WHERE"),
+  ("leave NOUN ticking by the door", "leave NOUN ticking WHERE"),
+  ("leave NOUN open by the lamp", "leave NOUN open WHERE"),
+]
+
+const answer_openings: List<Text> =
+  ",on,onto,in,into,to,at,by,beside,near,under,behind,against,with,next to".split(',')
+    .map(words => "{words}")
+
+fn titles_besides(moved: Thing) -> List<Text> {
+  Place.all.filter(place => place != :away).map(place => "{place.title}")
+    + Thing.all.filter(thing => thing != moved).map(thing => "{thing.title}")
+}
+
+fn Game.expect_answer_is_heard(self, question: Str, answer: Str, whole_line: Str) {
+  var asked = copy self, told = copy self
+  expect asked.say(question).starts_with("Where?")
+  expect asked.stay == @stay
+  expect asked.say(answer) == told.say(whole_line)
+  expect asked == told
+}
+
+test "on any morning, answering Where? does just what the whole line would" (
+  days: [[Deed; 4]; 7],
+  today: Day,
+  thing: Thing,
+  choices: (u8, u8),
+) {
+  var game = Game.new()
+  for at, deeds in days[..=Int(today)] {
+    if at > 0 { _ = game.say("leave") }
+    for deed in deeds { game.perform(deed) }
+  }
+
+  _ = game.say("look {thing.title}")
+  titles = titles_besides(thing)
+  answer = "{answer_openings[choices.0 % answer_openings.size]} {titles[choices.1 % titles.size]}"
+  for (question, whole) in questions {
+    whole_line = whole.replace("NOUN", thing.title).replace("WHERE", answer)
+    game.expect_answer_is_heard(question.replace("NOUN", thing.title), answer, whole_line)
+  }
+}
+
+test "every place and thing can be an answer, in every wording" {
+  opening = each(answer_openings)
+  for title in titles_besides(:shell) + ["the BED!", "the window sill", "the cup", "my pocket"] {
+    for answer in ["{opening} {title}", "{opening} {title.trim_prefix("the ")}"] {
+      Game.new().expect_answer_is_heard("give shell", answer, "give shell {answer}")
+    }
+  }
+}
+
+test "a thing can't go beside itself, so that answer gets the question again" {
+  var game = Game.new()
+  question = each("put key", "hide key in wardrobe")
+  expect game.play("{question}; beside the key").starts_with("Where?")
+  expect game.say("desk") == Game.new().say("put key on desk")
+}
+
+test "a line that isn't just a place or a thing means the same after Where?, and drops it" {
+  var asked = Game.new(), unasked = Game.new()
+  _ = asked.say("give toffee")
+  _ = unasked.say("look toffee")
+  commands = "look;look pillow;help;clean;undo;leave;next;put it on desk;wind watch;give shell"
+  near_misses =
+    "the;on;next to;chair;note;on the sofa;by it;desk key;pillow now;pillow 🌸;next desk"
+  for line in [each("{commands};{near_misses}".split(';').map(line => "{line}")), "pillow"] {
+    expect asked.say(line) == unasked.say(line)
+    expect asked == unasked
+  }
+}
+
 test "a week in which every move is put back is a week of silence" (days: [[Deed; 6]; 6]) {
   var game = Game.new(), idle = Game.new()
   for deeds in days {
