@@ -24,6 +24,8 @@
 6. Nobody steals: her belongings never end up in my apron, and what's in my apron stays there.
 7. Throwing away something that she has kept always hurts her, unless I take the move back before I
    leave. The ticket and the letter are exceptions.
+8. Answering "Where?" does exactly what the whole line would have done, and the question itself
+   changes nothing.
 
 ## Other rules
 - Nothing is random: the same week always gets the same answers.
@@ -63,3 +65,7 @@
   by on, onto, in, into, to, at, by, beside, near, under, behind or against, unless that word only
   says where the thing comes from, as in `from beside the phone`. A line with "from" is never read
   as putting away.
+- Straight after "Where?", a line that is only one place or thing finishes the move. It may begin with
+  one of those twelve words, "with" or "next to", and then "the". "My apron" counts, and the cup
+  stands for the tray, but "it", the note and the hotel's other things aren't answers. A line with no
+  words keeps the question open, and any other drops it. After an answer, "it" is the moved thing.

@@ -91,24 +91,69 @@ type RulingOut = no | before_source | before_noun | after_noun
 
 const letters = ascii_set_where(c => c is 'a'..='z' | '0'..='9' | '?')
 
-// Returns none for a line with no words. `last_named` is what "it" refers to.
-pub fn parse(line: [u8], last_named: Thing?) -> Command? {
-  sentence = try read_sentence(line, last_named)
-  sentence.command()
+// What earlier lines have left for the next one to refer to.
+pub type Parser {
+  last_named: Thing? = none,     // what "it" stands for
+  unfinished: Sentence? = none,  // the move that has just got "Where?"
+}
+
+pub fn Parser.new() -> Parser { Parser {} }
+
+// Returns none for a line with no words, which leaves any question open.
+pub fn Parser.parse(edit self, line: [u8]) -> Command? {
+  var sentence = try read_sentence(line, @last_named)
+  if @unfinished.take() is some(move) and sentence.as_answer() is some(goal) {
+    sentence = move.with_goal(goal)
+  }
+
+  @last_named = sentence.topic(@last_named)
+  sentence.command() catch puzzle {
+    if puzzle == :where_to { @unfinished = sentence }
+    fail puzzle
+  }
 }
 
 // What "it" refers to after this line, even if the line was refused. It's none if the line was
 // about something that isn't a Thing, so that "it" never reaches back past that.
-pub fn topic(line: [u8], last_named: Thing?) -> Thing? {
-  sentence = read_sentence(line, last_named) else return last_named
-  match sentence.nouns.first() {
+fn Sentence.topic(self, last_named: Thing?) -> Thing? {
+  match @nouns.first() {
     some(:thing(thing)) => thing
     some(_) => none
     none => {
-      _ = sentence.command() catch _ { return none }
+      _ = @command() catch _ { return none }
       last_named
     }
   }
+}
+
+// The place or thing that the line names, if it says no more than that, as in "on the pillow".
+fn Sentence.as_answer(self) -> Noun? {
+  if not @is_ascii { return none }
+  var name = @words[..]
+  if name is ["next", "to", ..] { name = name[1..] }
+  if leads_to_place(name[0]) or name[0] == "with" { name = name[1..] }
+  if name is ["the", ..] { name = name[1..] }
+
+  noun = try noun_for(try name.last())
+  is_one_name = match name {
+    [_] | ["tea", "tray"] | ["waste", "basket"] | ["paper", "boat"] | ["torn", "ticket"] => true
+    ["my" | "your", _] => noun == :place(:apron)
+    [first, _] => noun_for(first) == noun
+    else => false
+  }
+
+  if is_one_name and noun.as_destination() is not none { noun } else { none }
+}
+
+// The sentence as it would have been with `goal` for its destination. As in a whole line, the thing
+// that's being moved can't be its own.
+fn Sentence.with_goal(self, goal: Noun) -> Sentence {
+  nouns = @nouns.filter(noun => noun != @goal)
+  if goal == nouns[0] {
+    return Sentence { ..self, nouns, goal: none, is_aimed: true }
+  }
+
+  Sentence { ..self, nouns: nouns + [goal], goal, is_aimed: true }
 }
 
 fn read_sentence(line: [u8], last_named: Thing?) -> Sentence? {
@@ -238,11 +283,16 @@ fn Sentence.subject(self) -> Thing {
 }
 
 fn Sentence.destination(self) -> Destination? {
-  match try @goal {
+  goal = try @goal
+  goal.as_destination() else fail Misunderstanding.where_to
+}
+
+fn Noun.as_destination(self) -> Destination? {
+  match self {
     :thing(other) => :beside(other)
     :place(place) => :at(place)
     :fixture(some(:cup)) => :at(:tray)
-    :note | :fixture(_) => fail Misunderstanding.where_to
+    :note | :fixture(_) => none
   }
 }
 

@@ -1,3 +1,5 @@
+fn parse(line: [u8], last_named: Thing?) -> Command? { Parser { last_named }.parse(line) }
+
 fn read(line: Str) -> Command? { parse(line, last_named: :watch) }
 
 test "looking" {

@@ -1,5 +1,5 @@
 // Carries out each command, and says what came of it.
-import ./command { Command, Destination, Turn }
+import ./command { Command, Destination, Parser, Turn }
 import ./differences
 import ./guest { Nerve }
 import ./morning { Chore, Refusal }
@@ -37,7 +37,7 @@ const help = """
 
 pub type Game {
   stay: Stay,
-  last_named: Thing? = none,
+  parser: Parser = Parser.new(),
   has_read_note: Bool = false,
   pub readonly is_over: Bool = false,
 }
@@ -61,8 +61,10 @@ pub fn Game.new() -> Game { Game { stay: Stay.new() } }
 
 pub fn Game.opening(self) -> Text { paragraphs([introduction, @arrival(), @survey()]) }
 
-spec fn meaning_of(line: [u8], last_named: Thing?) -> Command? {
-  if command.parse(line, last_named) returns order { order } else { none }
+spec fn meaning_of(line: [u8], parser: Parser) -> Command? {
+  var reader = parser
+  order = reader.parse(line) catch _ { return none }
+  order
 }
 
 spec fn is_same_morning(earlier: Stay, later: Stay) -> Bool {
@@ -73,7 +75,7 @@ spec fn is_same_morning(earlier: Stay, later: Stay) -> Bool {
 // Returns none for a blank line.
 pub fn Game.respond(edit self, line: [u8]) -> Text? {
   // Shutting the door hands the morning to the guest as it stands, and nothing else reaches her.
-  spec meant = meaning_of(line, old @last_named)
+  spec meant = meaning_of(line, old @parser)
   claim if meant == :leave and old @stay.day != :sunday {
     identical(@stay, (old @stay).next_day())
   } else {
@@ -103,9 +105,7 @@ pub fn Game.respond(edit self, line: [u8]) -> Text? {
     identical(@stay, old @stay) and @is_over == old @is_over
   }
 
-  earlier = @last_named
-  @last_named = command.topic(line, earlier)
-  order = command.parse(line, earlier) catch puzzle { return puzzle.message }
+  order = @parser.parse(line) catch puzzle { return puzzle.message }
   @carry_out(try order)
 }
 
