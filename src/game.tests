@@ -254,6 +254,12 @@ test "it doesn't stand for a thing that you've gone on from" {
   expect game.stay.morning.room == plain.stay.morning.room
 }
 
+test "moving it after a look at a place asks which thing" {
+  var game = Game.new()
+  expect game.play("look pillow; put it on the desk").starts_with("Which thing?")
+  expect game.stay == Stay.new()
+}
+
 test "it outlasts a line that's understood and names nothing" {
   between = each("", "look", "help", "clean", "undo", "leave")
   expect Game.new().play("look key; {between}; look at it").starts_with("An iron key")
