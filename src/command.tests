@@ -265,6 +265,24 @@ test "it can be what a thing is set beside" {
   expect read("put the ticket and it together") == :arrange(:ticket, :beside(:watch), :as_it_is)
 }
 
+test "when it stands for nothing, no other noun is moved in its place, even on a second try" {
+  verb = each(
+    (
+      "put move set place leave give drop return replace take get keep pick pack hide throw "
+        + "discard turn flip stand prop lay join part wind stop unfold fold"
+    ).words().map(word => "{word}")
+  )
+  known: List<Text> =
+    Thing.all.map(thing => "{thing.title}") + Place.all.map(place => "{place.title}")
+  for named in known + ["the cup", "the chair", "the note", "the sofa"] {
+    for link in ["on", "beside", "from", "back by", "away in"] {
+      var parser = Parser.new()
+      expect parser.parse("{verb} it {link} {named}") fails :which_thing
+      expect parser.parse("{verb} it on the desk") fails :which_thing
+    }
+  }
+}
+
 const verbs: List<Text> =
   "look i leave done go next finish exit quit undo u put take turn hide stand clean help".words()
     .map(word => "{word}")
