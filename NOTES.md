@@ -57,7 +57,8 @@
 - `leave`, `quit` (or `exit`) and `undo` can't be taken back, so a line that names anything else,
   such as `exit the bathroom` or `undo the ticket`, does none of them.
 - "It" is the thing that you last spoke of, even in a line that was refused. After a line about a
-  place or the hotel's things, or one that isn't understood and names nothing, it's nothing.
+  place or the hotel's things, or one that isn't understood and names nothing, it's nothing. Moving
+  it then gets "Which thing?", whatever else the line names, and it's still nothing afterward.
 - A move goes to the last place or thing that its line names, leaving out any that comes after
   "from", "off", "out of", "instead of" or "not".
 - With no known destination, hiding and putting away use the drawer, throwing the wastebasket,

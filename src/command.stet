@@ -79,8 +79,9 @@ type Sentence {
   verb: Text,
   words: List<Text>,
   nouns: List<Noun>,
-  goal: Noun?,     // the last noun after the first that isn't ruled out
-  is_aimed: Bool,  // whether the first noun is sent somewhere, even to a place that's unknown
+  goal: Noun?,          // the last noun after the first that isn't ruled out
+  is_aimed: Bool,       // whether the first noun is sent somewhere, even to a place that's unknown
+  lacks_subject: Bool,  // whether an "it" that stands for nothing comes before every noun
   is_ascii: Bool,
 }
 
@@ -106,24 +107,20 @@ pub fn Parser.parse(edit self, line: [u8]) -> Command? {
     sentence = move.with_goal(goal)
   }
 
-  @last_named = sentence.topic(@last_named)
-  sentence.command() catch puzzle {
+  order = sentence.command() catch puzzle {
+    @last_named = if puzzle == :which_thing { none } else { sentence.topic() }
     if puzzle == :where_to { @unfinished = sentence }
     fail puzzle
   }
+
+  if not sentence.nouns.is_empty() { @last_named = sentence.topic() }
+  order
 }
 
-// What "it" refers to after this line, even if the line was refused. It's none if the line was
-// about something that isn't a Thing, so that "it" never reaches back past that.
-fn Sentence.topic(self, last_named: Thing?) -> Thing? {
-  match @nouns.first() {
-    some(:thing(thing)) => thing
-    some(_) => none
-    none => {
-      _ = @command() catch _ { return none }
-      last_named
-    }
-  }
+// It's none if the line was about something that isn't a Thing, so that "it" never reaches back
+// past that.
+fn Sentence.topic(self) -> Thing? {
+  if @nouns.first() is some(:thing(thing)) { thing } else { none }
 }
 
 // The place or thing that the line names, if it says no more than that, as in "on the pillow".
@@ -161,7 +158,8 @@ fn read_sentence(line: [u8], last_named: Thing?) -> Sentence? {
   words: List<Text> = cleaned.words().map(word => word.utf8_lossy())
   verb = try words.first()
 
-  var nouns = List<Noun>(), goal: Noun? = none, is_aimed = false, ruling_out = RulingOut.no
+  var nouns = List<Noun>(), goal: Noun? = none, ruling_out = RulingOut.no
+  var is_aimed = false, lacks_subject = false
   for at, word in words {
     ruling_out = ruling_out.after(words[..=at])
     if not nouns.is_empty() and ruling_out != :before_source and leads_to_place(word) {
@@ -169,12 +167,13 @@ fn read_sentence(line: [u8], last_named: Thing?) -> Sentence? {
     }
 
     named = if word == "it" { pronoun(words[..at], nouns, last_named) } else { noun_for(word) }
+    if word == "it" and named is none and nouns.is_empty() { lacks_subject = true }
     noun = named else continue
     if nouns.last() != noun { nouns.push(noun) }  // "ticket halves" is one noun.
     if ruling_out != :no { ruling_out = :after_noun } else if noun != nouns[0] { goal = noun }
   }
 
-  Sentence { verb, words, nouns, goal, is_aimed, is_ascii: line.is_ascii() }
+  Sentence { verb, words, nouns, goal, is_aimed, lacks_subject, is_ascii: line.is_ascii() }
 }
 
 fn RulingOut.after(self, words_so_far: [Text]) -> RulingOut {
@@ -274,6 +273,7 @@ fn Sentence.looking(self) -> Command {
 }
 
 fn Sentence.subject(self) -> Thing {
+  if @lacks_subject { fail Misunderstanding.which_thing }
   match @nouns.first() {
     some(:thing(thing)) => thing
     some(:place(_) | :fixture(_)) => fail Misunderstanding.hotel_property
@@ -338,7 +338,7 @@ fn Sentence.moving(self) -> Command {
 }
 
 fn Sentence.taking(self) -> Command {
-  if @nouns.first() is some(:note) { return :read_note }
+  if @nouns.first() is some(:note) and not @lacks_subject { return :read_note }
   @stowing(usual: :apron)
 }
 
