@@ -1,17 +1,9 @@
 # Notes
 
 ## Open questions
-- The spec gives "a few spare minutes", yet every change has to be discoverable and an undone move
-  has to mean nothing. So the minutes limit only how many things are left different (three).
-  Looking and cleaning are free, and putting a thing back returns its minute.
-- "Puts back" is read two ways, and both hold. Undoing your own move of this morning means nothing.
-  Undoing what the guest did overnight changes the room, so she reads it.
-- Does "every overnight change can be discovered" cover what she does on Saturday night to a thing
-  that she then packs? It's taken not to. Looking shows that the thing has gone, and the note tells
-  the rest. So Sunday's room can look the same whether or not you changed anything on Saturday.
-- Should each thing get an answer of its own? Gifts do, but two belongings that say the same get one.
-  Set the ticket and the key by the telephone, and the key stays there until you move it.
-- Should an answer be told from a whim at the door? Now and then only the hinted closer look does it.
+- Should a thing that changes hands a second time be worth a warmth of 2 again? It is, since only
+  that morning's rooms are compared. So setting the boat down one day and taking it the next earns 3
+  each time, and one flower can still lead to "With love" that way.
 
 ## Rules that must always hold
 1. She answers only the room as I left it. A move that I undid means nothing, and nor does the order
@@ -29,6 +21,14 @@
 
 ## Other rules
 - Nothing is random: the same week always gets the same answers.
+- The three spare minutes limit only how many things are left different. Looking and cleaning are
+  free, and putting a thing back returns its minute.
+- Undoing what she did overnight changes the room, so it's a message.
+- She may pack her answer to Saturday. Looking then shows only that the thing has gone, and the note
+  tells the rest.
+- Each gift gets an answer of its own, but two belongings that say the same get one. Set the ticket
+  and the key by the telephone, and the key stays there until you move it.
+- It may take the hinted closer look to tell an answer from a whim.
 - Two things sit together if they're in the same place in view, so not in the drawer or your apron.
   She reads every pair that sits together and didn't that morning. A thing that joins a belonging
   isn't read by its place too, unless it's at the telephone or has been put back.

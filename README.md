@@ -20,7 +20,8 @@ Build it with `stet build`, and run `tmp/main`. Type one command on each line:
 The places are the telephone, the pillow, the desk, the windowsill, the tea tray, the drawer, the
 suitcase, the wastebasket and your apron. A thing can also go beside another thing. Words that the
 game doesn't know are ignored, so `stand the photograph on the sofa` stands it where it is. But
-hiding, throwing, packing, taking or putting away a thing in an unknown place gets "Where?".
+hiding, throwing, packing, taking or putting away a thing in an unknown place gets "Where?". You can
+answer that with just a place or a thing, such as `pillow` or `beside the ticket`.
 
 Advice alone wears her out, and the bed shows how much courage she has left.
 
@@ -42,7 +43,10 @@ words. They hold for every week that can be played.
   of the room. No night takes a thing from your apron or adds one, and nor does checkout.
 - **A changed room gets an answer, from Monday to Friday.** By the next morning she has moved
   something or left a trace. That's at least one answer for the room, and not one for each thing.
-- **A slight leaves her no courage,** whatever else you did that morning.
+- **A slight leaves her no courage,** whatever else you did that morning. Binning anything that was in
+  the room is one, except for the ticket and the letter.
+- **Only giving and taking warm her by 2.** A night with a slight takes 2 from her warmth. Any other
+  adds 2 if a gift has left your apron or a present has gone into it, or else 1 if anything changed.
 
 The rule about answers stops at Saturday. She answers that too, but then she packs, and the answer
 may leave with her. So Sunday's room can look the same whether or not you changed anything on
@@ -58,13 +62,15 @@ These are tried on generated weeks:
 - The note tells each thing in her diary, and what she made of it. Each deed that it credits you with
   is true of that day's room, and so is its list of quiet days.
 - Her courage, her warmth, her ventures and her presents follow a plain model of the rules.
+- Answering "Where?" gives the same reply, and the same game, as the whole line would have.
 - A week of typed lines runs to its end. No proof rules out a crash.
 
 Examples test which command a line stands for: that a line about cleaning only cleans, that a line
-about something else doesn't leave or quit, and which thing "it" is. They also test that a fair move
-is allowed and does what you asked, `undo`, that she notices a rescue or a putting back, what she
-takes a sign to mean, her whims, what the bed shows, the choice of ending, signature and postscript,
-and what the program prints.
+about something else doesn't leave or quit, where a thing is sent, which lines answer "Where?", and
+which thing "it" is. They also test that a fair move is allowed and does what you asked, `undo`, that
+she notices a rescue or a putting back, what she takes a sign to mean, what she does with a binned
+gift, her whims, what the bed shows, the choice of ending, signature and postscript, that all eight
+endings and "With love" can be reached, and what the program prints.
 
 That she has something to say about each sign is checked every night as the game runs.
 
