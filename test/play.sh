@@ -34,3 +34,13 @@ put watch back' | head -n 20000
 } | "$PROGRAM" > fussy
 replies plain > expected
 replies fussy | diff expected -
+
+# A very long line that gets "Where?" can still be answered after many blank ones.
+{
+  printf 'throw watch '
+  yes 'from the tray onto the sofa' | head -n 180000 | tr '\n' ' '
+  yes '' | head -n 20000
+  echo 'on the desk'
+} | "$PROGRAM" > asked
+expect_text asked 'Where?'
+expect_text asked 'You put the watch on the desk'
