@@ -2,8 +2,8 @@
 
 ## Open questions
 - Should a thing that changes hands a second time be worth a warmth of 2 again? It is, since only
-  that morning's rooms are compared. So setting the boat down one day and taking it the next earns 3
-  each time, and one flower can still lead to "With love" that way.
+  that morning's rooms are compared. So setting the boat down one day and taking it again the next
+  earns 1 and then 2, as often as you like.
 
 ## Rules that must always hold
 1. She answers only the room as I left it. A move that I undid means nothing, and nor does the order
