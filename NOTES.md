@@ -1,9 +1,8 @@
 # Notes
 
 ## Open questions
-- Should a thing that changes hands a second time be worth a warmth of 2 again? It is, since only
-  that morning's rooms are compared. So setting the boat down one day and taking it again the next
-  earns 1 and then 2, as often as you like.
+- When she can face two ventures, is urged to both and has the nerve for only one, should she hide
+  the thing that asked for the second? She does, as with any venture that she faces with no nerve.
 
 ## Rules that must always hold
 1. She answers only the room as I left it. A move that I undid means nothing, and nor does the order
@@ -18,6 +17,10 @@
    leave. The ticket and the letter are exceptions.
 8. Answering "Where?" does exactly what the whole line would have done, and the question itself
    changes nothing.
+9. She acts only on an answer that I left for a question that I could see that morning, and no
+   question is answered twice.
+10. If I never move the pawn, every other thing, her nerve, her warmth and the ending go exactly as
+    they would if she never asked.
 
 ## Other rules
 - Nothing is random: the same week always gets the same answers.
@@ -40,13 +43,14 @@
 - She starts with one nerve, and holds three at most. Leaving or moving a gift, taking or moving a
   present, a rescue, sleeping on a thing, or dwelling on the photograph, the watch or the key gives
   one. A slight takes it all, including what that morning gave, so she takes no step that night.
-- A slight is binning the photograph, the watch, the key, a present, or a gift that was in the room
-  that morning. So is taking back a gift on a later day.
+- A slight is binning the photograph, the watch, the key, the pawn, a present, or a gift that was in
+  the room that morning. So is taking back a gift on a later day.
 - She puts a gift that she had kept, and you binned, in the drawer. One that began the morning in your
   apron is a kindness even in the bin, and even if you had taken it back on an earlier day.
 - A night's warmth is -2 if there was a slight. Otherwise it's 2 if a gift has come out of your apron
   or a present has gone into it, between the room as found and as left, and 1 for any other message.
-  She leaves a present at 2, 5 and 8, one in a night, and warmth sets how she signs the note.
+  A thing that changes hands again is worth 2 again. She leaves a present at 2, 5 and 8, one in a
+  night, and warmth sets how she signs the note.
 - From Monday to Friday night she may also move one thing unprompted, even if you've said nothing.
 - Finished ventures decide the ending. With none, being told three times to let things be ends the
   week at peace.
@@ -70,3 +74,31 @@
   one of those twelve words, "with" or "next to", and then "the". "My apron" counts, and the cup
   stands for the tray, but "it", the note and the hotel's other things aren't answers. A line with no
   words keeps the question open, and any other drops it. After an answer, "it" is the moved thing.
+
+### The pawn
+- She has three questions, asked once each and in order, at a warmth of 1, 4 and 6. At the end of a
+  night from Monday to Friday she asks the next, unless she was slighted that night or one is open.
+- While a question is open, each morning has the pawn on the tray and a scene at each of its two
+  places, and the hints name all three. Otherwise the pawn is out of the room.
+- An answer closes its question, even on a morning with a slight. Otherwise she drops it after its
+  second morning, or at checkout, with no penalty. The next may come that same night.
+- Moving the pawn takes a minute and is a message, but only its place counts: it makes no pairs,
+  rescues or insisting, and takes up no room when she sets things down. In the bin it closes the
+  question, and she asks no more. Any other place that isn't an answer says "I don't know", which
+  gives no nerve and no more time.
+- Should she ring Col, or write? The telephone says ring and the desk write, and that venture becomes
+  her resolve.
+- Was it her fault? The pillow says no, and her nerve becomes 3 before any step, unless there's a
+  slight. The windowsill says yes, which takes all her nerve as a slight does, but isn't one. From
+  the next night on she can then face two different ventures in a night, each for a nerve.
+- Should she come back? The drawer says yes: the pawn is there on Sunday, still hers, and the game
+  closes with April's register. The suitcase says goodbye, and it closes with a postcard.
+- From the night that she has a resolve until it's finished, she takes its next step unprompted, for
+  one nerve, after any venture that you urged. It counts toward those that she can face that night,
+  and no venture gets two steps. She skips it, and hides nothing, if she has no nerve or that morning
+  told her to let something be, even a stamped ticket.
+- An unprompted step leaves its usual traces, with a remark that she needed no urging. It counts
+  toward the ending and gives no warmth. Unprompted ringing moves nothing.
+- A letter that she has just posted stays posted, even if it also asked for her second venture.
+- The note tells each question and each unprompted step after the day of its night, and neither stops
+  a day from being quiet. Her farewell, and what she leaves on the tray, never contradict an answer.
