@@ -45,6 +45,7 @@ table noun_for(word: Str) -> Noun? {
   "boat"                                       => :thing(:boat)
   "orange"                                     => :thing(:orange)
   "drawing" or "sketch"                        => :thing(:drawing)
+  "pawn" or "chess"                            => :thing(:pawn)
   "telephone" or "phone" or "receiver"         => :place(:telephone)
   "pillow" or "bed" or "sheets"                => :place(:pillow)
   "desk" or "blotter"                          => :place(:desk)

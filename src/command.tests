@@ -9,6 +9,7 @@ test "looking" {
   expect read(each("i", "apron", "pocket")) == :look_in(:apron)
   expect read(each("read note", "take the envelope")) == :read_note
   expect read("read letter") == :look_at(:letter)
+  expect read(each("look pawn", "x the chess piece", "chess pawn")) == :look_at(:pawn)
 }
 
 test "moving" {

@@ -295,7 +295,10 @@ fn Game.put_back(edit self, thing: Thing) -> Text {
 
   yesterday = @stay.last_night.before.state(thing)
   if yesterday.place == :away and found.place != :away { return "It wasn't here yesterday." }
-  "You undo her move, and she will see that you have. {@arrange(thing, :at(yesterday.place), :as_it_is)}"
+  moved = @arrange(thing, :at(yesterday.place), :as_it_is)
+
+  // The pawn can't insist.
+  if thing == :pawn { moved } else { "You undo her move, and she will see that you have. {moved}" }
 }
 
 fn Game.undo(edit self) -> Text {

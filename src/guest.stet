@@ -34,11 +34,12 @@ pub fn Guest.steps_taken(self, venture: Venture, room: Room) -> Chapter {
   }
 }
 
-// A slight is binning a keepsake, a present or a gift that she has kept, or taking back a gift.
+// A slight is binning a keepsake, the pawn, a present or a gift that she has kept, or taking back a
+// gift.
 pub spec fn is_slighted(thing: Thing, found: Room, left: Room) -> Bool {
   left.place(thing) != found.place(thing) and match left.place(thing) {
     :wastebasket if thing.kind == :offering => found.place(thing) != :apron
-    :wastebasket => thing is :photograph | :watch | :key or thing.kind == :present
+    :wastebasket => thing is :photograph | :watch | :key | :pawn or thing.kind == :present
     :apron => thing.kind == :offering
     else => false
   }
@@ -116,6 +117,7 @@ spec fn is_within_reach(intent: Intent, subject: Thing, room: Room) -> Bool {
     :dwell_on(thing) | :hold_on(thing) | :let_be(thing) => room.place(thing).is_in_room()
     :slight(thing) => thing.kind == :offering or room.place(thing).is_in_room()
     :kindness(thing) => room.place(thing) != :away
+    :unsure => room.place(:pawn).is_in_room()
   }
 }
 
@@ -176,7 +178,7 @@ fn Guest.answer(edit self, signs: [Sign], edit night: Overnight) -> Map<Intent, 
 // the same morning's kindness helps. The one that's furthest on is the one that she faces.
 fn Guest.turn_to_answer(self, intent: Intent, room: Room) -> Int {
   match intent {
-    :dwell_on(_) | :hold_on(_) | :let_be(_) | :kindness(_) => 0
+    :dwell_on(_) | :hold_on(_) | :let_be(_) | :kindness(_) | :unsure => 0
     :slight(_) => 1
     :urge(venture) => 2 + last_chapter - @steps_taken(venture, room)
   }
@@ -216,6 +218,7 @@ fn Guest.take_to_heart(edit self, intent: Intent, subject: Thing, edit night: Ov
       @nerve = 0
       replies.smarting(thing, left.place(thing))
     }
+    :unsure => replies.shrugging()
   }
 }
 

@@ -1,5 +1,5 @@
 import ./morning { Morning }
-import ./room { Place, Pose }
+import ./room { Place, Pose, State }
 
 type Week { guest: Guest = Guest {}, room: Room = Room.at_check_in() }
 
@@ -68,6 +68,22 @@ test "left alone, she reads nothing, and throws the ticket away on Wednesday" {
   for _ in 0..3 { _ = week.pass_day([]) }
   expect week.guest.diary == [[], [], []]
   expect week.room.place(:ticket) == :wastebasket
+}
+
+test "the pawn takes up no room when she sets a thing down" {
+  var week = Week {}
+  week.room.set(:pawn, State { place: :tray })
+  week.room.set(:ticket, State { place: :drawer })
+  _ = week.pass_day([(:ticket, :desk)])
+  expect week.room.place(:ticket) == :tray
+}
+
+test "binning the pawn is a slight, and not knowing is a message that gives no nerve" {
+  (place, nerve, warmth) = each((Place.wastebasket, 0, -2), (Place.pillow, 1, 1))
+  var week = Week {}
+  week.room.set(:pawn, State { place: :tray })
+  _ = week.pass_day([(:pawn, place)])
+  expect week.guest.nerve == nerve and week.guest.warmth == warmth
 }
 
 type Move { thing: Thing, place: Place, pose: Pose }

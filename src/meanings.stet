@@ -12,6 +12,7 @@ pub type Intent =
   | let_be(Thing)
   | slight(Thing)
   | kindness(Thing)  // shown with an offering or a present
+  | unsure           // said with the pawn
 
 pub data Meaning { intent: Intent, words: Text }
 
@@ -83,6 +84,9 @@ table of_placing(thing: Thing, place: Place) -> (Intent, Str) {
   :key                         | :suitcase    => (:let_be(thing), "You have a home of your own now.")
   :key                         | :wastebasket => (:slight(thing), "They'll have changed the lock.")
   :key                         | _            => (:let_be(thing), "That door can stay shut.")
+
+  :pawn                        | :wastebasket => (:slight(thing), "Don't ask me. It's none of my business.")
+  :pawn                        | _            => (:unsure, "I don't know.")
 
   :boat or :orange or :drawing | :apron       => (:kindness(thing), "Thank you. I'll keep this.")
   :boat or :orange or :drawing | :wastebasket => (:slight(thing), "No, thank you. I only work here.")

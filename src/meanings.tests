@@ -9,9 +9,9 @@ test "putting back says the same thing more firmly" {
     == Meaning { intent: :urge(:ring), words: "No, I mean it. Ring him." }
 }
 
-test "each belonging says something different in each place and each company" {
+test "each belonging but the pawn says something different in each place and each company" {
   var signs = List<Sign>()
-  belongings = Thing.all.filter(thing => thing.kind == :belonging)
+  belongings = Thing.all.filter(thing => thing.kind == :belonging and thing != :pawn)
   for at, thing in belongings {
     for place in Place.all.filter(place => place.is_in_room()) { signs.push(:placed(thing, place)) }
     for other in belongings[at + 1..] { signs.push(:together(thing, other, :desk)) }
@@ -35,9 +35,11 @@ test "a thing's place means what the rules say, and nothing else is a slight" {
   thing = each(Thing.all)
   place = each(Place.all.filter(place => place.is_in_room()))
   intent = of(each(Sign.placed(thing, place), Sign.put_back(thing, place))).intent
-  is_precious = thing is :photograph | :watch | :key or thing.kind != :belonging
+  is_precious = thing is :photograph | :watch | :key | :pawn or thing.kind != :belonging
   if place == :wastebasket and is_precious {
     expect intent == :slight(thing)
+  } else if thing == :pawn {
+    expect intent == :unsure
   } else if thing.kind != :belonging {
     expect intent == :kindness(thing)
   } else if place == :telephone {

@@ -41,9 +41,14 @@ pub fn Overnight.make(edit self, gesture: Gesture) {
 fn Overnight.choose_place(self, gesture: Gesture) -> Place {
   was = @before.place(gesture.thing)
   if was == gesture.to { return gesture.or_else }
-  is_roomier = @after.things_at(gesture.or_else).size < @after.things_at(gesture.to).size
+  is_roomier = @crowd_at(gesture.or_else) < @crowd_at(gesture.to)
   is_in_view = gesture.to.exposure == :in_view
   if is_in_view and is_roomier and was != gesture.or_else { gesture.or_else } else { gesture.to }
+}
+
+// The pawn takes up no room, or her asking would change where other things go.
+fn Overnight.crowd_at(self, place: Place) -> Int {
+  @after.things_at(place).count(thing => thing != :pawn)
 }
 
 pub fn Overnight.show(edit self, reply: Reply) {

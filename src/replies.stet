@@ -147,6 +147,10 @@ pub fn standing_firm() -> Reply {
 
 pub fn smarting(thing: Thing, place: Place) -> Reply {
   match thing.kind {
+    :belonging if thing == :pawn => picking_up_pawn(
+      manner: "She has fished it out, and is sorry that she asked.",
+      told: "I fished the pawn out, with my face burning, and asked you nothing more.",
+    )
     :belonging => Reply {
       gesture: Gesture {
         thing,
@@ -205,6 +209,18 @@ table gratitude(thing: Thing) -> (Place, Place, Str, Text) {
   :flower => (:windowsill, :telephone, "It has been given a drink, in the tooth glass.", "We called that flower thrift. It grew on the boat shed roof.")
   :shell  => (:pillow, :telephone, "It lies mouth up, as a shell does when somebody has been listening to it.", "I listened to the shell for some time. It's the first sea this week that hasn't wanted anything of me.")
   else    => (:tray, :desk, "It has been nudged toward the door. It is meant for you.", "But I did mean {thing.title} for you.")
+}
+
+pub fn shrugging() -> Reply {
+  picking_up_pawn(
+    manner: "She seems to have taken that for \"I don't know.\"",
+    told: "Well, nor did I.",
+  )
+}
+
+// She stands it on the tray again at the end of the night, if she has a question open then.
+fn picking_up_pawn(manner: Str, told: Str) -> Reply {
+  Reply { gesture: Gesture { thing: :pawn, to: :away, or_else: :away, manner }, told }
 }
 
 pub table presenting(present: Thing) -> Str {

@@ -18,6 +18,7 @@ pub table Thing | kind: Kind | title: Str {
   boat          | :present   | "the paper boat"
   orange        | :present   | "the orange"
   drawing       | :present   | "the drawing"
+  pawn          | :belonging | "the pawn"
 }
 
 pub type Exposure = in_view | put_away | outside
@@ -48,7 +49,7 @@ pub const ticket_mended = 2
 
 pub data State { place: Place, pose: Pose = :closed, chapter: Chapter = 0 }
 
-pub data Room { states: [State; 11] }
+pub data Room { states: [State; 12] }
 
 table starting_place(thing: Thing) -> Place {
   :ticket                      => :tray
@@ -58,12 +59,13 @@ table starting_place(thing: Thing) -> Place {
   :key                         => :suitcase
   :toffee or :flower or :shell => :apron
   :boat or :orange or :drawing => :away
+  :pawn                        => :away
 }
 
 pub fn Room.at_check_in() -> Room {
   claim result.has_nothing_stolen()
 
-  var room = Room { states: [State { place: :away }; 11] }
+  var room = Room { states: [State { place: :away }; 12] }
   for thing in Thing.all { room.set(thing, State { place: starting_place(thing) }) }
   room
 }
@@ -101,6 +103,6 @@ pub fn Room.can_turn(self, thing: Thing) -> Bool {
   match thing {
     :ticket => @chapter(:ticket) < ticket_mended
     :photograph | :watch | :letter => true
-    :key | :toffee | :flower | :shell | :boat | :orange | :drawing => false
+    :key | :toffee | :flower | :shell | :boat | :orange | :drawing | :pawn => false
   }
 }

@@ -34,6 +34,11 @@ pub table appearance(thing: Thing, chapter: Chapter) -> Str {
   :boat       | _      => "A boat folded from the laundry list, by somebody who knows where a keel goes. She has named it TWENTY."
   :orange     | _      => "An orange, and not a hotel one. She has been out and chosen it, and it still has a leaf on."
   :drawing    | _      => "A pencil drawing of your trolley, seen from behind along the corridor, with the bad wheel exactly right. Of you there is one elbow, going into Nineteen."
+
+  :pawn       | 0      => "A boxwood chess pawn, with nothing left to ask. It is keeping her place."
+  :pawn       | 1      => "A boxwood chess pawn, and it's your move. She seems to be asking whether she should ring Col, or write. Beside the telephone it would say ring, and on the desk it would say write."
+  :pawn       | 2      => "The chess pawn, and a harder move. She seems to be asking whether it was her fault that Col came too late. On the pillow it would say no, and on the windowsill it would say yes."
+  :pawn       | 3      => "The chess pawn, and the last move. She seems to be asking whether she should come back. In the drawer it would say yes, and in the suitcase it would say goodbye."
 }
 
 table setting(place: Place) -> Str {

@@ -38,7 +38,11 @@ spec fn Comparison.is_rearranged(self, thing: Thing) -> Bool {
 }
 
 spec fn sit_together(room: Room, one: Thing, other: Thing) -> Bool {
-  one != other and room.place(one) == room.place(other) and room.place(one).exposure == :in_view
+  one != other
+    and one != :pawn
+    and other != :pawn
+    and room.place(one) == room.place(other)
+    and room.place(one).exposure == :in_view
 }
 
 spec fn Comparison.is_tossed(self, thing: Thing) -> Bool {
@@ -55,6 +59,7 @@ pub spec fn Comparison.bears_out(self, sign: Sign) -> Bool {
     :turned(thing, pose) => @left.pose(thing) == pose and @found.pose(thing) != pose
     :placed(thing, place) => @is_placed(thing, place)
     :tossed(gift) => @is_tossed(gift)
+    :put_back(:pawn, _) | :rescued(:pawn, _) => false
     :put_back(thing, place) => @is_placed(thing, place) and @yesterday.place(thing) == place
     :rescued(thing, from) => @found.place(thing) == from
       and from.exposure == :put_away
@@ -127,6 +132,9 @@ fn Comparison.signs_of(self, thing: Thing) -> List<Sign> {
   to = @left.place(thing)
   if to == from { return signs }
 
+  // Only the pawn's place counts, so it makes no pairs, rescues or insisting.
+  if thing == :pawn { return signs + [:placed(thing, to)] }
+
   company = Thing.all.filter(other => @are_newly_together(thing, other))
   earlier = @yesterday.place(thing)
   is_rescued = from != earlier and from.exposure == :put_away and to.exposure == :in_view
@@ -146,6 +154,8 @@ fn Comparison.signs_of(self, thing: Thing) -> List<Sign> {
 }
 
 fn Comparison.are_newly_together(self, thing: Thing, other: Thing) -> Bool {
+  if other == :pawn { return false }
+
   (from, to) = (@found.place(thing), @left.place(thing))
   were_together = from.exposure == :in_view and @found.place(other) == from
   other != thing and to.exposure == :in_view and @left.place(other) == to and not were_together

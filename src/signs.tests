@@ -54,3 +54,18 @@ test "a belonging that joins a gift is read by its place too" {
   expect signs_after([(:flower, :pillow)], [(:ticket, :pillow)])
     == [:placed(:ticket, :pillow), :together(:ticket, :flower, :pillow)]
 }
+
+test "the pawn is read by its place alone, whatever is there and wherever it has been" {
+  places = Place.all.filter(place => place.is_in_room())
+  (earlier, from) = (each(places), each(places))
+  yesterday = moved(Room.at_check_in(), [(:pawn, earlier), (:flower, :telephone)])
+  found = moved(yesterday, [(:pawn, from)])
+  for to in places.filter(place => place != from) {
+    expect Comparison { yesterday, found, left: moved(found, [(:pawn, to)]) }.signs()
+      == [:placed(:pawn, to)]
+  }
+}
+
+test "a thing that joins the pawn is read as if it were alone" {
+  expect signs_after([(:pawn, :tray), (:ticket, :desk)], [(:key, :tray)]) == [:placed(:key, :tray)]
+}
