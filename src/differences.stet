@@ -1,6 +1,7 @@
 // What the housekeeper can see of the night's changes, from the door and from closer up.
 import ./overnight { Overnight }
 import ./prose { capitalized, listed, paragraph, paragraphs }
+import ./questions { Question, Status }
 import ./room { Place, Thing }
 import ./scenery
 
@@ -53,9 +54,20 @@ pub fn from_the_door(night: Overnight) -> Text {
     }
   }
 
+  seen.push(paragraph(night.news.map(((question, status)) => of_question(question, status))))
+  if night.news.any(((_, status)) => status.is_open()) { closer.push_unique(Thing.pawn.title) }
+
   for place in places_to_inspect(night) { closer.push(place.title) }
   if not closer.is_empty() { seen.push("Worth a closer look: {listed(closer)}.") }
   paragraphs(seen)
+}
+
+table of_question(question: Question, status: Status) -> Text {
+  _ | :unasked => ""
+  _ | :new     => "She has a new question for you, her {question.ordinal}."
+  _ | :waiting => "Her {question.ordinal} question is still waiting."
+  _ | :dropped => "She has dropped her {question.ordinal} question, and doesn't hold it against you."
+  _ | :binned  => "She has dropped her {question.ordinal} question, and won't risk another."
 }
 
 pub fn of_place(night: Overnight, place: Place) -> Text {
@@ -84,6 +96,14 @@ pub fn of_thing(night: Overnight, thing: Thing) -> Text {
   if after.place == :away {
     return paragraph([
       "{capitalized(thing.title)}, which was {before.place.phrase}, has gone.",
+      manner,
+    ])
+  }
+
+  // The pawn can go from one question to the next without moving.
+  if after.place == before.place and after.pose == before.pose {
+    return paragraph([
+      "{capitalized(thing.title)} is still {now}, but has been set down afresh.",
       manner,
     ])
   }

@@ -1,6 +1,7 @@
 import ./day { Day }
 import ./ending { Ending }
 import ./meanings
+import ./questions { Answer }
 import ./replies
 import ./room { Chapter, Exposure, Room, State }
 
@@ -102,7 +103,9 @@ test "the next morning dwells on what changed" {
   expect tuesday.contains(
     "Yesterday the ticket was beside the telephone. She has put it on the pillow"
   )
-  expect tuesday.contains("Worth a closer look: the photograph and the telephone.")
+  expect tuesday.contains(
+    "Worth a closer look: the photograph, the pawn, the telephone and the desk."
+  )
   expect game.say("look telephone").contains("first four digits")
   expect game.say("look photograph").contains("fresh pencil")
 }
@@ -182,7 +185,7 @@ fn Game.court(edit self, mornings: [Str]) -> Courtship {
     arrival = @play("{lines}; leave")
     week.warmth.push(@stay.guest.warmth)
     week.nerve.push(@stay.guest.nerve)
-    for thing in Thing.all {
+    for thing in Thing.all.filter(thing => thing != :pawn) {
       if arrival.contains("new has come: {thing.title}") { week.presents.push((@stay.day, thing)) }
     }
   }
@@ -296,7 +299,7 @@ fn Game.perform(edit self, deed: Deed) {
 }
 
 // Lines that get "Where?", each with the whole line that it should have been.
-const questions: List<(Text, Text)> = [
+const unfinished_moves: List<(Text, Text)> = [
   ("give NOUN", "give NOUN WHERE"),
   ("put it", "put it WHERE"),
   ("leave NOUN on the sofa", "leave NOUN WHERE"),
@@ -350,7 +353,7 @@ test "on any morning, answering Where? does just what the whole line would" (
   _ = game.say("look {thing.title}")
   titles = titles_besides(thing)
   answer = "{answer_openings[choices.0 % answer_openings.size]} {titles[choices.1 % titles.size]}"
-  for (question, whole) in questions {
+  for (question, whole) in unfinished_moves {
     whole_line = whole.replace("NOUN", thing.title).replace("WHERE", answer)
     game.expect_answer_is_heard(question.replace("NOUN", thing.title), answer, whole_line)
   }
@@ -449,12 +452,17 @@ fn expect_change_is_told(read: Str, thing: Thing, was: State, now: State) {
     return
   }
 
-  // The hints lead to a thing itself just when there's something new to see on it.
+  // The hints lead to a thing itself just when there's something new to see on it, or it's asking.
   is_new = was.place == :away
   expect read.contains(scenery.appearance(thing, now.chapter))
-    == (is_new or now.chapter != was.chapter)
+    == (is_new or now.chapter != was.chapter or thing == :pawn)
   if is_new {
     expect read.contains("Something new has come: {thing.title}, {now.place.phrase}")
+    return
+  }
+
+  if thing == :pawn and now.place == was.place {
+    expect read.contains("The pawn is still {now.place.phrase}")
     return
   }
 
@@ -545,6 +553,7 @@ test "only one thing that she can do in a night makes use of the second cup" {
   }
 
   for (_, _, manner) in replies.whims { sights.add(manner) }
+  for answer in Answer.all { sights.add(replies.scene(answer).text) }
   expect sights.count(sight => sight.contains("second cup")) == 1
 }
 
@@ -581,7 +590,7 @@ test "until Saturday, a changed room makes the next morning look different" (day
 
 test "an answer that looks like a whim from the door is told apart by a closer look" {
   var idle = Game.new()
-  _ = idle.play("leave; leave; put flower in bin; leave; turn photo; leave")
+  _ = idle.play("leave; leave; leave; put flower in bin; turn photo; leave")
   var game = copy idle
   expect game.play("turn photo; leave") == idle.say("leave")
   expect game.follow_hints().contains("wrapped in a cardigan")
@@ -734,4 +743,80 @@ test "a week of typed lines always ends with a note, and nothing is stolen" (
   }
 
   expect game.is_over and game.has_read_note
+}
+
+// Her nerve and warmth are both 2, and her first question is new.
+fn first_asked() -> Game {
+  var game = Game.new()
+  _ = game.play("leave flower on pillow; leave")
+  game
+}
+
+fn Game.place(self, thing: Thing) -> Place { @stay.morning.room.place(thing) }
+
+fn hints_in(text: Str) -> Text { rest_of_line(text, "Worth a closer look: ") }
+
+test "a question is new, then waits, and is then dropped" {
+  var game = first_asked()
+  tuesday = game.say("look")
+  expect tuesday.contains("Something new has come: the pawn, on the tea tray")
+  expect tuesday.contains("She has a new question for you, her first.")
+  expect game.say("look pawn")
+    .contains("Beside the telephone it would say ring, and on the desk it would say write.")
+  expect game.say("take pawn").contains("never pocketed")
+
+  wednesday = game.play("put pawn by phone; undo; clean; leave")
+  expect wednesday.contains("Her first question is still waiting.")
+  expect hints_in(wednesday) == "the pawn, the telephone and the desk."
+  expect game.say("look desk").contains("A clean sheet of notepaper")
+
+  expect game.say("leave").contains("She has dropped her first question")
+  expect game.place(:pawn) == :away and game.stay.guest.nerve == 2 and game.stay.guest.warmth == 2
+}
+
+test "not knowing brings the pawn back, but buys no time" {
+  var game = first_asked()
+  wednesday = game.play("put pawn on pillow; leave")
+  expect wednesday.contains("Her first question is still waiting.")
+  expect wednesday.contains("She has slept well") and game.place(:pawn) == :tray
+
+  var unsure = copy game
+  expect unsure.say("put pawn back").starts_with("You put the pawn on the pillow")
+  expect unsure.say("leave").contains("She has dropped her first question")
+
+  thursday = game.play("take boat; leave")
+  expect thursday.contains("The pawn is still on the tea tray")
+  expect thursday.contains("She has dropped her first question")
+  expect thursday.contains("She has a new question for you, her second.")
+
+  friday = game.play("put pawn by phone; leave")
+  expect friday.contains("I don't know.") and not hints_in(friday).contains("the telephone")
+  expect friday.contains("Her second question is still waiting.")
+}
+
+test "once the pawn has been binned, she asks no more" {
+  var game = first_asked()
+  wednesday = game.play("throw pawn in bin; leave")
+  expect wednesday.contains("no courage left") and wednesday.contains("won't risk another")
+  for lines in ["take boat", "leave shell on desk", "leave toffee on pillow"] {
+    expect game.place(:pawn) == :away
+    _ = game.play("{lines}; leave")
+  }
+
+  expect game.stay.guest.warmth == 6 and game.place(:pawn) == :away
+}
+
+test "she asks nothing on the night of a slight, however warm she is" {
+  var game = first_asked()
+  week = game.court(["take boat", "leave shell on desk", "take orange", "throw key in bin"])
+  expect week.warmth == [4, 6, 8, 6] and game.place(:pawn) == :away
+}
+
+test "she asks nothing on Saturday night, and checkout drops a question that's open" {
+  var game = Game.new()
+  _ = game.play("leave; leave; leave; leave")
+  var later = copy game
+  expect game.play("wind watch; leave").contains("a new question")
+  expect game.say("leave").contains("She has dropped her first question")
+  expect not later.play("leave; wind watch; leave").contains("question")
 }

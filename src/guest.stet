@@ -1,7 +1,9 @@
 // The guest's state of mind, and how she answers the room each night.
+import ./day { Day }
 import ./meanings { Intent, Venture }
 import ./morning { could_be_left }
 import ./overnight { Overnight }
+import ./questions { Questions }
 import ./replies { Gesture, Reply }
 import ./room { Chapter, Room, Thing, last_chapter }
 import ./signs { Comparison, Sign }
@@ -18,6 +20,7 @@ pub type Guest {
   pub readonly times_let_be: Int = 0,
   pub readonly diary: List<List<Reading>> = [],       // one entry for each night so far
   pub readonly last_seen: Room = Room.at_check_in(),  // as the housekeeper last left it
+  pub readonly questions: Questions = Questions.new(),
   calls: Chapter = 0,
 }
 
@@ -95,11 +98,13 @@ pub fn Guest.spend_night(edit self, found: Room, left: Room) -> Overnight {
     if is_slighted(thing, found, left) { signs.any(sign => meanings.of(sign).intent is :slight(_)) }
   }
 
+  intents = signs.map(sign => meanings.of(sign).intent)
   var night = Overnight.new(left)
   told = @answer(signs, edit night)
-  @warmth += warmth_from(signs.map(sign => meanings.of(sign).intent), found, left)
+  @warmth += warmth_from(intents, found, left)
   @follow_whim(left.things_changed_since(found), edit night)
   @leave_present(edit night)
+  @see_to_questions(intents, edit night)
 
   @diary.push(signs.map(sign => Reading {
     sign,
@@ -276,4 +281,13 @@ fn Guest.leave_present(self, edit night: Overnight) {
   if @warmth >= warmth {
     night.make(Gesture { thing, to: :tray, or_else: :tray, manner: replies.presenting(thing) })
   }
+}
+
+fn Guest.see_to_questions(edit self, intents: [Intent], edit night: Overnight) {
+  earlier = @questions
+  is_last_night = @diary.size == Int(Day.saturday)
+  is_hurt = intents.any(intent => intent is :slight(_))
+  @questions.hear(night.before.place(:pawn), is_last_night)
+  if not is_last_night and not is_hurt { @questions.ask_next(@warmth) }
+  night.show_questions(@questions, earlier)
 }

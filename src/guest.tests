@@ -19,7 +19,9 @@ test "she dares once, and then needs kindness" {
   var week = Week {}
   night = week.pass_day([(:ticket, :telephone)])
   expect week.steps() == [1, 0, 0]
-  expect night.traces.map(left => left.place) == [:telephone]
+
+  // The last two are the scenes for her first question.
+  expect night.traces.map(left => left.place) == [:telephone, :telephone, :desk]
 
   _ = week.pass_day([(:ticket, :telephone)])
   expect week.steps() == [1, 0, 0] and week.room.place(:ticket) == :drawer
@@ -106,7 +108,8 @@ test "every night answers, and takes nothing from the apron" (days: [[Move; 6]; 
 
     night = guest.spend_night(room, left)
     for thing in alone.after.things_changed_since(left) {
-      expect night.after.state(thing) == alone.after.state(thing)
+      settled = if thing == :pawn { guest.questions.pawn() } else { alone.after.state(thing) }
+      expect night.after.state(thing) == settled
     }
 
     expect night.after.things_at(:apron) == left.things_at(:apron)
@@ -229,7 +232,7 @@ test "a whim passes over a thing that she's no longer stuck on" {
   _ = week.pass_day([(:ticket, :windowsill), (:toffee, :drawer)])
   _ = week.pass_day([(:ticket, :windowsill)])
   night = week.pass_day([])
-  expect week.steps() == [0, 2, 0] and night.after == night.before
+  expect week.steps() == [0, 2, 0] and night.after.things_changed_since(night.before) == [:pawn]
 }
 
 test "each night of dwelling on a keepsake takes it a chapter further" {

@@ -1,4 +1,5 @@
 // A night's changes to the room.
+import ./questions { Answer, Question, Questions, Status }
 import ./replies { Gesture, Reply, Trace }
 import ./room { Place, Room, State, Thing, last_chapter, ticket_mended }
 
@@ -7,6 +8,7 @@ pub data Overnight {
   after: Room,
   manners: Map<Thing, Text> = Map(),  // how each thing that she moved was set down
   traces: List<Trace> = [],
+  news: List<(Question, Status)> = [],  // each question that was open, or is now
   has_checked_out: Bool = false,
 }
 
@@ -63,6 +65,13 @@ pub fn Overnight.advance(edit self, thing: Thing) {
   if state.chapter < last_chapter { state.chapter += 1 }
   if thing == :ticket and state.chapter >= ticket_mended { state.pose = :open }
   @after.set(thing, state)
+}
+
+// She sets the two scenes for as long as their question is open.
+pub fn Overnight.show_questions(edit self, now: Questions, earlier: Questions) {
+  @after.set(:pawn, now.pawn())
+  @traces += Answer.all.filter(answer => now.open() == answer.question).map(replies.scene)
+  @news = now.news_since(earlier)
 }
 
 // She takes her belongings and whatever she was given, and leaves her presents.

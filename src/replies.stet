@@ -1,5 +1,6 @@
 // The guest's side of the conversation: what she does overnight, and what she later says about it.
 import ./meanings { Venture }
+import ./questions { Answer }
 import ./room { Chapter, Place, Pose, Room, Thing, last_chapter }
 
 // She moves a thing to `to`, or else to `or_else`, so that there's always a place where it wasn't.
@@ -209,6 +210,18 @@ table gratitude(thing: Thing) -> (Place, Place, Str, Text) {
   :flower => (:windowsill, :telephone, "It has been given a drink, in the tooth glass.", "We called that flower thrift. It grew on the boat shed roof.")
   :shell  => (:pillow, :telephone, "It lies mouth up, as a shell does when somebody has been listening to it.", "I listened to the shell for some time. It's the first sea this week that hasn't wanted anything of me.")
   else    => (:tray, :desk, "It has been nudged toward the door. It is meant for you.", "But I did mean {thing.title} for you.")
+}
+
+// What she sets out at an answer's place, to show what the pawn would say there.
+pub fn scene(answer: Answer) -> Trace { Trace { place: answer.place, text: props(answer) } }
+
+table props(answer: Answer) -> Str {
+  :ring          => "The telephone had been pulled to the very edge of the table, like a hand held out."
+  :write         => "A clean sheet of notepaper had been laid under the lamp, with nothing on it at all."
+  :not_her_fault => "The spare pillow had been tucked in under her shawl, like a child who isn't in trouble after all."
+  :her_fault     => "Her black gloves had been laid out toward the island, palms up, like somebody owning up."
+  :come_back     => "A lavender bag had been tucked into one corner, as if by somebody who might want the drawer again."
+  :goodbye       => "The hotel's label had been half peeled from the lid."
 }
 
 pub fn shrugging() -> Reply {

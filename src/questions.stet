@@ -1,0 +1,65 @@
+// The three questions that the guest asks with the pawn, and what has become of each.
+import ./room { Chapter, Place, State }
+
+// `warmth` is how much she needs before she'll ask. The pawn's `chapter` shows which one it asks.
+pub table Question | warmth: Int | chapter: Chapter | ordinal: Str {
+  ring_or_write    | 1           | 1                | "first"
+  fault            | 4           | 2                | "second"
+  coming_back      | 6           | 3                | "third"
+}
+
+// The housekeeper gives an answer by leaving the pawn in its place.
+pub table Answer | question: Question | place: Place {
+  ring           | :ring_or_write     | :telephone
+  write          | :ring_or_write     | :desk
+  not_her_fault  | :fault             | :pillow
+  her_fault      | :fault             | :windowsill
+  come_back      | :coming_back       | :drawer
+  goodbye        | :coming_back       | :suitcase
+}
+
+// A question is new on its first morning, and waiting on its second.
+pub type Status = unasked | new | waiting | dropped | binned
+
+pub fn Status.is_open(self) -> Bool { self is :new | :waiting }
+
+pub type Questions { statuses: [Status; 3] = [:unasked; 3] }
+
+pub fn Questions.new() -> Questions { Questions {} }
+
+pub fn Questions.status(self, question: Question) -> Status { @statuses[Int(question)] }
+
+pub fn Questions.open(self) -> Question? {
+  Question.all.first_where(question => @status(question).is_open())
+}
+
+// How she leaves the pawn for the morning.
+pub fn Questions.pawn(self) -> State {
+  question = @open() else return State { place: :away }
+  State { place: :tray, chapter: question.chapter }
+}
+
+// `place` is where the housekeeper left the pawn.
+pub fn Questions.hear(edit self, place: Place, is_last_night: Bool) {
+  question = @open() else return
+  @statuses[Int(question)] = if place == :wastebasket {
+    :binned
+  } else if @status(question) == :new and not is_last_night {
+    :waiting
+  } else {
+    :dropped
+  }
+}
+
+// Asks the next question if she's warm enough, unless one is open or has been binned.
+pub fn Questions.ask_next(edit self, warmth: Int) {
+  if @statuses.any(status => status.is_open() or status == :binned) { return }
+  next = Question.all.first_where(question => @status(question) == :unasked) else return
+  if warmth >= next.warmth { @statuses[Int(next)] = :new }
+}
+
+pub fn Questions.news_since(self, earlier: Questions) -> List<(Question, Status)> {
+  Question.all
+    .filter(question => @status(question) != earlier.status(question))
+    .map(question => (question, @status(question)))
+}
