@@ -63,11 +63,12 @@ pub fn from_the_door(night: Overnight) -> Text {
 }
 
 table of_question(question: Question, status: Status) -> Text {
-  _ | :unasked => ""
-  _ | :new     => "She has a new question for you, her {question.ordinal}."
-  _ | :waiting => "Her {question.ordinal} question is still waiting."
-  _ | :dropped => "She has dropped her {question.ordinal} question, and doesn't hold it against you."
-  _ | :binned  => "She has dropped her {question.ordinal} question, and won't risk another."
+  _ | :unasked     => ""
+  _ | :new         => "She has a new question for you, her {question.ordinal}."
+  _ | :waiting     => "Her {question.ordinal} question is still waiting."
+  _ | :answered(_) => "Her {question.ordinal} question has been answered."
+  _ | :dropped     => "She has dropped her {question.ordinal} question, and doesn't hold it against you."
+  _ | :binned      => "She has dropped her {question.ordinal} question, and won't risk another."
 }
 
 pub fn of_place(night: Overnight, place: Place) -> Text {

@@ -820,3 +820,28 @@ test "she asks nothing on Saturday night, and checkout drops a question that's o
   expect game.say("leave").contains("She has dropped her first question")
   expect not later.play("leave; wind watch; leave").contains("question")
 }
+
+test "an answer closes its question, and the next may come that same night" {
+  var game = first_asked(), warmer = first_asked()
+  expect game.play("put pawn by phone; leave").contains("Her first question has been answered.")
+  expect game.place(:pawn) == :away
+  expect warmer.play("put pawn on desk; take boat; leave")
+    .contains("Her first question has been answered. She has a new question for you, her second.")
+  expect warmer.say("look pawn")
+    .contains("On the pillow it would say no, and on the windowsill it would say yes.")
+  expect warmer.play("put pawn back; leave").contains("I don't know.")
+}
+
+test "the answer about her fault sets her nerve, and a slight still takes it all" {
+  (thursday, nerve, warmth) = each(
+    ("put pawn on pillow", 3, 5),
+    ("put pawn on pillow; put watch by phone", 2, 5),
+    ("put pawn on pillow; throw watch in bin", 0, 2),
+    ("put pawn on sill; leave toffee in drawer", 0, 6),
+  )
+  var game = first_asked()
+  expect game.court(["open letter", "put letter back"]).nerve == [1, 0]
+  expect game.play("{thursday}; leave").contains("Her second question has been answered.")
+  expect game.stay.guest.nerve == nerve and game.stay.guest.warmth == warmth
+  expect (game.place(:pawn) == :tray) == (warmth == 6)
+}

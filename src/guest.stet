@@ -122,7 +122,7 @@ spec fn is_within_reach(intent: Intent, subject: Thing, room: Room) -> Bool {
     :dwell_on(thing) | :hold_on(thing) | :let_be(thing) => room.place(thing).is_in_room()
     :slight(thing) => thing.kind == :offering or room.place(thing).is_in_room()
     :kindness(thing) => room.place(thing) != :away
-    :unsure => room.place(:pawn).is_in_room()
+    :answer(_) | :unsure => room.place(:pawn).is_in_room()
   }
 }
 
@@ -179,12 +179,13 @@ fn Guest.answer(edit self, signs: [Sign], edit night: Overnight) -> Map<Intent, 
   told
 }
 
-// A slight comes after all that gives nerve, so that it takes that too. Ventures come last, so that
-// the same morning's kindness helps. The one that's furthest on is the one that she faces.
+// A slight or the blame comes after all that gives nerve, so that it takes that too. Ventures come
+// last, so that the same morning's kindness helps. She faces the one that's furthest on first.
 fn Guest.turn_to_answer(self, intent: Intent, room: Room) -> Int {
   match intent {
     :dwell_on(_) | :hold_on(_) | :let_be(_) | :kindness(_) | :unsure => 0
-    :slight(_) => 1
+    :slight(_) | :answer(:her_fault) => 1
+    :answer(_) => 0
     :urge(venture) => 2 + last_chapter - @steps_taken(venture, room)
   }
 }
@@ -222,6 +223,11 @@ fn Guest.take_to_heart(edit self, intent: Intent, subject: Thing, edit night: Ov
     :slight(thing) => {
       @nerve = 0
       replies.smarting(thing, left.place(thing))
+    }
+    :answer(answer) => {
+      if answer == :not_her_fault { @nerve = most_nerve }
+      if answer == :her_fault { @nerve = 0 }
+      replies.accepting(answer)
     }
     :unsure => replies.shrugging()
   }

@@ -158,6 +158,8 @@ fn Model.hear(edit self, intents: [Intent], apron_before: [Thing], apron_after: 
   }
 
   @nerve = min(@nerve + comforts, 3)
+  if distinct.has(:answer(:not_her_fault)) { @nerve = 3 }
+  if distinct.has(:answer(:her_fault)) { @nerve = 0 }
   if not distinct.is_empty() { @warmth += 1 }
   has_given = apron_before.any(thing => thing.kind == :offering and not apron_after.has(thing))
   has_taken = apron_after.any(thing => thing.kind == :present and not apron_before.has(thing))

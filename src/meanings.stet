@@ -1,4 +1,5 @@
 // What the guest takes each sign to be saying. She may well be wrong.
+import ./questions { Answer }
 import ./room { Place, Pose, Thing }
 import ./signs { Sign }
 
@@ -12,7 +13,8 @@ pub type Intent =
   | let_be(Thing)
   | slight(Thing)
   | kindness(Thing)  // shown with an offering or a present
-  | unsure           // said with the pawn
+  | answer(Answer)
+  | unsure  // of the answer to her question
 
 pub data Meaning { intent: Intent, words: Text }
 
@@ -23,9 +25,19 @@ pub fn of(sign: Sign) -> Meaning {
     :tossed(gift) => (Intent.kindness(gift), "It's nothing, really. Don't make a fuss.")
     :rescued(thing, _) => (Intent.hold_on(thing), "Don't give up on this.")
     :together(first, second, _) => of_pair(first, second)
+    :answered(answer) => (Intent.answer(answer), of_answer(answer))
   }
 
   Meaning { intent, words: if sign is :put_back(_, _) { "No, I mean it. {words}" } else { words } }
+}
+
+table of_answer(answer: Answer) -> Str {
+  :ring          => "Ring. Let him hear your voice."
+  :write         => "Write. You'll say it better on paper."
+  :not_her_fault => "No. It wasn't your fault."
+  :her_fault     => "Yes. It was your fault."
+  :come_back     => "Yes. Come back."
+  :goodbye       => "Goodbye. You won't need this room again."
 }
 
 table of_turning(thing: Thing, pose: Pose) -> (Intent, Str) {

@@ -76,6 +76,7 @@ fn deed(sign: Sign) -> Text {
     :put_back(thing, place) => "put {thing.title} back {place.phrase}"
     :rescued(thing, from) => "got {thing.title} out of {from.title}"
     :together(first, second, _) => "brought {first.title} and {second.title} together"
+    :answered(answer) => "put the pawn {answer.place.phrase}"
   }
 }
 

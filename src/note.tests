@@ -1,4 +1,5 @@
-import ./room { State }
+import ./questions { Answer }
+import ./room { Chapter, State }
 import ./stay { Stay }
 
 type Move { thing: Thing, place: Place, pose: Pose = :closed }
@@ -23,6 +24,16 @@ const turns: List<(Text, Thing, Pose)> = [
   ("folded the letter", :letter, :closed),
 ]
 
+table answer_to(question: Chapter, place: Place) -> Answer? {
+  1 | :telephone  => :ring
+  1 | :desk       => :write
+  2 | :pillow     => :not_her_fault
+  2 | :windowsill => :her_fault
+  3 | :drawer     => :come_back
+  3 | :suitcase   => :goodbye
+  _ | _           => none
+}
+
 // All that could truthfully follow "you" in an account of a morning, judged by the rooms alone.
 fn truths(yesterday: Room, found: Room, left: Room) -> Map<Text, Sign> {
   var deeds = Map<Text, Sign>()
@@ -46,6 +57,8 @@ fn truths(yesterday: Room, found: Room, left: Room) -> Map<Text, Sign> {
       deeds["{verb} {thing.title}"] = :placed(thing, to)
     } else if thing.kind == :offering and from == :apron and to == :wastebasket {
       deeds["put {thing.title} in the wastebasket"] = :tossed(thing)
+    } else if thing == :pawn and answer_to(found.chapter(thing), to) is some(answer) {
+      deeds["put the pawn {to.phrase}"] = :answered(answer)
     } else {
       deeds["put {thing.title} {to.phrase}"] = :placed(thing, to)
     }

@@ -1,5 +1,5 @@
 // The three questions that the guest asks with the pawn, and what has become of each.
-import ./room { Chapter, Place, State }
+import ./room { Chapter, Place, Room, State }
 
 // `warmth` is how much she needs before she'll ask. The pawn's `chapter` shows which one it asks.
 pub table Question | warmth: Int | chapter: Chapter | ordinal: Str {
@@ -18,8 +18,17 @@ pub table Answer | question: Question | place: Place {
   goodbye        | :coming_back       | :suitcase
 }
 
+pub fn Question.answer_at(self, place: Place) -> Answer? {
+  Answer.all.first_where(answer => answer.question == self and answer.place == place)
+}
+
+// The question that a look at the pawn would show.
+pub fn shown_in(room: Room) -> Question? {
+  Question.all.first_where(question => question.chapter == room.chapter(:pawn))
+}
+
 // A question is new on its first morning, and waiting on its second.
-pub type Status = unasked | new | waiting | dropped | binned
+pub type Status = unasked | new | waiting | answered(Answer) | dropped | binned
 
 pub fn Status.is_open(self) -> Bool { self is :new | :waiting }
 
@@ -42,7 +51,9 @@ pub fn Questions.pawn(self) -> State {
 // `place` is where the housekeeper left the pawn.
 pub fn Questions.hear(edit self, place: Place, is_last_night: Bool) {
   question = @open() else return
-  @statuses[Int(question)] = if place == :wastebasket {
+  @statuses[Int(question)] = if question.answer_at(place) is some(answer) {
+    :answered(answer)
+  } else if place == :wastebasket {
     :binned
   } else if @status(question) == :new and not is_last_night {
     :waiting

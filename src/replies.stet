@@ -224,6 +224,21 @@ table props(answer: Answer) -> Str {
   :goodbye       => "The hotel's label had been half peeled from the lid."
 }
 
+pub fn accepting(answer: Answer) -> Reply {
+  (manner, told) = acceptance(answer)
+  picking_up_pawn(manner, told)
+}
+
+// These have to be true even if a slight took her nerve that night, or she never found enough.
+table acceptance(answer: Answer) -> (Str, Str) {
+  :ring          => ("She takes it that she should ring.", "So I made up my mind to ring, as soon as I had the nerve.")
+  :write         => ("She takes it that she should write.", "So I made up my mind to write, as soon as I had the nerve.")
+  :not_her_fault => ("She takes it that it wasn't her fault.", "I had been waiting since March for somebody to say so.")
+  :her_fault     => ("She takes it that it was her fault.", "That was the worst night of the week. But there is less to be afraid of, once it has been said.")
+  :come_back     => ("She takes it that she should come back.", "Then I shall. I am leaving the pawn in the drawer, to keep my place.")
+  :goodbye       => ("She takes it for goodbye.", "I think that you're right. Goodbye, then, and thank you.")
+}
+
 pub fn shrugging() -> Reply {
   picking_up_pawn(
     manner: "She seems to have taken that for \"I don't know.\"",

@@ -1,5 +1,6 @@
 // What the guest notices when she comes in. She has only rooms to go on, so how they came to be
 // that way can't matter.
+import ./questions { Answer }
 import ./room { Place, Pose, Room, Thing }
 
 pub type Sign =
@@ -9,6 +10,7 @@ pub type Sign =
   | put_back(Thing, Place)         // to where it was before she moved it
   | rescued(Thing, Place)          // from where she had just put it away
   | together(Thing, Thing, Place)  // in the order of Thing.all, so a belonging comes first
+  | answered(Answer)               // the pawn, in one of the two places for its question
 
 pub data Comparison {
   yesterday: Room,  // as the housekeeper left it the day before
@@ -21,6 +23,7 @@ pub fn Sign.subject(self) -> Thing {
     :turned(thing, _) | :placed(thing, _) | :put_back(thing, _) | :rescued(thing, _) => thing
     :tossed(gift) => gift
     :together(first, _, _) => first
+    :answered(_) => :pawn
   }
 }
 
@@ -30,6 +33,7 @@ spec fn mentions(sign: Sign, thing: Thing) -> Bool {
       named == thing
     :tossed(gift) => gift == thing
     :together(first, second, _) => first == thing or second == thing
+    :answered(_) => thing == :pawn
   }
 }
 
@@ -49,8 +53,18 @@ spec fn Comparison.is_tossed(self, thing: Thing) -> Bool {
   thing.kind == :offering and @found.place(thing) == :apron and @left.place(thing) == :wastebasket
 }
 
+spec fn Comparison.is_answered(self, answer: Answer) -> Bool {
+  @found.chapter(:pawn) == answer.question.chapter
+    and @found.place(:pawn) != answer.place
+    and @left.place(:pawn) == answer.place
+}
+
 spec fn Comparison.is_placed(self, thing: Thing, place: Place) -> Bool {
-  @left.place(thing) == place and @found.place(thing) != place and not @is_tossed(thing)
+  is_answer = thing == :pawn and any answer: Answer { @is_answered(answer) }
+  @left.place(thing) == place
+    and @found.place(thing) != place
+    and not @is_tossed(thing)
+    and not is_answer
 }
 
 // Whether the housekeeper really did what the sign says.
@@ -68,6 +82,7 @@ pub spec fn Comparison.bears_out(self, sign: Sign) -> Bool {
     :together(first, second, place) => @left.place(first) == place
       and sit_together(@left, first, second)
       and not sit_together(@found, first, second)
+    :answered(answer) => @is_answered(answer)
   }
 }
 
@@ -79,6 +94,8 @@ pub spec fn Comparison.is_told_in_full(self, thing: Thing, signs: [Sign]) -> Boo
   is_place_told = signs.has(:placed(thing, place))
     or signs.has(:put_back(thing, place))
     or place == :wastebasket and signs.has(:tossed(thing))
+    or thing == :pawn
+      and any answer: Answer { answer.place == place and signs.has(:answered(answer)) }
   has_company = any other: Thing {
     other.kind == :belonging and @bears_out(:together(thing, other, place))
   }
@@ -133,7 +150,7 @@ fn Comparison.signs_of(self, thing: Thing) -> List<Sign> {
   if to == from { return signs }
 
   // Only the pawn's place counts, so it makes no pairs, rescues or insisting.
-  if thing == :pawn { return signs + [:placed(thing, to)] }
+  if thing == :pawn { return signs + [@sign_of_pawn()] }
 
   company = Thing.all.filter(other => @are_newly_together(thing, other))
   earlier = @yesterday.place(thing)
@@ -151,6 +168,15 @@ fn Comparison.signs_of(self, thing: Thing) -> List<Sign> {
   }
 
   signs + company.map(other => pair(thing, other, to))
+}
+
+fn Comparison.sign_of_pawn(self) -> Sign {
+  place = @left.place(:pawn)
+  if questions.shown_in(@found) is some(question) and question.answer_at(place) is some(answer) {
+    :answered(answer)
+  } else {
+    :placed(:pawn, place)
+  }
 }
 
 fn Comparison.are_newly_together(self, thing: Thing, other: Thing) -> Bool {
