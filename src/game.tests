@@ -845,3 +845,57 @@ test "the answer about her fault sets her nerve, and a slight still takes it all
   expect game.stay.guest.nerve == nerve and game.stay.guest.warmth == warmth
   expect (game.place(:pawn) == :tray) == (warmth == 6)
 }
+
+fn Game.calls(self) -> Int { @stay.guest.steps_taken(:ring, @stay.morning.room) }
+
+test "told to ring, she rings by herself whenever she has the nerve" {
+  var game = first_asked()
+  expect game.play("put pawn by phone; leave").contains("She has slept a little")
+  expect game.say("look phone").contains("The directory was lying open")
+
+  // The key is Tuesday's whim.
+  expect game.stay.morning.room.things_changed_since(game.stay.last_night.before) == [:key, :pawn]
+
+  expect game.say("leave").contains("no courage left")
+  expect game.say("look phone").contains("eleven seconds. She had needed no urging.")
+  expect not game.play("leave; look phone").contains("meter")
+  expect game.stay.guest.warmth == 3
+
+  expect game.play("take boat; leave").contains("a new question for you, her second")
+  expect game.say("look phone").contains("two hours and ten minutes")
+  expect game.place(:orange) == :tray
+
+  note = game.play("leave; read note")
+  expect note.contains("he came over on the early one") and not note.contains("together")
+  expect note.contains("On Wednesday, Thursday and Saturday everything was as I had left it.")
+}
+
+test "told to write, she posts the letter by herself" {
+  var game = first_asked()
+  expect game.play("put pawn on desk; take boat; leave; look letter").contains("has grown")
+  expect game.play("put pawn on pillow; leave").contains("She has slept well")
+  expect game.say("look letter").contains("covers both sides")
+  expect game.place(:orange) == :tray and game.place(:pawn) == :away
+
+  friday = game.play("take orange; leave")
+  expect friday.contains("So has one envelope.") and game.place(:letter) == :away
+  expect friday.contains("a new question for you, her third")
+  expect game.say("look pawn")
+    .contains("In the drawer it would say yes, and in the suitcase it would say goodbye.")
+}
+
+test "an answer counts on a morning with a slight" {
+  var game = first_asked()
+  expect game.play("put pawn by phone; throw watch in bin; leave").contains("no courage left")
+  expect game.calls() == 0
+  expect game.play("take boat; leave; look phone").contains("The directory was lying open")
+}
+
+test "her resolve gives way to letting be, and to a venture that you urge" {
+  var game = first_asked()
+  expect game.play("put pawn by phone; hide letter; leave").contains("She has slept well")
+  expect game.play("join ticket; leave; look sill").contains("elbow marks")
+  expect game.calls() == 0
+  expect game.say("leave").contains("no courage left")
+  expect game.say("look phone").contains("The directory was lying open")
+}

@@ -99,12 +99,19 @@ pub fn Guest.spend_night(edit self, found: Room, left: Room) -> Overnight {
   }
 
   intents = signs.map(sign => meanings.of(sign).intent)
+  earlier = @questions
+  @questions.hear(left.place(:pawn), @is_last_night())
+  unprompted = @resolve_to_follow(intents, left)
+
   var night = Overnight.new(left)
   told = @answer(signs, edit night)
+  if unprompted is some(venture) and @nerve > 0 { @step_unprompted(venture, edit night) }
   @warmth += warmth_from(intents, found, left)
   @follow_whim(left.things_changed_since(found), edit night)
   @leave_present(edit night)
-  @see_to_questions(intents, edit night)
+  is_hurt = intents.any(intent => intent is :slight(_))
+  if not is_hurt and not @is_last_night() { @questions.ask_next(@warmth) }
+  night.show_questions(@questions, earlier)
 
   @diary.push(signs.map(sign => Reading {
     sign,
@@ -114,6 +121,8 @@ pub fn Guest.spend_night(edit self, found: Room, left: Room) -> Overnight {
   @last_seen = left
   night
 }
+
+fn Guest.is_last_night(self) -> Bool { @diary.size == Int(Day.saturday) }
 
 // Whether the thing that she'd answer this intent with is there to be picked up.
 spec fn is_within_reach(intent: Intent, subject: Thing, room: Room) -> Bool {
@@ -241,15 +250,44 @@ fn Guest.face(edit self, venture: Venture, subject: Thing, edit night: Overnight
   steps = @steps_taken(venture, night.before)
   if steps < last_chapter {
     if @nerve == 0 { return replies.balking(venture, subject) }
-    @nerve -= 1
-    match venture {
-      :ring => @calls = steps + 1
-      :sail => night.advance(:ticket)
-      :write => night.advance(:letter)
-    }
+    @take_step(venture, edit night)
   }
 
   replies.venturing(venture, steps, subject)
+}
+
+fn Guest.take_step(edit self, venture: Venture, edit night: Overnight) {
+  @nerve -= 1
+  match venture {
+    :ring => @calls += 1
+    :sail => night.advance(:ticket)
+    :write => night.advance(:letter)
+  }
+}
+
+fn Guest.resolve(self) -> Venture? {
+  match @questions.status(:ring_or_write) {
+    :answered(:ring) => :ring
+    :answered(:write) => :write
+    else => none
+  }
+}
+
+// Her resolve, if the morning leaves room for a step in it. This has to be asked before she takes
+// any step, since a venture that she finishes tonight still counts as faced.
+fn Guest.resolve_to_follow(self, intents: [Intent], left: Room) -> Venture? {
+  resolve = try @resolve()
+  if intents.any(intent => intent is :let_be(_)) { return none }
+
+  unfinished = Venture.all.filter(venture => @steps_taken(venture, left) < last_chapter)
+  urged = unfinished.filter(venture => intents.has(:urge(venture)))
+  if unfinished.has(resolve) and urged.is_empty() { resolve } else { none }
+}
+
+fn Guest.step_unprompted(edit self, venture: Venture, edit night: Overnight) {
+  reply = replies.persevering(venture, @steps_taken(venture, night.before))
+  @take_step(venture, edit night)
+  night.show(reply)
 }
 
 fn warmth_from(intents: [Intent], found: Room, left: Room) -> Int {
@@ -287,13 +325,4 @@ fn Guest.leave_present(self, edit night: Overnight) {
   if @warmth >= warmth {
     night.make(Gesture { thing, to: :tray, or_else: :tray, manner: replies.presenting(thing) })
   }
-}
-
-fn Guest.see_to_questions(edit self, intents: [Intent], edit night: Overnight) {
-  earlier = @questions
-  is_last_night = @diary.size == Int(Day.saturday)
-  is_hurt = intents.any(intent => intent is :slight(_))
-  @questions.hear(night.before.place(:pawn), is_last_night)
-  if not is_last_night and not is_hurt { @questions.ask_next(@warmth) }
-  night.show_questions(@questions, earlier)
 }

@@ -1,4 +1,5 @@
 import ./morning { Morning }
+import ./questions { Answer }
 import ./room { Place, Pose, State }
 
 type Week { guest: Guest = Guest {}, room: Room = Room.at_check_in() }
@@ -107,6 +108,12 @@ test "every night answers, and takes nothing from the apron" (days: [[Move; 6]; 
     expect (left == room) == (alone.after == left and alone.traces.is_empty())
 
     night = guest.spend_night(room, left)
+    has_written_unprompted = night.after.chapter(:letter) > alone.after.chapter(:letter)
+    if has_written_unprompted {
+      expect guest.questions.has_answer(:write)
+      twin.step_unprompted(:write, edit alone)
+    }
+
     for thing in alone.after.things_changed_since(left) {
       settled = if thing == :pawn { guest.questions.pawn() } else { alone.after.state(thing) }
       expect night.after.state(thing) == settled
@@ -141,62 +148,117 @@ test "she picks up every gift and present that's left for her, whatever it's lef
   }
 }
 
-// The rules in NOTES.md for nerve, warmth and ventures, with no order among the morning's signs.
-type Model { nerve: Int = 1, warmth: Int = 0, times_let_be: Int = 0, steps: List<Int> = [0, 0, 0] }
+// The rules in NOTES.md for nerve, warmth, ventures and questions, with no order among the
+// morning's signs. Questions are numbered from 1.
+type Model {
+  nerve: Int = 1,
+  warmth: Int = 0,
+  times_let_be: Int = 0,
+  steps: List<Int> = [0, 0, 0],
+  asked: Int = 0,
+  mornings_to_wait: Int = 0,
+  is_rebuffed: Bool = false,
+  answers: List<(Int, Place)> = [],
+}
 
-fn Model.hear(edit self, intents: [Intent], apron_before: [Thing], apron_after: [Thing]) {
+const answer_places: List<(Int, Place)> = [
+  (1, :telephone),
+  (1, :desk),
+  (2, :pillow),
+  (2, :windowsill),
+  (3, :drawer),
+  (3, :suitcase),
+]
+
+// `intents` leaves out the pawn, which the model reads for itself.
+fn Model.hear(edit self, day: Day, intents: [Intent], found: Room, left: Room) {
   distinct = Set.of(intents).keys()
   comforts = distinct.count(intent => intent is :kindness(_) | :hold_on(_) | :dwell_on(_))
   @times_let_be += distinct.count(intent => {
     intent is :let_be(thing) and (thing != :ticket or @steps[Int(Venture.sail)] < 3)
   })
 
-  if distinct.any(intent => intent is :slight(_)) {
-    @nerve = 0
+  said = (@asked, left.place(:pawn))
+  is_slight = said.1 == :wastebasket or distinct.any(intent => intent is :slight(_))
+  if @mornings_to_wait > 0 { @mornings_to_wait -= 1 }
+  if said.1 == :wastebasket { @is_rebuffed = true }
+  if answer_places.has(said) { @answers.push(said) }
+  if answer_places.has(said) or @is_rebuffed or day == :saturday { @mornings_to_wait = 0 }
+
+  @nerve = if said == (2, :pillow) { 3 } else { min(@nerve + comforts, 3) }
+  if is_slight or said == (2, :windowsill) { @nerve = 0 }
+  if is_slight {
     @warmth -= 2
     return
   }
 
-  @nerve = min(@nerve + comforts, 3)
-  if distinct.has(:answer(:not_her_fault)) { @nerve = 3 }
-  if distinct.has(:answer(:her_fault)) { @nerve = 0 }
-  if not distinct.is_empty() { @warmth += 1 }
+  if left != found { @warmth += 1 }
+  (apron_before, apron_after) = (found.things_at(:apron), left.things_at(:apron))
   has_given = apron_before.any(thing => thing.kind == :offering and not apron_after.has(thing))
   has_taken = apron_after.any(thing => thing.kind == :present and not apron_before.has(thing))
   if has_given or has_taken { @warmth += 1 }
 
-  urged =
-    distinct.filter_map(intent => if intent is :urge(venture) { some(Int(venture)) } else { none })
-  faced = urged.filter(at => @steps[at] < 3).min_by(at => -@steps[at]) else return
-  if @nerve > 0 {
+  @venture(distinct)
+  may_ask = @asked < 3 and @mornings_to_wait == 0 and not @is_rebuffed and day != :saturday
+  if may_ask and @warmth >= [1, 4, 6][@asked] {
+    @asked += 1
+    @mornings_to_wait = 2
+  }
+}
+
+fn Model.venture(edit self, intents: [Intent]) {
+  var queue = intents
+    .filter_map(intent => if intent is :urge(venture) { some(Int(venture)) } else { none })
+    .sorted_by(at => -@steps[at])
+  if not intents.any(intent => intent is :let_be(_)) {
+    if @answers.has((1, :telephone)) { queue.push_unique(Int(Venture.ring)) }
+    if @answers.has((1, :desk)) { queue.push_unique(Int(Venture.write)) }
+  }
+
+  queue.retain(at => @steps[at] < 3)
+  for faced in queue.first_items(min(@nerve, 1)) {
     @nerve -= 1
     @steps[faced] += 1
   }
 }
 
+// Random moves seldom answer a question, so a day may begin by doing that.
+type Response = first_answer | second_answer | by_chance
+
 // Random moves seldom finish a venture, so a day also asks again for what was asked before.
-test "her nerve, warmth, ventures and presents agree with a plain model" (
+test "her nerve, warmth, ventures, presents and questions agree with a plain model" (
   refrain: Move,
-  days: [[Move; 4]; 6],
+  days: [(Response, [Move; 4]); 6],
 ) {
   var week = Week {}, model = Model {}, most_warmth = 0
-  for moves in days {
+  for at, (response, moves) in days {
     var morning = Morning.new(week.room)
+    if model.mornings_to_wait > 0 and response != :by_chance {
+      morning.arrange(:pawn, answer_places[2 * (model.asked - 1) + Int(response)].1, :closed)
+    }
+
     for move in [refrain] + moves[..] {
       pose = if week.room.can_turn(move.thing) { move.pose } else { week.room.pose(move.thing) }
       morning.arrange(move.thing, move.place, pose) catch _ {}
     }
 
     week.room = week.guest.spend_night(morning.found, morning.room).after
-    readings = week.guest.diary.last() else []
+    readings = (week.guest.diary.last() else []).filter(reading => reading.sign.subject() != :pawn)
     intents = readings.map(reading => meanings.of(reading.sign).intent)
-    model.hear(intents, morning.found.things_at(:apron), morning.room.things_at(:apron))
+    model.hear(Day.all[at], intents, morning.found, morning.room)
     expect model == Model {
+      ..model,
       nerve: week.guest.nerve,
       warmth: week.guest.warmth,
       times_let_be: week.guest.times_let_be,
       steps: week.steps(),
+      answers: Answer.all
+        .filter(answer => week.guest.questions.has_answer(answer))
+        .map(answer => answer_places[Int(answer)]),
     }
+
+    expect (week.room.place(:pawn), Int(week.room.chapter(:pawn)))
+      == if model.mornings_to_wait > 0 { (Place.tray, model.asked) } else { (Place.away, 0) }
 
     most_warmth = max(most_warmth, model.warmth)
     expect (week.room.place(:boat) != :away) == (most_warmth >= 2)

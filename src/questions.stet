@@ -38,6 +38,10 @@ pub fn Questions.new() -> Questions { Questions {} }
 
 pub fn Questions.status(self, question: Question) -> Status { @statuses[Int(question)] }
 
+pub fn Questions.has_answer(self, answer: Answer) -> Bool {
+  @status(answer.question) == :answered(answer)
+}
+
 pub fn Questions.open(self) -> Question? {
   Question.all.first_where(question => @status(question).is_open())
 }

@@ -59,6 +59,13 @@ pub fn venturing(venture: Venture, steps: Chapter, subject: Thing) -> Reply {
   Reply { gesture, trace: Trace { place, text }, told }
 }
 
+// A step that she takes unprompted. No thing asked her to ring, so ringing moves none.
+pub fn persevering(venture: Venture, steps: Chapter) -> Reply {
+  (place, text, told) = attempt(venture, steps)
+  gesture: Gesture? = if venture == :write { flourish(venture, steps, :letter) } else { none }
+  Reply { gesture, trace: Trace { place, text: "{text} She had needed no urging." }, told }
+}
+
 table attempt(venture: Venture, steps: Chapter) -> (Place, Str, Str) {
   :ring  | 0 => (:telephone, "The directory was lying open at Hallay, which takes half a page. On the pad were the first four digits of a number, pressed very hard.", "I looked up my brother's number, which I know by heart, and dialled most of it.")
   :ring  | 1 => (:telephone, "The cord had been wound round a finger until it kinked. The meter showed one call, of eleven seconds.", "I let it ring. He said \"Hello?\" in Father's voice, and I put it down.")
