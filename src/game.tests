@@ -534,7 +534,7 @@ test "the second cup isn't both upside down and set out" {
 // Any answers may fall on one night, along with a present, so they can't share a prop.
 test "only one thing that she can do in a night makes use of the second cup" {
   var answers = List<replies.Reply>(), sights = Set<Text>()
-  answers += [replies.putting_off(), replies.standing_firm()]
+  answers += [replies.putting_off(1), replies.standing_firm()]
   chapters: List<Chapter> = [0, 1, 2, 3]
   for thing in Thing.all {
     if thing.kind == :present { sights.add(replies.presenting(thing)) }
@@ -898,4 +898,55 @@ test "her resolve gives way to letting be, and to a venture that you urge" {
   expect game.calls() == 0
   expect game.say("leave").contains("no courage left")
   expect game.say("look phone").contains("The directory was lying open")
+}
+
+// It's Thursday. She has taken one step in her resolve, has no nerve, and can face two ventures.
+fn blamed(first_answer: Str) -> Game {
+  var game = first_asked()
+  _ = game.play("put pawn {first_answer}; take boat; leave; put pawn on sill; leave")
+  game
+}
+
+test "the blame costs her a night, and then she can face two ventures" {
+  var game = blamed("by phone")
+  expect game.stay.guest.nerve == 0 and game.calls() == 1 and game.place(:orange) == :tray
+
+  expect game.play("put ticket on sill; take orange; leave; look sill").contains("elbow marks")
+  expect game.say("look phone").contains("eleven seconds")
+
+  _ = game.play("put ticket on sill; leave toffee in suitcase; leave shell in drawer; leave")
+  expect game.say("look ticket").contains("has been mended")
+  expect game.say("look phone").contains("two hours and ten minutes")
+  expect game.play("put ticket on sill; take drawing; leave; read note")
+    .contains("and Col knows it")
+}
+
+test "on the night of the blame she still faces only one venture" {
+  var game = first_asked()
+  _ = game.play("put pawn by phone; take boat; leave; put pawn on sill; join ticket; open letter")
+  expect game.play("leave; look tray").contains("aspirin")
+  expect game.place(:ticket) == :drawer and game.place(:letter) == :desk
+}
+
+test "urging her resolve doesn't give it two steps" {
+  var game = blamed("by phone")
+  _ = game.play("take orange; leave toffee in drawer; put watch by phone; leave")
+  expect game.calls() == 2 and game.stay.guest.nerve > 0
+}
+
+test "a third venture has to wait, and she says why" {
+  var game = blamed("by phone")
+  note = game.play("join ticket by phone; open letter; take orange; leave; leave; leave; read note")
+  expect note.contains("I can face only two frightening things")
+}
+
+test "a letter that she has just posted doesn't come back to answer for the telephone" {
+  (kindness, calls) = each(("look", 0), ("leave shell in drawer", 1))
+  var game = blamed("on desk")
+
+  // The flower is by the telephone too, which gives her the nerve for one step.
+  _ = game.play("take orange; leave; put letter by phone; put key by phone")
+  _ = game.play("{kindness}; leave")
+  expect game.stay.morning.room.chapter(:letter) == 3 and game.calls() == calls
+  expect game.place(:letter) == :away
 }

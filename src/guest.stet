@@ -101,10 +101,13 @@ pub fn Guest.spend_night(edit self, found: Room, left: Room) -> Overnight {
   intents = signs.map(sign => meanings.of(sign).intent)
   earlier = @questions
   @questions.hear(left.place(:pawn), @is_last_night())
-  unprompted = @resolve_to_follow(intents, left)
+
+  // Taking the blame frees her to face two ventures, but only from the night after.
+  most_ventures = if earlier.has_answer(:her_fault) { 2 } else { 1 }
+  unprompted = @resolve_to_follow(intents, most_ventures, left)
 
   var night = Overnight.new(left)
-  told = @answer(signs, edit night)
+  told = @answer(signs, most_ventures, edit night)
   if unprompted is some(venture) and @nerve > 0 { @step_unprompted(venture, edit night) }
   @warmth += warmth_from(intents, found, left)
   @follow_whim(left.things_changed_since(found), edit night)
@@ -147,7 +150,12 @@ proof fn true_signs_can_be_answered(rooms: Comparison, sign: Sign) {
 }
 
 // Answers each intent once, however many signs said it, and returns her account of each.
-fn Guest.answer(edit self, signs: [Sign], edit night: Overnight) -> Map<Intent, Text> {
+fn Guest.answer(
+  edit self,
+  signs: [Sign],
+  most_ventures: Int,
+  edit night: Overnight,
+) -> Map<Intent, Text> {
   spec left = old night.before
   claim night.before == left
   spec can_answer_all = left.has_nothing_stolen() and signs.all(sign => can_answer(sign, left))
@@ -155,7 +163,7 @@ fn Guest.answer(edit self, signs: [Sign], edit night: Overnight) -> Map<Intent, 
   claim if can_answer_all and not signs.is_empty() { night.shows_something() }
   claim if signs.any(sign => meanings.of(sign).intent is :slight(_)) { @nerve == 0 }
 
-  var told = Map<Intent, Text>(), has_faced_venture = false
+  var told = Map<Intent, Text>(), ventures_faced = 0
   in_turn = signs.sorted_by(sign => @turn_to_answer(meanings.of(sign).intent, night.before))
   for at, sign in in_turn {
     invariant told.is_empty() == (at == 0)
@@ -174,13 +182,13 @@ fn Guest.answer(edit self, signs: [Sign], edit night: Overnight) -> Map<Intent, 
     if told.has(intent) { continue }
 
     is_daunting = intent is :urge(venture) and @steps_taken(venture, night.before) < last_chapter
-    reply = if is_daunting and has_faced_venture {
-      replies.putting_off()
+    reply = if is_daunting and ventures_faced >= most_ventures {
+      replies.putting_off(most_ventures)
     } else {
       @take_to_heart(intent, sign.subject(), edit night)
     }
 
-    if is_daunting { has_faced_venture = true }
+    if is_daunting { ventures_faced += 1 }
     night.show(reply)
     told[intent] = reply.told
   }
@@ -275,13 +283,14 @@ fn Guest.resolve(self) -> Venture? {
 
 // Her resolve, if the morning leaves room for a step in it. This has to be asked before she takes
 // any step, since a venture that she finishes tonight still counts as faced.
-fn Guest.resolve_to_follow(self, intents: [Intent], left: Room) -> Venture? {
+fn Guest.resolve_to_follow(self, intents: [Intent], most_ventures: Int, left: Room) -> Venture? {
   resolve = try @resolve()
   if intents.any(intent => intent is :let_be(_)) { return none }
 
   unfinished = Venture.all.filter(venture => @steps_taken(venture, left) < last_chapter)
   urged = unfinished.filter(venture => intents.has(:urge(venture)))
-  if unfinished.has(resolve) and urged.is_empty() { resolve } else { none }
+  has_room = urged.size < most_ventures and not urged.has(resolve)
+  if has_room and unfinished.has(resolve) { resolve } else { none }
 }
 
 fn Guest.step_unprompted(edit self, venture: Venture, edit night: Overnight) {

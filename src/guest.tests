@@ -104,7 +104,7 @@ test "every night answers, and takes nothing from the apron" (days: [[Move; 6]; 
     // Whims and presents don't count as answers, so this tries her answer without them.
     var alone = Overnight.new(left), twin = copy guest
     signs = Comparison { yesterday: guest.last_seen, found: room, left }.signs()
-    _ = twin.answer(signs, edit alone)
+    _ = twin.answer(signs, if guest.questions.has_answer(:her_fault) { 2 } else { 1 }, edit alone)
     expect (left == room) == (alone.after == left and alone.traces.is_empty())
 
     night = guest.spend_night(room, left)
@@ -216,7 +216,8 @@ fn Model.venture(edit self, intents: [Intent]) {
   }
 
   queue.retain(at => @steps[at] < 3)
-  for faced in queue.first_items(min(@nerve, 1)) {
+  most = if @answers.has((2, :windowsill)) { 2 } else { 1 }
+  for faced in queue.first_items(min(@nerve, most)) {
     @nerve -= 1
     @steps[faced] += 1
   }

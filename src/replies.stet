@@ -114,13 +114,14 @@ pub fn balking(venture: Venture, thing: Thing) -> Reply {
   Reply { gesture: Gesture { thing, to: :drawer, or_else: :suitcase, pose: :closed, manner }, told }
 }
 
-pub fn putting_off() -> Reply {
+pub fn putting_off(most_ventures: Int) -> Reply {
+  limit = if most_ventures == 1 { "one frightening thing" } else { "two frightening things" }
   Reply {
     trace: Trace {
       place: :tray,
       text: "There was an aspirin wrapper in the saucer. It may have been a lot to be told in one day.",
     },
-    told: "But I can face only one frightening thing in an evening, and that had to wait.",
+    told: "But I can face only {limit} in an evening, and that had to wait.",
   }
 }
 
