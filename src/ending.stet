@@ -1,6 +1,7 @@
 // Where the guest goes on Sunday.
 import ./guest { Guest }
 import ./meanings { Venture }
+import ./questions { Answer, Questions }
 import ./room { Room, last_chapter }
 
 // `sight` is what she leaves on the tea tray, and `farewell` is how her note ends.
@@ -31,4 +32,31 @@ pub fn of(guest: Guest, room: Room) -> Ending {
   if has_posted { return :posted }
   if guest.times_let_be >= times_to_be_at_peace { return :at_peace }
   if Venture.all.any(venture => guest.steps_taken(venture, room) > 0) { :begun } else { :unmoved }
+}
+
+// The usual brochure would contradict a goodbye.
+pub fn Ending.sight_after(self, questions: Questions) -> Text {
+  if self == :begun and questions.has_answer(:goodbye) {
+    "The room key had been laid in the middle of the tray, with its tag tucked under."
+  } else {
+    @sight
+  }
+}
+
+// Two of the usual farewells could contradict an answer.
+pub fn Ending.farewell_after(self, questions: Questions) -> Text {
+  match self {
+    :begun if questions.has_answer(:goodbye) => "I am going home by the train, with nothing finished. But I came with nothing begun, and the rest I can do from my own kitchen."
+    :at_peace if Answer.all.any(answer => questions.has_answer(answer)) => "I am going home by the train. You answered when I asked, and I shan't forget what you said. But you are also the only one who told me that a thing can be let be. The island will keep."
+    else => @farewell
+  }
+}
+
+// What the housekeeper hears of her afterward. It's empty unless the last question was answered.
+pub fn epilogue(questions: Questions) -> Text {
+  match questions.status(:coming_back) {
+    :answered(:come_back) => "In April you stop at the front desk, and turn the register round. There she is, against Twenty: Isobel Marwick. You go up and dust the pawn."
+    :answered(:goodbye) => "Some weeks later a postcard comes, for Whoever Does Room Twenty. There is no message, only a pencil drawing of a pawn that has reached the far side of the board."
+    else => ""
+  }
 }

@@ -1,6 +1,8 @@
 // Carries out each command, and says what came of it.
 import ./command { Command, Destination, Parser, Turn }
+import ./day { Day }
 import ./differences
+import ./ending
 import ./guest { Nerve }
 import ./morning { Chore, Refusal }
 import ./prose { capitalized, listed, paragraph, paragraphs }
@@ -129,8 +131,10 @@ fn Game.carry_out(edit self, order: Command) -> Text {
     :look_at(thing) => @look_at(thing)
     :look_in(place) => @look_in(place)
     :read_note => @read_note()
-    :arrange(thing, destination, turn) => @arrange(thing, destination, turn) catch e { excuse(e) }
-    :put_back(thing) => @put_back(thing) catch e { excuse(e) }
+    :arrange(thing, destination, turn) => @arrange(thing, destination, turn) catch e {
+      excuse(e, @stay.day)
+    }
+    :put_back(thing) => @put_back(thing) catch e { excuse(e, @stay.day) }
     :undo => @undo()
     :clean(chore) => @clean(chore)
     :help => help
@@ -178,7 +182,11 @@ fn Game.last_words(self) -> Text {
     .filter(thing => thing.kind == :present)
     .map(thing => "{thing.title}")
   pocketed = listed(kept + ["the note"])
-  "You strip the bed, and make it up for a Mr Dunn. Then you go on to Twenty-One, with {pocketed} in your apron.\n\nTHE END"
+  paragraphs([
+    "You strip the bed, and make it up for a Mr Dunn. Then you go on to Twenty-One, with {pocketed} in your apron.",
+    ending.epilogue(@stay.guest.questions),
+    "THE END",
+  ])
 }
 
 // The bed is the housekeeper's one gauge of how much more the guest can be asked.
@@ -212,12 +220,13 @@ fn Game.look_in(self, place: Place) -> Text {
   paragraphs([scenery.of_place(@stay.morning.room, place), paragraph([sleep, change])])
 }
 
-table excuse(refusal: Refusal) -> Text {
-  :not_here      => "There's nothing like that in the room."
-  :not_yours     => "In nineteen years you have never pocketed so much as a hairpin. You could put it somewhere else in the room."
-  :will_not_turn => "It's best the way it is."
-  :already_so    => "It's like that already."
-  :no_time       => "There isn't time. You've changed three things, and would have to put one back."
+table excuse(refusal: Refusal, day: Day) -> Text {
+  :not_here      | _       => "There's nothing like that in the room."
+  :not_yours     | :sunday => "In nineteen years you have never pocketed so much as a hairpin. She will be back for it."
+  :not_yours     | _       => "In nineteen years you have never pocketed so much as a hairpin. You could put it somewhere else in the room."
+  :will_not_turn | _       => "It's best the way it is."
+  :already_so    | _       => "It's like that already."
+  :no_time       | _       => "There isn't time. You've changed three things, and would have to put one back."
 }
 
 table minutes_in_words(minutes: Int) -> Str {

@@ -415,6 +415,7 @@ fn Game.follow_hints(edit self) -> Text {
     for sentence in seen.split('.').map(part => part.trim()) {
       if sentence.starts_with("Yesterday ") { subject = sentence.cut_text(" was ").0 }
       if sentence.starts_with("Something new ") { subject = sentence.cut(',').0 }
+      if sentence.starts_with("The pawn is still ") { subject = "the pawn" }
       if sentence == "It's worth a closer look" { hints.add(subject) }
     }
   }
@@ -949,4 +950,50 @@ test "a letter that she has just posted doesn't come back to answer for the tele
   _ = game.play("{kindness}; leave")
   expect game.stay.morning.room.chapter(:letter) == 3 and game.calls() == calls
   expect game.place(:letter) == :away
+}
+
+// It's Friday, the letter has been posted, and her third question is new.
+fn last_asked() -> Game {
+  var game = first_asked()
+  _ = game.play("put pawn on desk; take boat; leave; put pawn on pillow; leave; take orange; leave")
+  game
+}
+
+test "told to come back, she leaves the pawn in the drawer, and is in April's register" {
+  var game = last_asked()
+  (friday, saturday, between) =
+    each(("put pawn in drawer", "look", Place.away), ("look", "put pawn in drawer", Place.tray))
+  _ = game.play("{friday}; leave")
+  expect game.place(:pawn) == between
+
+  expect hints_in(game.play("{saturday}; leave")).contains("the drawer")
+  expect game.say("look drawer").contains("In the drawer: the pawn.")
+  expect game.say("look pawn").contains("nothing left to ask")
+  expect game.say("take pawn").ends_with("She will be back for it.")
+  expect game.say("read note").contains("With love")
+  closing = game.say("leave")
+  expect closing.contains("In April") and not closing.contains("postcard")
+}
+
+test "told goodbye, she takes the pawn and sends a postcard, and told neither she does neither" {
+  var game = last_asked()
+  friday = each("pack pawn", "put pawn on desk", "throw pawn in bin", "look")
+  closing = game.play("{friday}; leave; leave; read note; leave")
+  expect game.place(:pawn) == :away and not closing.contains("April")
+  expect closing.contains("postcard") == (friday == "pack pawn")
+}
+
+test "her farewell doesn't contradict the last answer" {
+  (tuesday, farewell) = each(
+    ("join ticket", "with nothing finished"),
+    ("pack ticket; pack letter", "The island will keep."),
+  )
+  answer = each("put pawn in drawer", "pack pawn")
+  var game = first_asked()
+  _ = game.court(["take boat; {tuesday}", "leave shell on desk; pack photo", "", "", answer])
+  parting = game.say("look tray") + rest_of_line(game.say("read note"), "I am going home")
+  expect parting.contains(farewell) and not parting.contains("If I come again")
+  if answer == "pack pawn" {
+    expect not parting.contains("April") and not parting.contains("spring")
+  }
 }

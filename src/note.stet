@@ -15,7 +15,7 @@ pub fn write(guest: Guest, room: Room) -> Text {
     "To whoever does Room Twenty,",
     if has_heard { preamble } else { "" },
     if has_heard { recollections(guest.diary) } else { "" },
-    outcome.farewell,
+    outcome.farewell_after(guest.questions),
     if has_heard { signature(guest.warmth) } else { "Yours faithfully,\nI. Marwick (Miss)" },
     postscript(outcome, room),
   ])

@@ -5,7 +5,7 @@ import ./guest { Guest, is_slighted }
 import ./morning { Morning }
 import ./note
 import ./overnight { Overnight }
-import ./room { Room, Thing }
+import ./room { Room, State, Thing }
 import ./signs { Comparison }
 
 pub data Stay {
@@ -73,7 +73,8 @@ pub fn Stay.next_day(self) -> Stay {
   var farewell: Text? = none
   if @day == :saturday {
     farewell = note.write(guest, night.after)
-    night.check_out(ending.of(guest, night.after).sight)
+    night.check_out(ending.of(guest, night.after).sight_after(guest.questions))
+    if guest.questions.has_answer(:come_back) { night.after.set(:pawn, State { place: :drawer }) }
   }
 
   Stay {
