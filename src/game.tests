@@ -773,6 +773,10 @@ test "a question is new, then waits, and is then dropped" {
 
   expect game.say("leave").contains("She has dropped her first question")
   expect game.place(:pawn) == :away and game.stay.guest.nerve == 2 and game.stay.guest.warmth == 2
+
+  note = game.play("leave; leave; leave; read note")
+  expect note.contains("to ask whether I should ring Col, or write. No answer came")
+  expect note.contains("I didn't cross, or ring, or write")
 }
 
 test "not knowing brings the pawn back, but buys no time" {
@@ -868,6 +872,8 @@ test "told to ring, she rings by herself whenever she has the nerve" {
 
   note = game.play("leave; read note")
   expect note.contains("he came over on the early one") and not note.contains("together")
+  expect note.contains("On Wednesday night I went ahead of my own accord. I let it ring.")
+  expect note.count("of my own accord") == 3
   expect note.contains("On Wednesday, Thursday and Saturday everything was as I had left it.")
 }
 

@@ -3,7 +3,7 @@ import ./day { Day }
 import ./meanings { Intent, Venture }
 import ./morning { could_be_left }
 import ./overnight { Overnight }
-import ./questions { Questions }
+import ./questions { Question, Questions }
 import ./replies { Gesture, Reply }
 import ./room { Chapter, Room, Thing, last_chapter }
 import ./signs { Comparison, Sign }
@@ -14,6 +14,9 @@ pub type Nerve = Int where 0 <= it <= most_nerve
 
 pub data Reading { sign: Sign, told: Text }
 
+// Something that she did of her own accord, and will tell in her note.
+pub type Initiative = stepped(told: Text) | asked(Question)
+
 pub type Guest {
   pub readonly nerve: Nerve = 1,
   pub readonly warmth: Int = 0,
@@ -21,6 +24,7 @@ pub type Guest {
   pub readonly diary: List<List<Reading>> = [],       // one entry for each night so far
   pub readonly last_seen: Room = Room.at_check_in(),  // as the housekeeper last left it
   pub readonly questions: Questions = Questions.new(),
+  pub readonly initiatives: List<(Int, Initiative)> = [],  // each with its page of the diary
   calls: Chapter = 0,
 }
 
@@ -113,7 +117,10 @@ pub fn Guest.spend_night(edit self, found: Room, left: Room) -> Overnight {
   @follow_whim(left.things_changed_since(found), edit night)
   @leave_present(edit night)
   is_hurt = intents.any(intent => intent is :slight(_))
-  if not is_hurt and not @is_last_night() { @questions.ask_next(@warmth) }
+  if not is_hurt and not @is_last_night() and @questions.ask_next(@warmth) is some(question) {
+    @initiatives.push((@diary.size, :asked(question)))
+  }
+
   night.show_questions(@questions, earlier)
 
   @diary.push(signs.map(sign => Reading {
@@ -297,6 +304,7 @@ fn Guest.step_unprompted(edit self, venture: Venture, edit night: Overnight) {
   reply = replies.persevering(venture, @steps_taken(venture, night.before))
   @take_step(venture, edit night)
   night.show(reply)
+  @initiatives.push((@diary.size, :stepped(reply.told)))
 }
 
 fn warmth_from(intents: [Intent], found: Room, left: Room) -> Int {

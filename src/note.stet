@@ -1,9 +1,10 @@
 // The note that the guest leaves at checkout.
 import ./day { Day }
 import ./ending { Ending }
-import ./guest { Guest, Reading }
+import ./guest { Guest, Initiative }
 import ./meanings
 import ./prose { listed, paragraph, paragraphs }
+import ./questions { Question, Questions, Status }
 import ./room { Place, Pose, Room, Thing, last_chapter }
 import ./signs { Sign }
 
@@ -14,7 +15,7 @@ pub fn write(guest: Guest, room: Room) -> Text {
   paragraphs([
     "To whoever does Room Twenty,",
     if has_heard { preamble } else { "" },
-    if has_heard { recollections(guest.diary) } else { "" },
+    if has_heard { recollections(guest) } else { "" },
     outcome.farewell_after(guest.questions),
     if has_heard { signature(guest.warmth) } else { "Yours faithfully,\nI. Marwick (Miss)" },
     postscript(outcome, room),
@@ -24,9 +25,9 @@ pub fn write(guest: Guest, room: Room) -> Text {
 const preamble = "I came here to cross to Hallay and see my brother, whom I did not ring in time when our father was dying. I got as far as this room. Then things began to move about in it. I may have misunderstood you from first to last, but this is what I heard."
 
 // She tells what came of each reading only the first time, since a letter doesn't repeat itself.
-fn recollections(diary: [List<Reading>]) -> Text {
+fn recollections(guest: Guest) -> Text {
   var days = List<Text>(), quiet_days = List<Text>(), already_told = Set<Text>()
-  for at, readings in diary {
+  for at, readings in guest.diary {
     day = Day.all[at].title
     if readings.is_empty() { quiet_days.push(day) }
 
@@ -47,6 +48,11 @@ fn recollections(diary: [List<Reading>]) -> Text {
     }
 
     days.push(paragraph(sentences))
+
+    own_doings = guest.initiatives
+      .filter(((page, _)) => page == at)
+      .map(((_, initiative)) => own_doing(initiative, guest.questions))
+    if not own_doings.is_empty() { days.push("On {day} night {own_doings.join(" Then ")}") }
   }
 
   if not quiet_days.is_empty() {
@@ -54,6 +60,26 @@ fn recollections(diary: [List<Reading>]) -> Text {
   }
 
   paragraphs(days)
+}
+
+fn own_doing(initiative: Initiative, questions: Questions) -> Text {
+  match initiative {
+    :stepped(told) => "I went ahead of my own accord. {told}"
+    :asked(question) => "I stood the pawn on the tray, to ask {asking(question)}. {upshot(questions.status(question))}"
+  }
+}
+
+table asking(question: Question) -> Str {
+  :ring_or_write => "whether I should ring Col, or write"
+  :fault         => "whether it was my fault that he came too late"
+  :coming_back   => "whether I should come back"
+}
+
+// What she took an answer for is told with the morning that gave it.
+table upshot(status: Status) -> Str {
+  :answered(_) => "You didn't keep me waiting long."
+  :binned      => "I had no answer, unless one counts the wastebasket."
+  else         => "No answer came, and I let it drop."
 }
 
 const links: List<Text> = ["And you", "You also", "The same day you"]

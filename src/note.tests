@@ -1,3 +1,4 @@
+import ./overnight { Overnight }
 import ./questions { Answer }
 import ./room { Chapter, State }
 import ./stay { Stay }
@@ -162,4 +163,31 @@ test "a postscript needs a keepsake that she has finished with" {
   expect postscript(outcome, room) == ""
   room.set(thing, State { place: :desk, chapter: 3 })
   expect postscript(outcome, room).starts_with("P.S. {words}")
+}
+
+test "the note tells each question and unprompted step on its night, and which had no answer" (
+  days: [(Place, [Move; 4]); 6],
+) {
+  var week = Stay.new(), nights = List<Overnight>(), answered = List<Int>()
+  for (place, moves) in days {
+    week.pass_day([Move { thing: :pawn, place }] + moves[..])
+    nights.push(week.last_night)
+    left = week.last_night.before.state(:pawn)
+    if answer_to(left.chapter, left.place) is not none { answered.push(left.chapter) }
+  }
+
+  note = week.note else ""
+  for at, night in nights {
+    account = (note.cut_text("\nOn {Day.all[at].title} night ").1 else "").cut('\n').0
+    expect account.contains("of my own accord")
+      == night.traces.any(left => left.text.contains("no urging"))
+
+    asked = night.after.chapter(:pawn)
+    is_new = asked > night.before.chapter(:pawn)
+    for (number, words) in [(1, "ring Col, or write"), (2, "my fault"), (3, "should come back")] {
+      expect account.contains(words) == (is_new and asked == number)
+    }
+
+    expect account.lower_ascii().contains("no answer") == (is_new and not answered.has(asked))
+  }
 }

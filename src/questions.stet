@@ -67,10 +67,13 @@ pub fn Questions.hear(edit self, place: Place, is_last_night: Bool) {
 }
 
 // Asks the next question if she's warm enough, unless one is open or has been binned.
-pub fn Questions.ask_next(edit self, warmth: Int) {
-  if @statuses.any(status => status.is_open() or status == :binned) { return }
-  next = Question.all.first_where(question => @status(question) == :unasked) else return
-  if warmth >= next.warmth { @statuses[Int(next)] = :new }
+pub fn Questions.ask_next(edit self, warmth: Int) -> Question? {
+  if @statuses.any(status => status.is_open() or status == :binned) { return none }
+  next = try Question.all.first_where(question => @status(question) == :unasked)
+  if warmth < next.warmth { return none }
+
+  @statuses[Int(next)] = :new
+  next
 }
 
 pub fn Questions.news_since(self, earlier: Questions) -> List<(Question, Status)> {
