@@ -25,6 +25,12 @@ answer that with just a place or a thing, such as `pillow` or `beside the ticket
 
 Advice alone wears her out, and the bed shows how much courage she has left.
 
+Once she has warmed to you, she may ask you something, by standing a chess pawn on the tea tray and
+setting a small scene in each of two places. `look pawn` tells what she seems to be asking, and what
+each place would say. Leave the pawn in one of them to answer, which takes a minute. Only its place
+counts, and not what it sits with. Moving it anywhere else says "I don't know", except that binning
+it is rude. You needn't answer: she waits two mornings at most, and doesn't hold it against you.
+
 ## What's proved
 The proofs begin once a typed line has been read as a command, and end before anything is put into
 words. They hold for every week that can be played.

@@ -28,6 +28,7 @@ const help = """
                             or fold the letter; join or part the ticket
   leave toffee on pillow    leave something from your apron
   take THING                keep something that she has left for you
+  look pawn                 see what she's asking, and where to answer
   put ticket back           take back your move, or else her overnight one
   undo                      take back your latest move
   clean                     or make bed, change towels, wash cup, empty bin
@@ -35,6 +36,8 @@ const help = """
   quit                      give up the game, which isn't saved
 
   You have three spare minutes, and each thing that you leave different takes one. Looking and cleaning are free. She sees only how the room ends up: what has changed, and what sits with what.
+
+  A chess pawn on the tea tray is a question, and she'll wait two mornings at most. Answer by leaving the pawn in one of the two places that a look at it names. Only its place counts. Moving it anywhere else says "I don't know", except that binning it is rude.
   """
 
 pub type Game {

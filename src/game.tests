@@ -1003,3 +1003,7 @@ test "her farewell doesn't contradict the last answer" {
     expect not parting.contains("April") and not parting.contains("spring")
   }
 }
+
+test "the help explains the pawn" {
+  expect Game.new().say("help").contains("A chess pawn on the tea tray is a question")
+}
