@@ -77,7 +77,7 @@ table asking(question: Question) -> Str {
 
 // What she took an answer for is told with the morning that gave it.
 table upshot(status: Status) -> Str {
-  :answered(_) => "You didn't keep me waiting long."
+  :answered(_) => "And you answered."
   :binned      => "I had no answer, unless one counts the wastebasket."
   else         => "No answer came, and I let it drop."
 }
