@@ -56,6 +56,9 @@ pub type Game {
   claim @stay.guest.last_seen == @stay.last_night.before
   claim @stay.last_night.after == @stay.morning.found
 
+  // The question that the pawn shows is the one that she has open.
+  claim if @stay.day != :sunday { @stay.guest.questions.are_shown_in(@stay.morning.found) }
+
   // There's no other way to tomorrow, so `stay.only_the_room_counts` holds of the whole game.
   claim every method {
     is_same_morning(old @stay, @stay)

@@ -3,7 +3,7 @@ import ./day { Day }
 import ./meanings { Intent, Venture }
 import ./morning { could_be_left }
 import ./overnight { Overnight }
-import ./questions { Question, Questions }
+import ./questions { Answer, Question, Questions }
 import ./replies { Gesture, Reply }
 import ./room { Chapter, Room, Thing, last_chapter }
 import ./signs { Comparison, Sign }
@@ -90,6 +90,22 @@ pub fn Guest.spend_night(edit self, found: Room, left: Room) -> Overnight {
   // Nothing that leaves the apron as it was is worth more than 1.
   claim if left.has_same_apron(found) { @warmth <= old @warmth + 1 }
 
+  // She gains an answer just when the pawn is left in its place while its question is open.
+  claim every answer: Answer {
+    is_given =
+      (old @questions).status(answer.question).is_open() and left.place(:pawn) == answer.place
+    @questions.has_answer(answer) == ((old @questions).has_answer(answer) or is_given)
+  }
+
+  claim @questions.follows(old @questions) and @questions.are_shown_in(result.after)
+
+  // She asks only when she's warm enough, and never after a slight or on her last night.
+  claim every question: Question {
+    if @questions.status(question) == :new {
+      @warmth >= [1, 4, 6][Int(question)] and is_unhurt and (old @diary).size != 5
+    }
+  }
+
   rooms = Comparison { yesterday: @last_seen, found, left }
   signs = rooms.signs()
   prove every sign in signs {
@@ -103,6 +119,9 @@ pub fn Guest.spend_night(edit self, found: Room, left: Room) -> Overnight {
   }
 
   intents = signs.map(sign => meanings.of(sign).intent)
+  prove intents.any(intent => intent is :slight(_)) == not is_unhurt
+  prove if is_real_morning { intents.is_empty() == (left == found) }
+
   earlier = @questions
   @questions.hear(left.place(:pawn), @is_last_night())
 
@@ -116,11 +135,7 @@ pub fn Guest.spend_night(edit self, found: Room, left: Room) -> Overnight {
   @warmth += warmth_from(intents, found, left)
   @follow_whim(left.things_changed_since(found), edit night)
   @leave_present(edit night)
-  is_hurt = intents.any(intent => intent is :slight(_))
-  if not is_hurt and not @is_last_night() and @questions.ask_next(@warmth) is some(question) {
-    @initiatives.push((@diary.size, :asked(question)))
-  }
-
+  @ask_question(intents)
   night.show_questions(@questions, earlier)
 
   @diary.push(signs.map(sign => Reading {
@@ -156,6 +171,8 @@ proof fn true_signs_can_be_answered(rooms: Comparison, sign: Sign) {
   claim can_answer(sign, rooms.left)
 }
 
+spec fn is_a_blow(intent: Intent) -> Bool { intent is :slight(_) | :answer(:her_fault) }
+
 // Answers each intent once, however many signs said it, and returns her account of each.
 fn Guest.answer(
   edit self,
@@ -168,7 +185,7 @@ fn Guest.answer(
   spec can_answer_all = left.has_nothing_stolen() and signs.all(sign => can_answer(sign, left))
   claim if can_answer_all and (old night.after) == left { night.after.has_same_apron(left) }
   claim if can_answer_all and not signs.is_empty() { night.shows_something() }
-  claim if signs.any(sign => meanings.of(sign).intent is :slight(_)) { @nerve == 0 }
+  claim if signs.any(sign => is_a_blow(meanings.of(sign).intent)) { @nerve == 0 }
 
   var told = Map<Intent, Text>(), ventures_faced = 0
   in_turn = signs.sorted_by(sign => @turn_to_answer(meanings.of(sign).intent, night.before))
@@ -177,11 +194,12 @@ fn Guest.answer(
     invariant if can_answer_all and at > 0 { night.shows_something() }
     invariant every done in in_turn[..at] { told.has(meanings.of(done).intent) }
 
-    // Once she has been slighted, nothing that's still to come gives nerve.
-    invariant every thing: Thing {
-      if told.has(:slight(thing)) {
-        @nerve == 0
-          and every later in in_turn[at..] { meanings.of(later).intent is :slight(_) | :urge(_) }
+    // Once she has been slighted or blamed, nothing that's still to come gives nerve.
+    invariant every blow: Intent {
+      if told.has(blow) and is_a_blow(blow) {
+        @nerve == 0 and every later in in_turn[at..] {
+          is_a_blow(meanings.of(later).intent) or meanings.of(later).intent is :urge(_)
+        }
       }
     }
 
@@ -216,7 +234,7 @@ fn Guest.turn_to_answer(self, intent: Intent, room: Room) -> Int {
 
 fn Guest.take_to_heart(edit self, intent: Intent, subject: Thing, edit night: Overnight) -> Reply {
   claim night.before == old night.before
-  claim if intent is :slight(_) or intent is :urge(_) and old @nerve == 0 { @nerve == 0 }
+  claim if is_a_blow(intent) or intent is :urge(_) and old @nerve == 0 { @nerve == 0 }
   claim every thing: Thing { night.after.place(thing) == (old night.after).place(thing) }
   claim if night.before.has_nothing_stolen() and is_within_reach(intent, subject, night.before) {
     result.would_show(night.before)
@@ -301,6 +319,9 @@ fn Guest.resolve_to_follow(self, intents: [Intent], most_ventures: Int, left: Ro
 }
 
 fn Guest.step_unprompted(edit self, venture: Venture, edit night: Overnight) {
+  claim night.shows_something()
+  claim if (old night.after).has_nothing_stolen() { night.after.has_same_apron(old night.after) }
+
   reply = replies.persevering(venture, @steps_taken(venture, night.before))
   @take_step(venture, edit night)
   night.show(reply)
@@ -342,4 +363,10 @@ fn Guest.leave_present(self, edit night: Overnight) {
   if @warmth >= warmth {
     night.make(Gesture { thing, to: :tray, or_else: :tray, manner: replies.presenting(thing) })
   }
+}
+
+fn Guest.ask_question(edit self, intents: [Intent]) {
+  if @is_last_night() or intents.any(intent => intent is :slight(_)) { return }
+  question = @questions.ask_next(@warmth) else return
+  @initiatives.push((@diary.size, :asked(question)))
 }

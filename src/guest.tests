@@ -1,5 +1,4 @@
 import ./morning { Morning }
-import ./questions { Answer }
 import ./room { Place, Pose, State }
 
 type Week { guest: Guest = Guest {}, room: Room = Room.at_check_in() }

@@ -74,6 +74,10 @@ pub fn Overnight.advance(edit self, thing: Thing) {
 
 // She sets the two scenes for as long as their question is open.
 pub fn Overnight.show_questions(edit self, now: Questions, earlier: Questions) {
+  claim now.are_shown_in(@after)
+  claim @before == old @before and @after.differs_only_in(:pawn, old @after)
+  claim if (old self).shows_something() { @shows_something() }
+
   @after.set(:pawn, now.pawn())
   @traces += Answer.all.filter(answer => now.open() == answer.question).map(replies.scene)
   @news = now.news_since(earlier)

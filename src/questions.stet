@@ -33,6 +33,10 @@ pub type Status = unasked | new | waiting | answered(Answer) | dropped | binned
 pub fn Status.is_open(self) -> Bool { self is :new | :waiting }
 
 pub type Questions { statuses: [Status; 3] = [:unasked; 3] }
+  // They're asked in order and one at a time, and none comes after one that was binned.
+  claim every at in 1..3 {
+    @statuses[at] == :unasked or @statuses[at - 1] is :answered(_) | :dropped
+  }
 
 pub fn Questions.new() -> Questions { Questions {} }
 
@@ -43,7 +47,32 @@ pub fn Questions.has_answer(self, answer: Answer) -> Bool {
 }
 
 pub fn Questions.open(self) -> Question? {
+  claim every question: Question { (result == question) == @status(question).is_open() }
+
   Question.all.first_where(question => @status(question).is_open())
+}
+
+// Whether one night could lead from `earlier` to this: none is asked twice, waits a third morning
+// or changes once it's closed.
+pub spec fn Questions.follows(self, earlier: Questions) -> Bool {
+  every question: Question {
+    (was, now) = (earlier.status(question), @status(question))
+    match was {
+      :unasked => now is :unasked | :new
+      :new => now is not :unasked | :new
+      :waiting => now is :answered(_) | :dropped | :binned
+      :answered(_) | :dropped | :binned => now == was
+    }
+  }
+}
+
+// Whether the pawn is on the tray and asks just the open question, or is gone if there's none.
+pub spec fn Questions.are_shown_in(self, room: Room) -> Bool {
+  is_asking = any question: Question { @status(question) is :new | :waiting }
+  room.place(:pawn) == (if is_asking { Place.tray } else { Place.away })
+    and every question: Question {
+      (@status(question) is :new | :waiting) == (room.chapter(:pawn) == question.chapter)
+    }
 }
 
 // How she leaves the pawn for the morning.

@@ -7,6 +7,7 @@ import ./note
 import ./overnight { Overnight }
 import ./room { Room, State, Thing }
 import ./signs { Comparison }
+import ./questions { Answer }
 
 pub data Stay {
   day: Day,
@@ -65,6 +66,22 @@ pub fn Stay.next_day(self) -> Stay {
     is_kept = was.is_in_room() and was != :wastebasket and thing is not :ticket | :letter
     if is_kept and @morning.room.place(thing) == :wastebasket {
       result.guest.nerve == 0 and result.guest.warmth < @guest.warmth
+    }
+  }
+
+  claim result.guest.questions.follows(@guest.questions)
+  claim if @day != :saturday { result.guest.questions.are_shown_in(result.morning.found) }
+
+  // She takes an answer just when the pawn stood on the tray with that question this morning, and
+  // was left in that answer's place. Such a question has never been answered before.
+  claim if @guest.questions.are_shown_in(@morning.found) {
+    every answer: Answer {
+      is_given = @morning.found.place(:pawn) == :tray
+        and @morning.found.chapter(:pawn) == answer.question.chapter
+        and @morning.room.place(:pawn) == answer.place
+      had_answer = @guest.questions.has_answer(answer)
+      result.guest.questions.has_answer(answer) == (had_answer or is_given)
+        and if is_given { @guest.questions.status(answer.question) is :new | :waiting }
     }
   }
 
