@@ -1007,3 +1007,37 @@ test "her farewell doesn't contradict the last answer" {
 test "the help explains the pawn" {
   expect Game.new().say("help").contains("A chess pawn on the tea tray is a question")
 }
+
+// Each question, with its two places. These are kept apart from the game's own.
+const her_questions: List<(Text, [Place; 2])> = [
+  ("first", [:telephone, :desk]),
+  ("second", [:pillow, :windowsill]),
+  ("third", [:drawer, :suitcase]),
+]
+
+test "each morning shows what has become of her questions, and hints at one that's open" (
+  days: [(Place, [Deed; 4]); 6],
+) {
+  var game = Game.new()
+  for (place, deeds) in days {
+    for deed in [Deed.move(:pawn, place)] + deeds[..] { game.perform(deed) }
+    left = game.stay.morning.room.state(:pawn)
+    arrival = game.say("leave")
+    for at, (nth, places) in her_questions {
+      was_open = left.chapter == at + 1
+      is_open = game.stay.morning.room.chapter(:pawn) == at + 1
+      is_answered = was_open and places.has(left.place)
+      expect arrival.contains("new question for you, her {nth}") == (is_open and not was_open)
+      expect arrival.contains("{nth} question is still waiting") == (is_open and was_open)
+      expect arrival.contains("{nth} question has been answered") == is_answered
+      expect arrival.contains("dropped her {nth}") == (was_open and not is_open and not is_answered)
+      if not is_open { continue }
+
+      expect hints_in(arrival).contains("the pawn")
+      for scene in places {
+        expect hints_in(arrival).contains(scene.title)
+        expect game.say("look pawn").lower_ascii().contains("{scene.phrase} it would say")
+      }
+    }
+  }
+}

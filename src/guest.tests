@@ -1,3 +1,4 @@
+import ./ending
 import ./morning { Morning }
 import ./room { Place, Pose, State }
 
@@ -264,6 +265,37 @@ test "her nerve, warmth, ventures, presents and questions agree with a plain mod
     expect (week.room.place(:boat) != :away) == (most_warmth >= 2)
     expect (week.room.place(:orange) != :away) == (most_warmth >= 5)
     expect (week.room.place(:drawing) != :away) == (most_warmth >= 8)
+  }
+}
+
+test "if the pawn is never moved, the week goes as it would if she never asked" (
+  refrain: Move,
+  days: [[Move; 5]; 6],
+) {
+  var withheld = Questions.new()
+  _ = withheld.ask_next(warmth: 1)
+  withheld.hear(:wastebasket, is_last_night: false)
+
+  var weeks = [Week {}, Week { guest: Guest { questions: withheld } }]
+  for moves in days {
+    for edit week in weeks {
+      var morning = Morning.new(week.room)
+      for move in ([refrain] + moves[..]).filter(move => move.thing != :pawn) {
+        pose = if week.room.can_turn(move.thing) { move.pose } else { week.room.pose(move.thing) }
+        morning.arrange(move.thing, move.place, pose) catch _ {}
+      }
+
+      week.room = week.guest.spend_night(morning.found, morning.room).after
+    }
+
+    (asking, silent) = (weeks[0], weeks[1])
+    expect silent.room.place(:pawn) == :away
+    expect asking.room.things_changed_since(silent.room).all(thing => thing == :pawn)
+
+    // The room that she last saw has the pawn in it.
+    last_seen = silent.guest.last_seen
+    expect Guest { ..asking.guest, last_seen, questions: withheld, initiatives: [] } == silent.guest
+    expect ending.of(asking.guest, asking.room) == ending.of(silent.guest, silent.room)
   }
 }
 

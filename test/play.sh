@@ -44,3 +44,17 @@ replies fussy | diff expected -
 } | "$PROGRAM" > asked
 expect_text asked 'Where?'
 expect_text asked 'You put the watch on the desk'
+
+# All three questions are answered, the first after much dithering and by a very long line.
+{
+  printf '%s\n' 'leave flower on pillow' leave
+  yes 'throw pawn in bin
+put pawn back' | head -n 20000
+  printf 'put pawn '
+  yes 'not by the phone' | head -n 180000 | tr '\n' ' '
+  printf '%s\n' 'on the desk' 'take boat' leave 'put pawn on pillow' leave 'take orange' leave \
+    'put pawn in drawer' leave leave leave
+} | "$PROGRAM" > answered
+expect_text answered 'to be there when the post comes'
+expect_text answered 'With love'
+expect_text answered 'In April'
