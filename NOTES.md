@@ -38,8 +38,8 @@
 - `put X back` takes back this morning's change to X. If there's none, it returns X to where it was
   yesterday, which she reads as insisting. Fetching out what she has just put away is a rescue.
 - She has three ventures: ringing her brother, sailing and writing. Each takes three steps, and she
-  faces one in a night, the one that's furthest on. A step spends one nerve. With none, she hides
-  the thing that asked her.
+  faces one in a night (or two, as below), the one that's furthest on first. A step spends one nerve.
+  With none, she hides the thing that asked her.
 - She starts with one nerve, and holds three at most. Leaving or moving a gift, taking or moving a
   present, a rescue, sleeping on a thing, or dwelling on the photograph, the watch or the key gives
   one. A slight takes it all, including what that morning gave, so she takes no step that night.

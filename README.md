@@ -44,7 +44,14 @@ words. They hold for every week that can be played.
 - **No more than three things are left different.**
 - **She notices all that you did, and nothing else.** Her diary has a page for each day, with every
   turn, every new pair in view, and where each moved thing was put, unless it has joined one of her
-  belongings. There's a note on Sunday, and no sooner.
+  belongings. The pawn makes no pairs, rescues or insisting. There's a note on Sunday, and no sooner.
+- **She takes only the answer that you gave.** She takes one just when the pawn stood on the tray for
+  that question that morning, and you left it in that answer's place. A closed question stays as it
+  was closed, so none is answered twice. What she does about an answer is only tested.
+- **She asks one question at a time,** in order and once each, and waits two mornings at most. She
+  never asks before she's warm enough, on the night of a slight, or on Saturday night. That she does
+  ask is only tested. Until Sunday, a morning has the pawn on the tray if a question is open, and
+  otherwise has no pawn.
 - **Nobody steals.** None of her belongings is ever in your apron, and no move or undo takes one out
   of the room. No night takes a thing from your apron or adds one, and nor does checkout.
 - **A changed room gets an answer, from Monday to Friday.** By the next morning she has moved
@@ -67,7 +74,11 @@ These are tried on generated weeks:
 - She picks up every gift that you leave, whatever it's left with.
 - The note tells each thing in her diary, and what she made of it. Each deed that it credits you with
   is true of that day's room, and so is its list of quiet days.
-- Her courage, her warmth, her ventures and her presents follow a plain model of the rules.
+- The note tells each question, which ones had no answer, and what she did of her own accord.
+- Each morning says which question is new, waiting, answered or dropped, and hints at an open one.
+- Her courage, her warmth, her ventures, her presents and her questions follow a plain model of the
+  rules.
+- If you never move the pawn, all else goes as it would if she never asked.
 - Answering "Where?" gives the same reply, and the same game, as the whole line would have.
 - A week of typed lines runs to its end. No proof rules out a crash.
 
@@ -75,12 +86,14 @@ Examples test which command a line stands for: that a line about cleaning only c
 about something else doesn't leave or quit, where a thing is sent, which lines answer "Where?", and
 which thing "it" is. They also test that a fair move is allowed and does what you asked, `undo`, that
 she notices a rescue or a putting back, what she takes a sign to mean, what she does with a binned
-gift, her whims, what the bed shows, the choice of ending, signature and postscript, that all eight
-endings and "With love" can be reached, and what the program prints.
+gift, her whims, what the bed shows, the choice of ending, signature and postscript, how your answers
+bear on her farewell, that all eight endings and "With love" can be reached, and what the program
+prints.
 
 That she has something to say about each sign is checked every night as the game runs.
 
 ## The code
 It's all in src/. `command` reads a line, `game` carries it out on a `morning`, and `stay` hands the
 `room` to the `guest`. She finds `signs` in it, gives them `meanings`, and makes her `replies`
-`overnight`. `scenery` and `differences` describe the room, and `ending` and `note` close the week.
+`overnight`, when she also asks her `questions`. `scenery` and `differences` describe the room, and
+`ending` and `note` close the week.
