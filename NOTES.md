@@ -1,8 +1,11 @@
 # Notes
 
 ## Open questions
-- When she can face two ventures, is urged to both and has the nerve for only one, should she hide
-  the thing that asked for the second? She does, as with any venture that she faces with no nerve.
+- When two separate things that I did on one day come to the same thing, may the note leave the second
+  out altogether? Take `put ticket on desk; put letter on tray` on Monday, which both say "write". The
+  ticket about repeats drops a later saying "deed and words alike", but then the note would never
+  mention that I moved the letter, against rule 5, which that ticket doesn't name. So there she drops
+  the words and keeps the deed. If the deed should go too, rule 5 has to say less.
 
 ## Rules that must always hold
 1. She answers only the room as I left it. A move that I undid means nothing, and nor does the order
@@ -21,6 +24,7 @@
    question is answered twice.
 10. If I never move the pawn, every other thing, her nerve, her warmth and the ending go exactly as
     they would if she never asked.
+11. Her note never quotes two sayings for one day that come to the same thing.
 
 ## Other rules
 - Nothing is random: the same week always gets the same answers.
@@ -39,7 +43,8 @@
   yesterday, which she reads as insisting. Fetching out what she has just put away is a rescue.
 - She has three ventures: ringing her brother, sailing and writing. Each takes three steps, and she
   faces one in a night (or two, as below), the one that's furthest on first. A step spends one nerve.
-  With none, she hides the thing that asked her.
+  With none, she hides the thing that asked her. So, urged to two that she can face, with the nerve
+  for one, she hides the thing that asked for the second.
 - She starts with one nerve, and holds three at most. Leaving or moving a gift, taking or moving a
   present, a rescue, sleeping on a thing, or dwelling on the photograph, the watch or the key gives
   one. A slight takes it all, including what that morning gave, so she takes no step that night.
@@ -54,6 +59,13 @@
 - From Monday to Friday night she may also move one thing unprompted, even if you've said nothing.
 - Finished ventures decide the ending. With none, being told three times to let things be ends the
   week at peace.
+- Two sayings come to the same thing if they urge the same venture, tell her to dwell on, hold on to
+  or let be the same thing, or are a kindness with the same gift or present. The note gives only the
+  first of them in that day's diary, and what came of it. Each day stands alone.
+- A later saying goes, deed and words alike, unless a move or a turn of mine would then go untold.
+  Then its deed follows the first saying, unquoted: "I thought you meant the same when you…". Moving
+  a thing and turning it are two things done. A move is told by any one of its place, its rescue or a
+  pair that it made.
 - The hotel's own things can't be arranged. A look at one that she may have used, such as the chair
   or the pen, is a look at the whole room. Chores left undone are done as you leave.
 - On Sunday you can look, clean and take her presents, but not arrange. Leaving shows the note if
