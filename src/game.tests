@@ -928,6 +928,15 @@ test "the blame costs her a night, and then she can face two ventures" {
     .contains("and Col knows it")
 }
 
+test "with the nerve for one of two ventures, she hides the thing that asked for the second" {
+  var game = blamed("by phone")
+
+  // The key joins the flower, which is the one kindness.
+  _ = game.play("put key by phone; open letter; leave")
+  expect game.calls() == 2 and game.stay.morning.room.state(:letter) == State { place: :drawer }
+  expect game.say("look letter").contains("shoved right to the back")
+}
+
 test "on the night of the blame she still faces only one venture" {
   var game = first_asked()
   _ = game.play("put pawn by phone; take boat; leave; put pawn on sill; join ticket; open letter")
