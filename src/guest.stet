@@ -6,13 +6,13 @@ import ./overnight { Overnight }
 import ./questions { Answer, Question, Questions }
 import ./replies { Gesture, Reply }
 import ./room { Chapter, Room, Thing, last_chapter }
-import ./signs { Comparison, Sign }
+import ./signs { Act, Comparison, Sign }
 
 // Kindness and remembering give her nerve, and each step in a venture spends some.
 const most_nerve = 3
 pub type Nerve = Int where 0 <= it <= most_nerve
 
-pub data Reading { sign: Sign, told: Text }
+pub data Reading { sign: Sign, acts: List<Act>, told: Text }
 
 // Something that she did of her own accord, and will tell in her note.
 pub type Initiative = stepped(told: Text) | asked(Question)
@@ -140,6 +140,7 @@ pub fn Guest.spend_night(edit self, found: Room, left: Room) -> Overnight {
 
   @diary.push(signs.map(sign => Reading {
     sign,
+    acts: rooms.acts_behind(sign),
     told: told.get(meanings.of(sign).intent) else panic("every intent is answered"),
   }))
 

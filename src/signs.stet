@@ -12,6 +12,9 @@ pub type Sign =
   | together(Thing, Thing, Place)  // in the order of Thing.all, so a belonging comes first
   | answered(Answer)               // the pawn, in one of the two places for its question
 
+// One thing that the housekeeper did. A move can make several signs, and two can make one pair.
+pub type Act = turn(Thing) | move(Thing)
+
 pub data Comparison {
   yesterday: Room,  // as the housekeeper left it the day before
   found: Room,      // as the guest left it this morning
@@ -24,6 +27,16 @@ pub fn Sign.subject(self) -> Thing {
     :tossed(gift) => gift
     :together(first, _, _) => first
     :answered(_) => :pawn
+  }
+}
+
+pub fn Comparison.acts_behind(self, sign: Sign) -> List<Act> {
+  match sign {
+    :turned(thing, _) => [:turn(thing)]
+    :together(first, second, _) => [first, second]
+      .filter(thing => @left.place(thing) != @found.place(thing))
+      .map(thing => Act.move(thing))
+    else => [:move(sign.subject())]
   }
 }
 

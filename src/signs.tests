@@ -69,3 +69,17 @@ test "the pawn is read by its place alone, whatever is there and wherever it has
 test "a thing that joins the pawn is read as if it were alone" {
   expect signs_after([(:pawn, :tray), (:ticket, :desk)], [(:key, :tray)]) == [:placed(:key, :tray)]
 }
+
+test "a turn and a move are two acts, and behind a pair are just the things that were moved" {
+  found = Room.at_check_in()
+  var left = moved(found, [(:ticket, :desk), (:key, :desk)])
+  left.set(:photograph, State { place: :pillow, pose: :open })
+  rooms = Comparison { yesterday: found, found, left }
+  expect rooms.signs().map(sign => (sign, rooms.acts_behind(sign))) == [
+    (:together(:ticket, :letter, :desk), [:move(:ticket)]),
+    (:together(:ticket, :key, :desk), [:move(:ticket), :move(:key)]),
+    (:turned(:photograph, :open), [:turn(:photograph)]),
+    (:placed(:photograph, :pillow), [:move(:photograph)]),
+    (:together(:letter, :key, :desk), [:move(:key)]),
+  ]
+}
