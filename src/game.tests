@@ -649,6 +649,93 @@ test "the note tells what she thought you were saying, day by day" {
   expect note.contains("On Tuesday, Thursday, Friday and Saturday everything was as I had left it.")
 }
 
+// Plays `lines` from Wednesday, when the photograph and the key are on the windowsill.
+fn note_from_wednesday(lines: Str) -> Text {
+  var game = Game.new()
+  _ = game.play("leave; leave; {lines}")
+  while game.stay.day != :sunday { _ = game.say("leave") }
+  game.say("read note")
+}
+
+fn account_of(note: Str, day: Day) -> Text { rest_of_line(note, "On {day.title} you ") }
+
+// What she took you to be saying. Other quotes, such as "Dear Col", aren't yours.
+fn quotes_on(note: Str, day: Day) -> List<Text> {
+  pieces: List<Text> = account_of(note, day).split('"').map(piece => "{piece}")
+  var quotes = List<Text>()
+  for at in 1..pieces.size by 2 {
+    if pieces[at - 1].words().last() is some("saying," | "for" | "heard,") {
+      quotes.push(pieces[at])
+    }
+  }
+
+  quotes
+}
+
+test "of two sayings that urge one venture, the note gives the first" {
+  note = note_from_wednesday("put ticket on sill")
+  expect account_of(note, :wednesday)
+    == "brought the ticket and the photograph together. I heard, \"Go and see him.\" "
+      + "I watched the last boat out, and went so far as to look up the sailings."
+  expect not note.contains("the ticket and the key") and not note.contains("You can still go home")
+}
+
+test "of two sayings that dwell on one thing, the note gives the first" {
+  note = note_from_wednesday("put watch on sill")
+  expect quotes_on(note, :wednesday) == ["He was the boy's father too."]
+  expect account_of(note, :wednesday).contains("the card from the funeral")
+}
+
+test "the note gives one kindness for each gift" {
+  note = note_from_wednesday("leave flower on sill; leave toffee by phone")
+  expect quotes_on(note, :wednesday)
+    == ["Whoever it is, I'm on your side.", "They look like nice children."]
+}
+
+test "holding on to the ticket isn't the same as sailing" {
+  note = note_from_wednesday("leave; put ticket on sill")
+  expect quotes_on(note, :thursday) == ["Don't give up on this.", "Go and see him."]
+}
+
+test "what's said again on a later day is told again, once" {
+  note = note_from_wednesday("put ticket on sill; leave; put ticket back")
+  expect quotes_on(note, :wednesday) == ["Go and see him."]
+  expect quotes_on(note, :thursday) == ["No, I mean it. There's the boat. It goes every day."]
+  expect account_of(note, :thursday).ends_with("rather bossy.")
+  expect note.contains("On Monday, Tuesday, Friday and Saturday everything was as I had left it.")
+}
+
+test "her question, its answer and her own step are told around a repeat that isn't" {
+  note = note_from_wednesday("put letter on sill; leave; put pawn on desk; leave flower by phone")
+  expect quotes_on(note, :wednesday) == ["Write to the boy, if you can't write to the man."]
+  expect rest_of_line(note, "On Wednesday night ")
+    == "I stood the pawn on the tray, to ask whether I should ring Col, or write. And you answered."
+  expect quotes_on(note, :thursday).has("Write. You'll say it better on paper.")
+  expect note.contains("On Thursday night I went ahead of my own accord. I wrote down the thing")
+}
+
+test "a separate move or turn that says the same is told, but isn't quoted" {
+  (lines, words, deeds) = each(
+    ("put ticket on desk; put letter on tray", "If you can't go", "put the letter on the tea tray"),
+    ("join ticket on sill", "It isn't as torn", "brought the ticket and the photograph together"),
+    ("put photo on pillow; wind watch", "He was the boy's father", "wound the watch"),
+    (
+      "put ticket on desk; open letter on tray",
+      "If you can't go",
+      "unfolded the letter and put the letter on the tea tray",
+    ),
+  )
+  note = note_from_wednesday(lines)
+  expect (quotes_on(note, :wednesday).last() else "").starts_with(words)
+  expect account_of(note, :wednesday).ends_with(". I thought you meant the same when you {deeds}.")
+}
+
+test "a repeat goes altogether if another saying tells of its move" {
+  note = note_from_wednesday("put ticket by phone; put key by phone")
+  expect quotes_on(note, :wednesday) == ["Ring, and say which boat.", "You can still go home."]
+  expect not note.contains("put the key")
+}
+
 test "two things that come out of one hiding place are read together" {
   (monday, tuesday, pair) = each(
     ("look", "put toffee by phone; put flower by phone", "the toffee and the flower"),

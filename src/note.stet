@@ -1,12 +1,12 @@
 // The note that the guest leaves at checkout.
 import ./day { Day }
 import ./ending { Ending }
-import ./guest { Guest, Initiative }
+import ./guest { Guest, Initiative, Reading }
 import ./meanings
 import ./prose { listed, paragraph, paragraphs }
 import ./questions { Question, Questions, Status }
 import ./room { Place, Pose, Room, Thing, last_chapter }
-import ./signs { Sign }
+import ./signs { Act, Sign }
 
 // `room` is as it was just before she packed.
 pub fn write(guest: Guest, room: Room) -> Text {
@@ -31,8 +31,10 @@ fn recollections(guest: Guest) -> Text {
     day = Day.all[at].title
     if readings.is_empty() { quiet_days.push(day) }
 
+    quoted = first_sayings(readings)
+    unquoted = deeds_left_untold(readings, quoted)
     var sentences = List<Text>()
-    for position, reading in readings {
+    for position, reading in quoted {
       opening: Text = if position == 0 {
         "On {day} you"
       } else {
@@ -45,6 +47,11 @@ fn recollections(guest: Guest) -> Text {
       )
       if not already_told.has(reading.told) { sentences.push(reading.told) }
       already_told.add(reading.told)
+
+      alike = unquoted.filter(other => mean_the_same(reading, other)).map(other => deed(other.sign))
+      if not alike.is_empty() {
+        sentences.push("I thought you meant the same when you {listed(alike)}.")
+      }
     }
 
     days.push(paragraph(sentences))
@@ -60,6 +67,35 @@ fn recollections(guest: Guest) -> Text {
   }
 
   paragraphs(days)
+}
+
+fn mean_the_same(one: Reading, other: Reading) -> Bool {
+  meanings.of(one.sign).intent == meanings.of(other.sign).intent
+}
+
+fn first_sayings(page: [Reading]) -> List<Reading> {
+  var firsts = List<Reading>()
+  for reading in page {
+    if not firsts.any(first => mean_the_same(first, reading)) { firsts.push(reading) }
+  }
+
+  firsts
+}
+
+// The repeats whose deeds she still has to tell, so that no move or turn is missing from the note.
+fn deeds_left_untold(page: [Reading], quoted: [Reading]) -> List<Reading> {
+  var kept = List<Reading>()
+  for reading in page {
+    if reading.acts.any(act => not tells_of(quoted, act) and not tells_of(kept, act)) {
+      kept.push(reading)
+    }
+  }
+
+  kept
+}
+
+fn tells_of(readings: [Reading], act: Act) -> Bool {
+  readings.any(reading => reading.acts.has(act))
 }
 
 fn own_doing(initiative: Initiative, questions: Questions) -> Text {

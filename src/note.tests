@@ -72,7 +72,7 @@ fn truths(yesterday: Room, found: Room, left: Room) -> Map<Text, Sign> {
   deeds
 }
 
-type Recollection { deed: Text, heard: Text, sequel: Text }
+type Recollection { deed: Text, heard: Text, sequel: Text, unquoted: Text }
 
 // Splits what follows "On Monday you " into what she says of each deed.
 fn read_account(account: Str) -> List<Recollection> {
@@ -81,18 +81,65 @@ fn read_account(account: Str) -> List<Recollection> {
   for hearing in hearings { marked = marked.replace("{hearing} \"", "\"") }
   marked.lines().map(line => {
     (did, rest) = line.cut('"')
-    (heard, sequel) = (rest else "").cut('"')
-    Recollection { deed: did, heard, sequel: (sequel else "").trim() }
+    (heard, after) = (rest else "").cut('"')
+    (sequel, unquoted) = (after else "").cut_text("I thought you meant the same when you ")
+    Recollection { deed: did, heard, sequel: sequel.trim(), unquoted: unquoted else "" }
   })
+}
+
+fn come_to_the_same(one: Sign, other: Sign) -> Bool {
+  match (meanings.of(one).intent, meanings.of(other).intent) {
+    (:urge(first), :urge(second)) => first == second
+    (:dwell_on(first), :dwell_on(second)) => first == second
+    (:hold_on(first), :hold_on(second)) => first == second
+    (:let_be(first), :let_be(second)) => first == second
+    (:kindness(first), :kindness(second)) => first == second
+    else => false
+  }
+}
+
+// The moves and turns between two rooms that none of the signs speaks of.
+fn acts_missing_from(signs: [Sign], found: Room, left: Room) -> List<Act> {
+  var missing = List<Act>()
+  for thing in Thing.all {
+    if found.pose(thing) != left.pose(thing) and not signs.has(:turned(thing, left.pose(thing))) {
+      missing.push(:turn(thing))
+    }
+
+    is_named = signs.any(sign => sign is not :turned(_, _) and deed(sign).contains(thing.title))
+    if found.place(thing) != left.place(thing) and not is_named { missing.push(:move(thing)) }
+  }
+
+  missing
+}
+
+// A plain model of which of a day's signs are quoted, and which are told only as deeds.
+fn model_account(signs: [Sign], found: Room, left: Room) -> (List<Sign>, List<Sign>) {
+  quoted = signs.filter(sign => {
+    first = signs.first_where(other => come_to_the_same(other, sign))
+    first is none or first == sign
+  })
+
+  var unquoted = List<Sign>()
+  for sign in signs {
+    told = quoted + unquoted
+    if acts_missing_from(told + [sign], found, left) != acts_missing_from(told, found, left) {
+      unquoted.push(sign)
+    }
+  }
+
+  (quoted, unquoted)
 }
 
 test "the note credits you with just what you did, and says what she made of it" (
   days: [[Move; 6]; 6],
 ) {
   var week = Stay.new(), yesterday = Room.at_check_in(), true_of = List<Map<Text, Sign>>()
+  var mornings = List<(Room, Room)>()
   for moves in days {
     found = week.morning.room
     week.pass_day(moves)
+    mornings.push((found, week.last_night.before))
     true_of.push(truths(yesterday, found, week.last_night.before))
     yesterday = week.last_night.before
   }
@@ -102,13 +149,20 @@ test "the note credits you with just what you did, and says what she made of it"
   for at, readings in week.guest.diary {
     account = (note.cut_text("\nOn {Day.all[at].title} you ").1 else "").cut('\n').0
     recalled = read_account(account)
-    expect recalled.size == readings.size
-    for position, reading in readings {
+    (found, left) = mornings[at]
+    (quoted, unquoted) = model_account(readings.map(reading => reading.sign), found, left)
+    expect acts_missing_from(quoted + unquoted, found, left) == []
+    expect recalled.size == quoted.size
+    for position, reading in readings.filter(entry => quoted.has(entry.sign)) {
       said = recalled[position]
       expect true_of[at].get(said.deed) == reading.sign
       expect said.heard == meanings.of(reading.sign).words
       expect said.sequel == if sequels.has(reading.told) { "" } else { reading.told }
       sequels.add(reading.told)
+
+      alike = unquoted.filter(sign => come_to_the_same(reading.sign, sign))
+      expect said.unquoted.trim_suffix(".") == listed(alike.map(sign => deed(sign)))
+      for sign in alike { expect true_of[at].get(deed(sign)) == sign }
     }
   }
 }
