@@ -74,6 +74,17 @@ fn mean_the_same(one: Reading, other: Reading) -> Bool {
 }
 
 fn first_sayings(page: [Reading]) -> List<Reading> {
+  // No two come to the same thing, and each thing that was said is given as it was first said.
+  claim every later in 0..result.size {
+    every earlier in 0..later { not mean_the_same(result[earlier], result[later]) }
+  }
+
+  claim every reading in result { page.has(reading) }
+  claim every reading in page { result.any(first => mean_the_same(first, reading)) }
+  claim every at in 0..page.size {
+    result.has(page[at]) or page[..at].any(earlier => mean_the_same(earlier, page[at]))
+  }
+
   var firsts = List<Reading>()
   for reading in page {
     if not firsts.any(first => mean_the_same(first, reading)) { firsts.push(reading) }
@@ -84,6 +95,15 @@ fn first_sayings(page: [Reading]) -> List<Reading> {
 
 // The repeats whose deeds she still has to tell, so that no move or turn is missing from the note.
 fn deeds_left_untold(page: [Reading], quoted: [Reading]) -> List<Reading> {
+  // Nothing that was done is lost, and no deed is kept if the quoted ones tell all of it.
+  claim every act: Act {
+    if tells_of(page, act) { tells_of(quoted, act) or tells_of(result, act) }
+  }
+
+  claim every reading in result {
+    page.has(reading) and reading.acts.any(act => not tells_of(quoted, act))
+  }
+
   var kept = List<Reading>()
   for reading in page {
     if reading.acts.any(act => not tells_of(quoted, act) and not tells_of(kept, act)) {
