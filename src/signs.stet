@@ -31,6 +31,17 @@ pub fn Sign.subject(self) -> Thing {
 }
 
 pub fn Comparison.acts_behind(self, sign: Sign) -> List<Act> {
+  claim every thing: Thing {
+    result.has(:turn(thing)) == (sign is :turned(_, _) and mentions(sign, thing))
+  }
+
+  claim every thing: Thing {
+    is_moved = @left.place(thing) != @found.place(thing)
+    if @bears_out(sign) {
+      result.has(:move(thing)) == (sign is not :turned(_, _) and mentions(sign, thing) and is_moved)
+    }
+  }
+
   match sign {
     :turned(thing, _) => [:turn(thing)]
     :together(first, second, _) => [first, second]
@@ -148,6 +159,14 @@ pub fn Comparison.signs(self) -> List<Sign> {
   }
 
   signs
+}
+
+// Behind a morning's signs are all the moves and turns that were made, and no others.
+pub proof fn acts_are_what_was_done(rooms: Comparison, thing: Thing) {
+  claim rooms.signs().any(sign => rooms.acts_behind(sign).has(:move(thing)))
+    == (rooms.left.place(thing) != rooms.found.place(thing))
+  claim rooms.signs().any(sign => rooms.acts_behind(sign).has(:turn(thing)))
+    == (rooms.left.pose(thing) != rooms.found.pose(thing))
 }
 
 fn Comparison.signs_of(self, thing: Thing) -> List<Sign> {
