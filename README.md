@@ -31,6 +31,9 @@ each place would say. Leave the pawn in one of them to answer, which takes a min
 counts, and not what it sits with. Moving it anywhere else says "I don't know", except that binning
 it is rude. You needn't answer: she waits two mornings at most, and doesn't hold it against you.
 
+If several things that you said on one day came to the same thing, her note quotes only the first. A
+move or a turn that would then go unmentioned is still told, without its words.
+
 ## What's proved
 The proofs begin once a typed line has been read as a command, and end before anything is put into
 words. They hold for every week that can be played.
@@ -45,6 +48,10 @@ words. They hold for every week that can be played.
 - **She notices all that you did, and nothing else.** Her diary has a page for each day, with every
   turn, every new pair in view, and where each moved thing was put, unless it has joined one of her
   belongings. The pawn makes no pairs, rescues or insisting. There's a note on Sunday, and no sooner.
+- **She picks each of a day's sayings once.** From a page of her diary, she picks for quoting just the
+  first of those that come to the same thing. Every move and turn on the page is behind one of those,
+  or behind a deed that she picks to tell unquoted. Copying the moves and turns into the diary, and
+  writing the note from what she picked, are only tested.
 - **She takes only the answer that you gave.** She takes one just when the pawn stood on the tray for
   that question that morning, and you left it in that answer's place. A closed question stays as it
   was closed, so none is answered twice. What she does about an answer is only tested.
@@ -72,8 +79,9 @@ These are tried on generated weeks:
 - Her answer to a change made from Monday to Friday reads differently from what you'd have found if
   you had changed nothing, though it may take a closer look.
 - She picks up every gift that you leave, whatever it's left with.
-- The note tells each thing in her diary, and what she made of it. Each deed that it credits you with
-  is true of that day's room, and so is its list of quiet days.
+- The note tells each move and turn that you left, and what she made of it. Each deed that it credits
+  you with is true of that day's room, and so is its list of quiet days.
+- Of a day's sayings that come to the same thing, the note quotes just the first, in the diary's order.
 - The note tells each question, which ones had no answer, and what she did of her own accord.
 - Each morning says which question is new, waiting, answered or dropped, and hints at an open one.
 - Her courage, her warmth, her ventures, her presents and her questions follow a plain model of the
