@@ -35,42 +35,46 @@ If several things that you said on one day came to the same thing, her note quot
 move or a turn that would then go unmentioned is still told, without its words.
 
 ## What's proved
-The proofs begin once a typed line has been read as a command, and end before anything is put into
-words. They hold for every week that can be played.
+These rules hold for every week that can be played. They begin once a typed line has been read as a
+command, and end before anything is put into words. Reading the line is only tested, and a misread
+line can move a thing that you didn't mean to move, as REVIEWS.md shows.
 - **Only the room counts.** Nothing reaches her until `leave`, which hands over the room as it
   stands. Two mornings that begin alike and end with the same room lead to the same next day, and
   the same note. So undone moves, the order of moves and cleaning mean nothing to her.
-- **Nothing moves unasked.** Cleaning moves nothing, and a move changes only the thing that it names.
-  A look, or a line that isn't understood, changes nothing in the room, the guest or your time.
+- **A move changes just one thing,** the one that it names. Cleaning moves nothing. A look, or a line
+  that isn't understood, changes nothing in the room, the guest or your time.
 - **You can change your mind.** From Monday to Saturday, `put X back` always restores a thing that
   you have changed that morning.
-- **No more than three things are left different.**
-- **She notices all that you did, and nothing else.** Her diary has a page for each day, with every
-  turn, every new pair in view, and where each moved thing was put, unless it has joined one of her
-  belongings. The pawn makes no pairs, rescues or insisting. There's a note on Sunday, and no sooner.
-- **She picks each of a day's sayings once.** From a page of her diary, she picks for quoting just the
-  first of those that come to the same thing. Every move and turn on the page is behind one of those,
-  or behind a deed that she picks to tell unquoted. Copying the moves and turns into the diary, and
-  writing the note from what she picked, are only tested.
+- **No more than three things are left different in a morning.**
+- **She notices all that you did, and nothing else.** She keeps a diary, which you never see, and
+  writes her note from it. Each day's page has every turn (such as winding the watch), every two
+  things newly together in view, and where each moved thing was put, unless it has joined one of her
+  belongings. Of the pawn, it has only the place. There's a note on Sunday, and no sooner.
+- **She picks each saying once a day.** Of a page's sayings that she takes to mean the same, she picks
+  just the first to quote. If that would leave out a move or a turn, she picks it to tell unquoted.
+  Which sayings mean the same is only tested. So is matching each to its moves and turns in the diary.
 - **She takes only the answer that you gave.** She takes one just when the pawn stood on the tray for
-  that question that morning, and you left it in that answer's place. A closed question stays as it
-  was closed, so none is answered twice. What she does about an answer is only tested.
+  that question that morning, and you left it in that answer's place. No question is answered twice.
+  Which place means which answer, and what she does about it, are only tested.
 - **She asks one question at a time,** in order and once each, and waits two mornings at most. She
-  never asks before she's warm enough, on the night of a slight, or on Saturday night. That she does
-  ask is only tested. Until Sunday, a morning has the pawn on the tray if a question is open, and
-  otherwise has no pawn.
+  never asks before she's warm enough, on the night of a slight (see below), or on Saturday night.
+  That she does ask is only tested. Until Sunday, a morning begins with the pawn on the tray if a
+  question is open, and otherwise has no pawn.
 - **Nobody steals.** None of her belongings is ever in your apron, and no move or undo takes one out
   of the room. No night takes a thing from your apron or adds one, and nor does checkout.
 - **A changed room gets an answer, from Monday to Friday.** By the next morning she has moved
   something or left a trace. That's at least one answer for the room, and not one for each thing.
-- **A slight leaves her no courage,** whatever else you did that morning. Binning anything that was in
-  the room is one, except for the ticket and the letter.
-- **Only giving and taking warm her by 2.** A night with a slight takes 2 from her warmth. Any other
-  adds 2 if a gift has left your apron or a present has gone into it, or else 1 if anything changed.
+  That you can tell it from what she'd have done anyway is only tested.
+- **A slight leaves her no courage,** whatever else you did that morning. A slight is taking back a
+  gift from an earlier day, or binning anything that you found in the room, except the ticket and the
+  letter.
+- **Giving and taking warm her most.** A night with a slight takes 2 from her warmth toward you. Any
+  other adds 2 if one of your gifts has left your apron or one of her presents has gone into it, or
+  else 1 if anything changed.
 
-The rule about answers stops at Saturday. She answers that too, but then she packs, and the answer
-may leave with her. So Sunday's room can look the same whether or not you changed anything on
-Saturday, and then only the note shows that she noticed. A test plays such a week.
+That a changed room gets an answer isn't proved for Saturday. She answers then too, but she packs,
+and the answer may leave with her. So Sunday's room can look the same whether or not you changed
+anything on Saturday, and then only the note shows that she noticed. A test plays such a week.
 
 ## What's only tested
 These are tried on generated weeks:
