@@ -56,3 +56,66 @@ These follow README.md or NOTES.md, but could hurt a player.
 - 5,000 games of up to 300 jumbled lines, with no crash.
 - A line of 30 MB (1 s), bad UTF-8, NUL, CRLF, no final newline, empty and closed input, and the game
   piped into itself.
+
+## 2027-01-08, second review, at 3d1f8ea
+This one looked at "it" from line to line, pairs, turns, Sunday and the endings. Inputs are as above.
+
+### Bugs, worst first
+1. **After cleaning, "it" moves or bins a keepsake from an earlier line.**
+   - Input: `look at the photograph; tidy up the rubbish; throw it away; leave`.
+   - Right: "Which thing?", as after `wash the cup`. "It" is the thing that I last spoke of, and is
+     nothing after a line about the hotel's things (NOTES.md). Cleaning is never a message (SPEC.md).
+   - Seen: the room is cleaned, and then "You put the photograph in the wastebasket". Unless that's
+     undone it's a slight, and the note quotes "Those children are gone. Stop moping." After four
+     `leave`s, `look letter` says that the Bible is on top of it. Then `dust the Bible; put it back`
+     moves the letter to the desk, and she starts to write.
+2. **Putting two gifts together takes one back.**
+   - Input: `leave flower on sill; leave; put the flower and the shell together; leave`.
+   - Right: the shell joins the flower, as `put the shell and the flower together` has it, or else a
+     refusal. Things in the apron don't sit together (NOTES.md), so pocketing can't be what was asked.
+   - Seen: "You put the flower in your apron". Unless that's undone it's a slight: she has no courage
+     on Wednesday, and the note quotes "I didn't mean you to keep that." On Monday, `put the
+     photograph and the watch together` puts the photograph in the drawer, where they make no pair.
+3. **Her answer to Saturday can be in neither the room nor the note.**
+   - Input: `put ticket by phone; leave; put ticket back; leave; leave; leave; leave; put key by phone;
+     leave; look key; look phone; read note`.
+   - Right: the note says that she hadn't the nerve to ring on Saturday, as it does without Tuesday's
+     move. When she packs her answer, "the note tells the rest", and "each day stands alone" (NOTES.md).
+   - Seen: the looks say only that the key has gone. The note's Saturday stops at "Ask him if you may
+     come in", with nothing on what came of it. In 182 of 4,000 random weeks, Saturday had one saying
+     and no outcome. A test in src/note.tests expects a repeated outcome to be left out, but neither
+     README.md nor NOTES.md gives that rule.
+4. **Setting the photograph down somewhere lays it on its face.**
+   - Input: `stand photograph; leave; set the photograph down on the bedside table; leave`. The game
+     itself says that the telephone sits on the bedside table.
+   - Right: a move to the telephone, or "Where?", as without "down". `set the photograph down by the
+     telephone` moves it and leaves it standing.
+   - Seen: "You lay the photograph on its face", where it is. She puts it away, and the note quotes
+     "That's enough remembering for now."
+5. **Looks at things that she has just used aren't understood** (minor).
+   - Input: `put ticket by phone; leave; look phone; look at the directory; read the pad`. The look at
+     the telephone has just described both.
+   - Right: a look at the whole room, as for any of the hotel's things that she may have used (NOTES.md).
+   - Seen: "Which thing?". The meter, the quilt and the Bible get the same.
+
+### For the owner to decide
+- **The last place named wins, even in an aside.** `put the ticket by the phone just in case` packs it
+  in the suitcase, which says "You're allowed to go home". `put the ticket beside the telephone by the
+  bed` and `stand the photograph on the desk facing the bed` each use the pillow.
+- **Turning a thing over to see its back is a message.** After `put ticket on sill; leave`, she has
+  pencilled on its back. `turn the ticket over` parts the halves, which says "Don't go". `turn the
+  watch over` winds or stops it.
+- **`put X back` can't make amends next day.** `throw photograph away; leave; put photograph back` bins
+  it again. The day after taking back the flower, `put flower back` gets "It's like that already."
+- **Col can know of a crossing that she hadn't planned when she wrote.** If she posts the letter on
+  Wednesday, first looks up the sailings on Thursday and never rings, the note still has "I am going
+  over on the 9.40, and Col knows it".
+- **Two slips of wording.** Rescuing the letter for its last step gives "I kept the letter by me" and
+  "posted it" for one night. `close the suitcase` gets "That's the hotel's", though it's hers.
+
+### Tried, with nothing found
+- 4,000 random weeks, checked from the printed text alone. Each thing that changed in view overnight
+  was named on arrival, and each "Yesterday… She has put it…" fitted both rooms. No present was lost by
+  Sunday, and the ending fitted the ventures that the note says she finished.
+- 200,000 moves in one morning and as many undos (0.6 s, 54 MB), after which she had noticed nothing.
+- A terminal and an open pipe: a line is answered before the next is sent, and Ctrl-D exits with 0.
