@@ -1,11 +1,7 @@
 # Notes
 
 ## Open questions
-- When two separate things that I did on one day come to the same thing, may the note leave the second
-  out altogether? Take `put ticket on desk; put letter on tray` on Monday, which both say "write". The
-  ticket about repeats drops a later saying "deed and words alike", but then the note would never
-  mention that I moved the letter, against rule 5, which that ticket doesn't name. So there she drops
-  the words and keeps the deed. If the deed should go too, rule 5 has to say less.
+None.
 
 ## Rules that must always hold
 1. She answers only the room as I left it. A move that I undid means nothing, and nor does the order
