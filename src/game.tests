@@ -286,6 +286,27 @@ test "it is the thing that the line before was about, whatever came of that line
   }
 }
 
+test "taking a look at a gift doesn't take it back" {
+  var game = Game.new()
+  _ = game.play("leave flower on sill; leave")
+  before = copy game.stay
+  for (asked, plain) in [
+    ("take a closer look at the flower", "look flower"),
+    ("get a better look at the flower", "look flower"),
+    ("take a peek at it", "look flower"),
+    ("take a look at the ticket", "look ticket"),
+    ("have a look at the ticket", "look ticket"),
+    ("take a look in the drawer", "look drawer"),
+    ("take a look around", "look"),
+  ] {
+    expect game.say(asked) == game.say(plain)
+  }
+
+  expect game.say("take the flower and look at it") == "One thing at a time."
+  expect game.stay == before and game.say("look").contains("three spare minutes")
+  expect game.say("take the flower").starts_with("You put the flower in your apron.")
+}
+
 type Deed = move(Thing, Place) | turn(Thing) | put_back(Thing) | undo | clean
 
 fn Game.perform(edit self, deed: Deed) {
