@@ -215,6 +215,13 @@ fn pronoun(words_before: [Text], nouns_before: [Noun], last_named: Thing?) -> No
 fn Sentence.says(self, word: Str) -> Bool { @words.any(said => said == word) }
 
 fn Sentence.command(self) -> Command {
+  // Whatever else it says, a line that asks for a look can do nothing but look.
+  claim if succeeds and @verb is "take" | "get" | "have" | "pick" {
+    if @says("look") or @says("peek") or @says("glance") {
+      result is :look_around | :look_at(_) | :look_in(_) | :read_note
+    }
+  }
+
   is_pairing = @says("together") and @nouns.size <= 2
   if (@says("and") or @says("then")) and not is_pairing { fail Misunderstanding.one_at_a_time }
 

@@ -319,6 +319,46 @@ fn Game.perform(edit self, deed: Deed) {
   })
 }
 
+fn played_until(today: Day, days: [[Deed; 4]; 7]) -> Game {
+  var game = Game.new()
+  for at, deeds in days[..=Int(today)] {
+    if at > 0 { _ = game.say("leave") }
+    for deed in deeds { game.perform(deed) }
+  }
+
+  game
+}
+
+test "on any morning, asking for a look is the same as looking" (
+  days: [[Deed; 4]; 7],
+  today: Day,
+  thing: Thing,
+  place: Place,
+) {
+  var game = played_until(today, days)
+  _ = game.say("look {thing.title}")
+  spot = if place == :away { "the room" } else { place.title }
+  for (rest, plain) in [
+    ("", "look"),
+    ("around", "look"),
+    ("at it", "look it"),
+    ("at {thing.title} {place.phrase}", "look {thing.title}"),
+    ("in {spot} for {thing.title}", "look {spot}"),
+    ("at the note", "read note"),
+    ("at the towels", "look towels"),
+  ] {
+    var looked = copy game
+    seen = looked.say(plain)
+    for opening in ["take a", "get a better", "have another", "pick up for a"] {
+      for word in ["look", "peek", "glance"] {
+        var asked = copy game
+        expect asked.say("{opening} {word} {rest}") == seen
+        expect asked == looked and asked.stay == game.stay
+      }
+    }
+  }
+}
+
 // Lines that get "Where?", each with the whole line that it should have been.
 const unfinished_moves: List<(Text, Text)> = [
   ("give NOUN", "give NOUN WHERE"),
@@ -365,12 +405,7 @@ test "on any morning, answering Where? does just what the whole line would" (
   thing: Thing,
   choices: (u8, u8),
 ) {
-  var game = Game.new()
-  for at, deeds in days[..=Int(today)] {
-    if at > 0 { _ = game.say("leave") }
-    for deed in deeds { game.perform(deed) }
-  }
-
+  var game = played_until(today, days)
   _ = game.say("look {thing.title}")
   titles = titles_besides(thing)
   answer = "{answer_openings[choices.0 % answer_openings.size]} {titles[choices.1 % titles.size]}"
