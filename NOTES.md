@@ -21,6 +21,7 @@ None.
 10. If I never move the pawn, every other thing, her nerve, her warmth and the ending go exactly as
     they would if she never asked.
 11. Her note never quotes two sayings for one day that come to the same thing.
+12. Asking for a look never changes the room or costs a minute.
 
 ## Other rules
 - Nothing is random: the same week always gets the same answers.
@@ -71,6 +72,7 @@ None.
 - "It" is the thing that you last spoke of, even in a line that was refused. After a line about a
   place or the hotel's things, or one that isn't understood and names nothing, it's nothing. Moving
   it then gets "Which thing?", whatever else the line names, and it's still nothing afterward.
+- `take a look at the rubbish`, or at anything else unknown, shows the room and leaves "it" as nothing.
 - A move goes to the last place or thing that its line names, leaving out any that comes after
   "from", "off", "out of", "instead of" or "not".
 - With no known destination, hiding and putting away use the drawer, throwing the wastebasket,

@@ -23,6 +23,12 @@ game doesn't know are ignored, so `stand the photograph on the sofa` stands it w
 hiding, throwing, packing, taking or putting away a thing in an unknown place gets "Where?". You can
 answer that with just a place or a thing, such as `pillow` or `beside the ticket`.
 
+A few simple rules keep a harmless line from hurting her, and each has its limit.
+- **Asking for a look.** A line that begins with take, get, have or pick, and has the word look, peek
+  or glance, is a look at whatever it names first, or else at the room. "One thing at a time" still
+  comes first. Only those words count, so `take a squint at the flower` isn't a look, and `take the
+  flower to look after` is one.
+
 Advice alone wears her out, and the bed shows how much courage she has left.
 
 Once she has warmed to you, she may ask you something, by standing a chess pawn on the tea tray and

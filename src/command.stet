@@ -114,8 +114,14 @@ pub fn Parser.parse(edit self, line: [u8]) -> Command? {
     fail puzzle
   }
 
-  if not sentence.nouns.is_empty() { @last_named = sentence.topic() }
+  if sentence.changes_topic() { @last_named = sentence.topic() }
   order
+}
+
+// "Take a look at the rubbish" shows the room, but it's about something that the game doesn't know.
+fn Sentence.changes_topic(self) -> Bool {
+  if not @nouns.is_empty() { return true }
+  @asks_for_look() and not @says("room") and @words.any(word => leads_to_place(word))
 }
 
 // It's none if the line was about something that isn't a Thing, so that "it" never reaches back
@@ -224,6 +230,9 @@ fn Sentence.command(self) -> Command {
 
   is_pairing = @says("together") and @nouns.size <= 2
   if (@says("and") or @says("then")) and not is_pairing { fail Misunderstanding.one_at_a_time }
+  if @asks_for_look() {
+    return if @nouns.is_empty() { :look_around } else { @looking() }
+  }
 
   match @verb {
     "look" | "l" | "examine" | "x" | "inspect" | "read" | "search" | "check" => @looking()
@@ -256,6 +265,11 @@ fn Sentence.adds_only(self, fillers: Str) -> Bool {
 }
 
 fn Sentence.is_about_going(self) -> Bool { @adds_only("the room now out for day today") }
+
+fn Sentence.asks_for_look(self) -> Bool {
+  @verb is "take" | "get" | "have" | "pick"
+    and @words.any(word => word is "look" | "peek" | "glance")
+}
 
 // A noun by itself asks for a look.
 fn Sentence.naming(self) -> Command {

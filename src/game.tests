@@ -307,6 +307,12 @@ test "taking a look at a gift doesn't take it back" {
   expect game.say("take the flower").starts_with("You put the flower in your apron.")
 }
 
+test "a look at something unknown shows the room, and it doesn't reach back past that" {
+  var game = Game.new()
+  expect game.play("look photograph; take a look at the rubbish") == Game.new().say("look")
+  expect game.say("throw it away").starts_with("Which thing?")
+}
+
 type Deed = move(Thing, Place) | turn(Thing) | put_back(Thing) | undo | clean
 
 fn Game.perform(edit self, deed: Deed) {
@@ -337,10 +343,12 @@ test "on any morning, asking for a look is the same as looking" (
 ) {
   var game = played_until(today, days)
   _ = game.say("look {thing.title}")
-  spot = if place == :away { "the room" } else { place.title }
+  spot = if place == :away { "the chair" } else { place.title }
   for (rest, plain) in [
     ("", "look"),
     ("around", "look"),
+    ("at the room", "look"),
+    ("in the room for {thing.title}", "look {thing.title}"),
     ("at it", "look it"),
     ("at {thing.title} {place.phrase}", "look {thing.title}"),
     ("in {spot} for {thing.title}", "look {spot}"),
