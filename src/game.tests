@@ -313,6 +313,33 @@ test "a look at something unknown shows the room, and it doesn't reach back past
   expect game.say("throw it away").starts_with("Which thing?")
 }
 
+test "throwing out rubbish doesn't bin the keepsake beside it" {
+  var game = Game.new()
+  _ = game.play("wind watch; leave")
+  before = copy game.stay
+  for lines in [
+    "throw away the damp handkerchief beside the watch",
+    "throw away the crumbs of rubber round the photograph",
+    "throw the tissue under the photograph in the bin",
+    "hide the biscuit behind the photograph",
+    "put the handkerchief back on the watch",
+    "put a coin beside the ticket",
+    "look watch; throw away the handkerchief beside it",
+  ] {
+    expect game.play(lines).starts_with("Which thing?")
+    expect game.say("pillow") == game.say("look pillow")
+  }
+
+  expect game.stay == before and game.say("look").contains("three spare minutes")
+}
+
+test "a word of place may come straight after turn" {
+  var game = Game.new()
+  expect game.say("turn on the watch").starts_with("You wind the watch.")
+  expect game.say("turn over the photograph").starts_with("You stand the photograph up.")
+  expect game.say("throw out the torn ticket").starts_with("You put the ticket in the wastebasket.")
+}
+
 type Deed = move(Thing, Place) | turn(Thing) | put_back(Thing) | undo | clean
 
 fn Game.perform(edit self, deed: Deed) {
