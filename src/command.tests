@@ -266,13 +266,41 @@ test "it can be what a thing is set beside" {
   expect read("put the ticket and it together") == :arrange(:ticket, :beside(:watch), :as_it_is)
 }
 
+const arranging_verbs: List<Text> = (
+  "put move set place leave give drop return replace take get keep pick pack hide throw discard "
+    + "turn flip stand prop raise lay lower join mend fit fix part separate split wind start stop "
+    + "unfold fold close"
+).words().map(word => "{word}")
+
+const words_of_place: List<Text> =
+  leading_words + ["with", "from", "off", "over", "round", "around"]
+
+test "a thing that only says where something lies is never the one that's arranged" {
+  verb = each(arranging_verbs)
+  for word in words_of_place {
+    for named in Thing.all.map(thing => thing.title) + ["it", "the desk by the key"] {
+      for rest in ["", "back", "away", "in the bin", "face up", "together with the cup"] {
+        expect read("{verb} the crumbs {word} {named} {rest}") fails :which_thing
+      }
+    }
+  }
+}
+
+test "a word of place before the thing is let off only straight after turn or flip" {
+  word = each(words_of_place)
+  for verb in arranging_verbs + ["open"] {
+    if verb is "turn" | "flip" {
+      expect read("{verb} {word} the letter") == :arrange(:letter, :where_it_is, :over)
+    } else {
+      expect read("{verb} {word} the letter") fails :which_thing
+    }
+
+    expect read("{verb} over the card {word} the letter") fails :which_thing
+  }
+}
+
 test "when it stands for nothing, no other noun is moved in its place, even on a second try" {
-  verb = each(
-    (
-      "put move set place leave give drop return replace take get keep pick pack hide throw "
-        + "discard turn flip stand prop lay join part wind stop unfold fold"
-    ).words().map(word => "{word}")
-  )
+  verb = each(arranging_verbs)
   known: List<Text> =
     Thing.all.map(thing => "{thing.title}") + Place.all.map(place => "{place.title}")
   for named in known + ["the cup", "the chair", "the note", "the sofa"] {
