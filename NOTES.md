@@ -73,6 +73,9 @@ None.
   place or the hotel's things, or one that isn't understood and names nothing, it's nothing. Moving
   it then gets "Which thing?", whatever else the line names, and it's still nothing afterward.
 - `take a look at the rubbish`, or at anything else unknown, shows the room and leaves "it" as nothing.
+- A move whose first name is a place or one of the hotel's things gets "That's the hotel's", as
+  `put the cup beside the key` and `put a coin on the desk` do. But if a word of place comes before
+  that name and a movable thing after it, it gets "Which thing?".
 - A move goes to the last place or thing that its line names, leaving out any that comes after
   "from", "off", "out of", "instead of" or "not".
 - With no known destination, hiding and putting away use the drawer, throwing the wastebasket,

@@ -28,6 +28,11 @@ A few simple rules keep a harmless line from hurting her, and each has its limit
   or glance, is a look at whatever it names first, or else at the room. "One thing at a time" still
   comes first. Only those words count, so `take a squint at the flower` isn't a look, and `take the
   flower to look after` is one.
+- **Rubbish beside a keepsake.** A move, a turn or a putting back gets "Which thing?" if a word of
+  place comes before the first thing that it names, even as "it". Those words are on, onto, in, into,
+  to, at, by, beside, near, under, behind, against, with, from, off, over, round and around, except
+  straight after turn or flip. So `move over the ticket` is refused, while `throw away the crumbs
+  beneath the photograph` and `throw away the watch's handkerchief` still bin the keepsake.
 
 Advice alone wears her out, and the bed shows how much courage she has left.
 

@@ -80,6 +80,7 @@ type Sentence {
   verb: Text,
   words: List<Text>,
   nouns: List<Noun>,
+  first_noun_at: Size,  // how many words come before the first noun, or 0 if there is none
   goal: Noun?,          // the last noun after the first that isn't ruled out
   is_aimed: Bool,       // whether the first noun is sent somewhere, even to a place that's unknown
   lacks_subject: Bool,  // whether an "it" that stands for nothing comes before every noun
@@ -166,7 +167,7 @@ fn read_sentence(line: [u8], last_named: Thing?) -> Sentence? {
   verb = try words.first()
 
   var nouns = List<Noun>(), goal: Noun? = none, ruling_out = RulingOut.no
-  var is_aimed = false, lacks_subject = false
+  var first_noun_at = 0, is_aimed = false, lacks_subject = false
   for at, word in words {
     ruling_out = ruling_out.after(words[..=at])
     if not nouns.is_empty() and ruling_out != :before_source and leads_to_place(word) {
@@ -176,11 +177,21 @@ fn read_sentence(line: [u8], last_named: Thing?) -> Sentence? {
     named = if word == "it" { pronoun(words[..at], nouns, last_named) } else { noun_for(word) }
     if word == "it" and named is none and nouns.is_empty() { lacks_subject = true }
     noun = named else continue
+    if nouns.is_empty() { first_noun_at = at }
     if nouns.last() != noun { nouns.push(noun) }  // "ticket halves" is one noun.
     if ruling_out != :no { ruling_out = :after_noun } else if noun != nouns[0] { goal = noun }
   }
 
-  Sentence { verb, words, nouns, goal, is_aimed, lacks_subject, is_ascii: line.is_ascii() }
+  Sentence {
+    verb,
+    words,
+    nouns,
+    first_noun_at,
+    goal,
+    is_aimed,
+    lacks_subject,
+    is_ascii: line.is_ascii(),
+  }
 }
 
 fn RulingOut.after(self, words_so_far: [Text]) -> RulingOut {
@@ -208,6 +219,10 @@ fn leads_to_place(word: Str) -> Bool {
 }
 
 fn is_preposition(word: Str) -> Bool { leads_to_place(word) or word is "with" | "of" }
+
+fn is_word_of_place(word: Str) -> Bool {
+  leads_to_place(word) or word is "with" | "from" | "off" | "over" | "round" | "around"
+}
 
 // Once a line has named its own thing, "it" is that one again, as in "put the key back where it
 // was", unless it's where the thing is to go, as in "put the key beside it".
@@ -294,8 +309,22 @@ fn Sentence.looking(self) -> Command {
   }
 }
 
+// Whether the first noun only says where something unknown is, as in "hide the biscuit behind the
+// photograph", but not in "turn over the photograph".
+fn Sentence.starts_with_landmark(self) -> Bool {
+  for at in 1..@first_noun_at {
+    if is_word_of_place(@words[at]) and @words[at - 1] is not "turn" | "flip" { return true }
+  }
+
+  false
+}
+
 fn Sentence.subject(self) -> Thing {
   if @lacks_subject { fail Misunderstanding.which_thing }
+  if @starts_with_landmark() and @nouns.any(noun => noun is :thing(_)) {
+    fail Misunderstanding.which_thing
+  }
+
   match @nouns.first() {
     some(:thing(thing)) => thing
     some(:place(_) | :fixture(_)) => fail Misunderstanding.hotel_property
