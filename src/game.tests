@@ -340,6 +340,24 @@ test "a word of place may come straight after turn" {
   expect game.say("throw out the torn ticket").starts_with("You put the ticket in the wastebasket.")
 }
 
+test "after cleaning, it isn't an earlier keepsake" {
+  var game = Game.new()
+  for lines in [
+    "look at the photograph; tidy up the rubbish; throw it away",
+    "look ticket; clean; hide it",
+    "clean up the crumbs round the photograph; throw it away",
+  ] {
+    expect game.play(lines).starts_with("Which thing?")
+  }
+
+  expect game.play("dust the photograph; stand it up").starts_with("You stand the photograph up.")
+
+  var friday = Game.new()
+  expect friday.play("leave; leave; leave; leave; look letter; dust the Bible; put it back")
+    .starts_with("Which thing?")
+  expect friday.place(:letter) == :drawer
+}
+
 type Deed = move(Thing, Place) | turn(Thing) | put_back(Thing) | undo | clean
 
 fn Game.perform(edit self, deed: Deed) {
