@@ -211,8 +211,12 @@ const rests_of_lines: List<Text> = [
   "for today",
 ]
 
+const cleaning_verbs: List<Text> = [
+  "clean", "tidy", "make", "change", "wash", "empty", "dust", "vacuum",
+]
+
 test "a line that begins with a cleaning verb can only clean" {
-  verb = each("clean", "tidy", "make", "change", "wash", "empty", "dust", "vacuum")
+  verb = each(cleaning_verbs)
   expect read(verb) is some(:clean(_))
   for rest in rests_of_lines {
     order = read("{verb} {rest}") catch _ { continue }
@@ -308,6 +312,35 @@ test "when it stands for nothing, no other noun is moved in its place, even on a
       var parser = Parser.new()
       expect parser.parse("{verb} it {link} {named}") fails :which_thing
       expect parser.parse("{verb} it on the desk") fails :which_thing
+    }
+  }
+}
+
+// What "it" stands for after the line, when it stood for the watch before.
+fn it_after(line: Str) -> Thing? {
+  var parser = Parser { last_named: :watch }
+  _ = parser.parse(line) catch _ { none }
+  parser.last_named
+}
+
+test "after any cleaning, done or refused, it is the thing that was cleaned or else nothing" {
+  verb = each(cleaning_verbs)
+  for ending in ["", "on the desk", "and the cup", "and throw it away", "then hide it"] {
+    for named in ["", "up the rubbish", "the bed", "the towels", "the note", "the cup by the key"] {
+      expect it_after("{verb} {named} {ending}") is none
+    }
+
+    expect it_after("{verb} it {ending}") == :watch
+    for thing in Thing.all {
+      expect it_after("{verb} {thing.title} {ending}") == thing
+      expect it_after("{verb} and polish {thing.title} {ending}") == thing
+    }
+
+    for word in words_of_place {
+      for named in Thing.all.map(thing => thing.title) + ["it"] {
+        expect it_after("{verb} {word} {named} {ending}") is none
+        expect it_after("{verb} the crumbs {word} {named} {ending}") is none
+      }
     }
   }
 }
