@@ -70,8 +70,11 @@ None.
 - `leave`, `quit` (or `exit`) and `undo` can't be taken back, so a line that names anything else,
   such as `exit the bathroom` or `undo the ticket`, does none of them.
 - "It" is the thing that you last spoke of, even in a line that was refused. After a line about a
-  place or the hotel's things, or one that isn't understood and names nothing, it's nothing. Moving
-  it then gets "Which thing?", whatever else the line names, and it's still nothing afterward.
+  place or the hotel's things, or one that isn't understood and names nothing, it's nothing. So it is
+  after cleaning, unless the line names a movable thing first, before any word of place. Moving it
+  then gets "Which thing?", whatever else the line names, and it's still nothing afterward.
+- `dust it` names a thing as `dust the photograph` does, so "it" is kept. But an "it" that only comes
+  after "and" or "then", as in `tidy up the rubbish and bin it`, names nothing that's cleaned.
 - `take a look at the rubbish`, or at anything else unknown, shows the room and leaves "it" as nothing.
 - A move whose first name is a place or one of the hotel's things gets "That's the hotel's", as
   `put the cup beside the key` and `put a coin on the desk` do. But if a word of place comes before

@@ -33,6 +33,10 @@ A few simple rules keep a harmless line from hurting her, and each has its limit
   to, at, by, beside, near, under, behind, against, with, from, off, over, round and around, except
   straight after turn or flip. So `move over the ticket` is refused, while `throw away the crumbs
   beneath the photograph` and `throw away the watch's handkerchief` still bin the keepsake.
+- **"It" after cleaning.** After a line about cleaning, even a refused one, "it" stands for nothing,
+  unless the line names a movable thing first, before any word of place, as `dust the photograph`
+  does. Such a line begins with clean, tidy, make, change, wash, empty, dust or vacuum. The game knows
+  no others, so after `sweep round the photograph`, "it" is the photograph.
 
 Advice alone wears her out, and the bed shows how much courage she has left.
 

@@ -119,16 +119,23 @@ pub fn Parser.parse(edit self, line: [u8]) -> Command? {
   order
 }
 
-// "Take a look at the rubbish" shows the room, but it's about something that the game doesn't know.
+// "Tidy up the rubbish" and "take a look at the rubbish" do, though they name nothing that's known.
 fn Sentence.changes_topic(self) -> Bool {
-  if not @nouns.is_empty() { return true }
+  if not @nouns.is_empty() or @is_about_cleaning() { return true }
   @asks_for_look() and not @says("room") and @words.any(word => leads_to_place(word))
 }
 
 // It's none if the line was about something that isn't a Thing, so that "it" never reaches back
 // past that.
 fn Sentence.topic(self) -> Thing? {
+  if @is_about_cleaning() and not @cleans_first_noun() { return none }
   if @nouns.first() is some(:thing(thing)) { thing } else { none }
+}
+
+// It doesn't in "clean up the crumbs round the photograph", or in "tidy up the rubbish and bin it".
+fn Sentence.cleans_first_noun(self) -> Bool {
+  is_in_later_clause = @words[..@first_noun_at].any(word => word is "and" | "then")
+  not @starts_with_landmark() and not (is_in_later_clause and @words[@first_noun_at] == "it")
 }
 
 // The place or thing that the line names, if it says no more than that, as in "on the pillow".
@@ -264,7 +271,7 @@ fn Sentence.command(self) -> Command {
       :arrange(@subject(), @destination() else :where_it_is, @stated_turn() else :over)
     "undo" | "u" if @adds_only("that it the my last latest move") => :undo
     "undo" | "u" => fail Misunderstanding.undo_alone
-    "clean" | "tidy" | "make" | "change" | "wash" | "empty" | "dust" | "vacuum" => @cleaning()
+    _ if @is_about_cleaning() => @cleaning()
     "write" | "say" | "talk" | "ask" | "call" | "ring" | "dial" => fail Misunderstanding.words
     "help" | "h" | "?" => :help
     "quit" | "exit" if @adds_only("the game now") => :quit
@@ -280,6 +287,10 @@ fn Sentence.adds_only(self, fillers: Str) -> Bool {
 }
 
 fn Sentence.is_about_going(self) -> Bool { @adds_only("the room now out for day today") }
+
+fn Sentence.is_about_cleaning(self) -> Bool {
+  @verb is "clean" | "tidy" | "make" | "change" | "wash" | "empty" | "dust" | "vacuum"
+}
 
 fn Sentence.asks_for_look(self) -> Bool {
   @verb is "take" | "get" | "have" | "pick"

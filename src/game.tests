@@ -263,8 +263,8 @@ test "moving it after a look at a place asks which thing" {
   expect game.stay == Stay.new()
 }
 
-test "it outlasts a line that's understood and names nothing" {
-  between = each("", "look", "help", "clean", "undo", "leave")
+test "it outlasts a line that's understood and names nothing, unless it cleans" {
+  between = each("", "look", "help", "undo", "leave")
   expect Game.new().play("look key; {between}; look at it").starts_with("An iron key")
 }
 
