@@ -358,6 +358,40 @@ test "after cleaning, it isn't an earlier keepsake" {
   expect friday.place(:letter) == :drawer
 }
 
+test "putting two gifts together doesn't take one back" {
+  var game = Game.new()
+  _ = game.play("leave flower on sill; leave")
+  before = copy game.stay
+  refusal = game.say("put the flower beside the shell")
+  expect refusal.starts_with("The shell is in your apron.")
+  expect game.say("put flower").starts_with("Where?")
+  expect game.say("shell") == refusal
+  expect game.say("put the shell and the toffee together")
+    .starts_with("The shell is in your apron, and so is the toffee.")
+  expect game.stay == before and game.say("look").contains("three spare minutes")
+
+  for line in ["put the flower and the shell together", "put the flower together with the shell"] {
+    expect game.say(line).starts_with("You put the shell beside the telephone, with the flower.")
+    _ = game.say(each("undo", "put it back"))
+    expect game.stay.morning.room == before.morning.room
+  }
+}
+
+test "putting two belongings together doesn't hide or bin one" {
+  var game = Game.new()
+  expect game.say("put the watch and the key together")
+    .starts_with("The watch is in the drawer, and the key is in the suitcase.")
+  expect game.stay == Stay.new()
+  expect game.say("put the photograph and the watch together")
+    .starts_with("You put the watch on the windowsill, with the photograph.")
+  expect game.play("undo; put the photograph beside the watch")
+    .starts_with("You put the photograph in the drawer.")
+
+  var thursday = Game.new()
+  _ = thursday.play("leave; leave; leave; put the photograph and the ticket together")
+  expect thursday.place(:ticket) == :windowsill and thursday.place(:photograph) == :windowsill
+}
+
 type Deed = move(Thing, Place) | turn(Thing) | put_back(Thing) | undo | clean
 
 fn Game.perform(edit self, deed: Deed) {
