@@ -446,6 +446,77 @@ test "on any morning, asking for a look is the same as looking" (
   }
 }
 
+const pairings: List<Text> = [
+  "put ONE and TWO together",
+  "put ONE together with TWO",
+  "put together ONE and TWO",
+  "put ONE & TWO together",
+  "put ONE and TWO back together",
+  "put ONE from the tray together with TWO",
+  "put ONE and TWO together face up",
+  "stand ONE and TWO together",
+  "fit ONE and TWO together",
+  "get ONE and TWO together",
+  "throw ONE and TWO together",
+]
+
+// These are kept apart from the game's own, so that a slip in those is noticed.
+const out_of_view: List<Place> = [:drawer, :suitcase, :wastebasket, :apron]
+
+fn Game.hides(self, thing: Thing) -> Bool { out_of_view.has(@place(thing)) }
+
+fn pairing(wording: Str, one: Thing, two: Thing) -> Text {
+  wording.replace("ONE", one.title).replace("TWO", two.title)
+}
+
+test "on any morning, two things are put together in view or not at all" (
+  days: [[Deed; 4]; 7],
+  today: Day,
+  first: Thing,
+) {
+  game = played_until(today, days)
+  for second in Thing.all.filter(thing => thing != first) {
+    for wording in pairings {
+      var paired = copy game
+      reply = paired.say(pairing(wording, first, second))
+      expect Thing.all.all(
+        thing => not paired.hides(thing) or paired.place(thing) == game.place(thing)
+      )
+      if not game.hides(second) { continue }
+
+      if game.hides(first) or game.place(first) == :away {
+        expect paired.stay == game.stay
+      } else {
+        var reversed = copy game
+        expect reply == reversed.say(pairing(wording, second, first))
+        expect paired == reversed
+      }
+    }
+  }
+}
+
+test "on any morning, a thing goes wherever the one that it's set beside is, except the apron" (
+  days: [[Deed; 4]; 7],
+  today: Day,
+  moved: Thing,
+) {
+  game = played_until(today, days)
+  can_move = today != :sunday and game.place(moved) != :away
+  for other in Thing.all.filter(thing => thing != moved and game.place(thing) != :away) {
+    for verb in ["put", "stand", "turn", "take", "hide"] {
+      var beside = copy game, there = copy game
+      reply = beside.say("{verb} {moved.title} beside {other.title}")
+      if game.place(other) == :apron {
+        expect beside.stay == game.stay
+        expect reply.starts_with("{capitalized(other.title)} is in your apron.") == can_move
+      } else {
+        expect reply == there.say("{verb} {moved.title} {game.place(other).phrase}")
+        expect beside == there
+      }
+    }
+  }
+}
+
 // Lines that get "Where?", each with the whole line that it should have been.
 const unfinished_moves: List<(Text, Text)> = [
   ("give NOUN", "give NOUN WHERE"),
