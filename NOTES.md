@@ -22,6 +22,7 @@ None.
     they would if she never asked.
 11. Her note never quotes two sayings for one day that come to the same thing.
 12. Asking for a look never changes the room or costs a minute.
+13. Putting two things together never takes either out of view, unless I name the place.
 
 ## Other rules
 - Nothing is random: the same week always gets the same answers.
@@ -79,6 +80,9 @@ None.
 - A move whose first name is a place or one of the hotel's things gets "That's the hotel's", as
   `put the cup beside the key` and `put a coin on the desk` do. But if a word of place comes before
   that name and a movable thing after it, it gets "Which thing?".
+- Any move to another thing that says "together" puts the two together, whatever its verb. But in
+  `put the halves together beside the key`, or `put the flower together with the shell beside the
+  key`, the key names the place. If the two are taken the other way round, "it" is then the second.
 - A move goes to the last place or thing that its line names, leaving out any that comes after
   "from", "off", "out of", "instead of" or "not".
 - With no known destination, hiding and putting away use the drawer, throwing the wastebasket,

@@ -37,6 +37,11 @@ A few simple rules keep a harmless line from hurting her, and each has its limit
   unless the line names a movable thing first, before any word of place, as `dust the photograph`
   does. Such a line begins with clean, tidy, make, change, wash, empty, dust or vacuum. The game knows
   no others, so after `sweep round the photograph`, "it" is the photograph.
+- **Putting two things together.** Things are out of view in the drawer, the suitcase, the wastebasket
+  and your apron. The first thing goes to the second, but if only the second is out of view, it's as
+  if you had named them the other way round. If both are, you're refused. Nothing can be set beside a
+  thing in your apron. The rest needs the word "together", so `put the photograph with the ticket`
+  still follows the ticket into the drawer, the suitcase or the wastebasket.
 
 Advice alone wears her out, and the bed shows how much courage she has left.
 

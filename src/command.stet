@@ -1,9 +1,9 @@
 // Turns a typed line into a Command. The first word is the verb, the nouns are picked out of the
 // rest in order, and most other words are ignored.
 import ./morning { Chore }
-import ./room { Place, Pose, Thing }
+import ./room { Place, Pose, Room, Thing }
 
-pub type Destination = at(Place) | beside(Thing) | where_it_is
+pub type Destination = at(Place) | beside(Thing) | together_with(Thing) | where_it_is
 pub type Turn = to(Pose) | over | as_it_is
 
 pub type Command =
@@ -82,6 +82,7 @@ type Sentence {
   nouns: List<Noun>,
   first_noun_at: Size,  // how many words come before the first noun, or 0 if there is none
   goal: Noun?,          // the last noun after the first that isn't ruled out
+  companion: Thing?,    // the first such thing after "together"
   is_aimed: Bool,       // whether the first noun is sent somewhere, even to a place that's unknown
   lacks_subject: Bool,  // whether an "it" that stands for nothing comes before every noun
   is_ascii: Bool,
@@ -103,12 +104,13 @@ pub type Parser {
 pub fn Parser.new() -> Parser { Parser {} }
 
 // Returns none for a line with no words, which leaves any question open.
-pub fn Parser.parse(edit self, line: [u8]) -> Command? {
+pub fn Parser.parse(edit self, line: [u8], room: Room) -> Command? {
   var sentence = try read_sentence(line, @last_named)
   if @unfinished.take() is some(move) and sentence.as_answer() is some(goal) {
     sentence = move.with_goal(goal)
   }
 
+  if sentence.reversed_for(room) is some(reversed) { sentence = reversed }
   order = sentence.command() catch puzzle {
     @last_named = if puzzle == :which_thing { none } else { sentence.topic() }
     if puzzle == :where_to { @unfinished = sentence }
@@ -168,6 +170,24 @@ fn Sentence.with_goal(self, goal: Noun) -> Sentence {
   Sentence { ..self, nouns: nouns + [goal], goal, is_aimed: true }
 }
 
+// Two things are put together where the second is. If only that one is out of view, this is the
+// sentence with the two named the other way round.
+fn Sentence.reversed_for(self, room: Room) -> Sentence? {
+  (some(:thing(first)), some(second)) = (@nouns.first(), @partner()) else return none
+  is_backwards = room.place(first).exposure == :in_view and room.place(second).is_out_of_view()
+  if not is_backwards or not @tries_to_arrange() { return none }
+
+  (one, other) = (Noun.thing(first), Noun.thing(second))
+  nouns = @nouns.map(noun => if noun == one { other } else if noun == other { one } else { noun })
+  Sentence { ..self, nouns, goal: one, companion: first }
+}
+
+// It counts even if its verb doesn't suit the first thing, since it may suit the second.
+fn Sentence.tries_to_arrange(self) -> Bool {
+  order = @command() catch puzzle { return puzzle == :not_like_that and not @is_about_cleaning() }
+  order is :arrange(_, _, _)
+}
+
 fn read_sentence(line: [u8], last_named: Thing?) -> Sentence? {
   cleaned = line.lower_ascii().map(byte => if letters.has(byte) { byte } else { ' ' })
   words: List<Text> = cleaned.words().map(word => word.utf8_lossy())
@@ -175,8 +195,10 @@ fn read_sentence(line: [u8], last_named: Thing?) -> Sentence? {
 
   var nouns = List<Noun>(), goal: Noun? = none, ruling_out = RulingOut.no
   var first_noun_at = 0, is_aimed = false, lacks_subject = false
+  var companion: Thing? = none, is_past_together = false
   for at, word in words {
     ruling_out = ruling_out.after(words[..=at])
+    if word == "together" { is_past_together = true }
     if not nouns.is_empty() and ruling_out != :before_source and leads_to_place(word) {
       is_aimed = true
     }
@@ -187,6 +209,9 @@ fn read_sentence(line: [u8], last_named: Thing?) -> Sentence? {
     if nouns.is_empty() { first_noun_at = at }
     if nouns.last() != noun { nouns.push(noun) }  // "ticket halves" is one noun.
     if ruling_out != :no { ruling_out = :after_noun } else if noun != nouns[0] { goal = noun }
+    if is_past_together and goal == noun and noun is :thing(thing) {
+      companion = companion else thing
+    }
   }
 
   Sentence {
@@ -195,6 +220,7 @@ fn read_sentence(line: [u8], last_named: Thing?) -> Sentence? {
     nouns,
     first_noun_at,
     goal,
+    companion,
     is_aimed,
     lacks_subject,
     is_ascii: line.is_ascii(),
@@ -345,8 +371,22 @@ fn Sentence.subject(self) -> Thing {
 }
 
 fn Sentence.destination(self) -> Destination? {
+  if @partner() is some(other) { return :together_with(other) }
   goal = try @goal
   goal.as_destination() else fail Misunderstanding.where_to
+}
+
+// The second of two things to be put together. The key is only a place for them in "put the halves
+// together beside the key", and in "put the flower together with the shell beside the key".
+fn Sentence.partner(self) -> Thing? {
+  some(:thing(other)) = @goal else return none
+  is_only_place = @is_aimed and @joins_halves() or (@companion else other) != other
+  if @says("together") and not is_only_place { other } else { none }
+}
+
+fn Sentence.joins_halves(self) -> Bool {
+  has_partner = @nouns.size > 1 and (@says("and") or @says("with"))
+  @nouns.first() == :thing(:ticket) and @says("together") and not has_partner
 }
 
 fn Noun.as_destination(self) -> Destination? {
@@ -361,12 +401,11 @@ fn Noun.as_destination(self) -> Destination? {
 // A turn that's given by words other than the verb, as in "put the photograph face down".
 fn Sentence.stated_turn(self) -> Turn? {
   is_about_facing = @says("face") or @nouns.size == 1
-  has_partner = @nouns.size > 1 and (@says("and") or @says("with"))
   match @subject() {
     :photograph if @says_after_noun("upright") or @says_after_noun("standing") => :to(:open)
     :photograph if is_about_facing and @says("down") => :to(:closed)
     :photograph if is_about_facing and (@says("up") or @says("upright")) => :to(:open)
-    :ticket if @says("together") and not has_partner => :to(:open)
+    :ticket if @joins_halves() => :to(:open)
     :ticket if @says("apart") => :to(:closed)
     :watch if @verb == "turn" and @says("off") or @says_after_noun("stopped") => :to(:closed)
     :watch if @verb == "turn" and @says("on") or @says_after_noun("ticking") => :to(:open)

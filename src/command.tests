@@ -1,4 +1,10 @@
-fn parse(line: [u8], last_named: Thing?) -> Command? { Parser { last_named }.parse(line) }
+import ./room { State }
+
+const all_in_view = Room { states: [State { place: :desk }; 12] }
+
+fn parse(line: [u8], last_named: Thing?) -> Command? {
+  Parser { last_named }.parse(line, all_in_view)
+}
 
 fn read(line: Str) -> Command? { parse(line, last_named: :watch) }
 
@@ -15,8 +21,9 @@ test "looking" {
 test "moving" {
   expect read(each("set the torn ticket beside the telephone", "move ticket from tray to phone"))
     == :arrange(:ticket, :at(:telephone), :as_it_is)
-  expect read(each("put key next to photo", "put key and photo together"))
-    == :arrange(:key, :beside(:photograph), :as_it_is)
+  expect read("put key next to photo") == :arrange(:key, :beside(:photograph), :as_it_is)
+  expect read("put key and photo together")
+    == :arrange(:key, :together_with(:photograph), :as_it_is)
   expect read(each("leave toffee on bed", "lay toffee on the pillow", "put toffee back on bed"))
     == :arrange(:toffee, :at(:pillow), :as_it_is)
   expect read("put photo down on desk") == :arrange(:photograph, :at(:desk), :as_it_is)
@@ -174,7 +181,7 @@ test "two things are put together just as they are, and only where one of them i
   for other in Thing.all.filter(other => other != thing) {
     pair = "put {thing.title} and {other.title} together"
     for line in [pair, "put {thing.title} together with {other.title}"] {
-      expect read(line) == :arrange(thing, :beside(other), :as_it_is)
+      expect read(line) == :arrange(thing, :together_with(other), :as_it_is)
     }
 
     expect read("{pair} on the pillow") fails :one_at_a_time
@@ -267,7 +274,8 @@ test "a remark about the thing doesn't change what a line asks for" {
 test "it can be what a thing is set beside" {
   expect read("put key {each("beside", "by", "next to", "with", "on top of", "under")} it")
     == :arrange(:key, :beside(:watch), :as_it_is)
-  expect read("put the ticket and it together") == :arrange(:ticket, :beside(:watch), :as_it_is)
+  expect read("put the ticket and it together")
+    == :arrange(:ticket, :together_with(:watch), :as_it_is)
 }
 
 const arranging_verbs: List<Text> = (
@@ -310,8 +318,8 @@ test "when it stands for nothing, no other noun is moved in its place, even on a
   for named in known + ["the cup", "the chair", "the note", "the sofa"] {
     for link in ["on", "beside", "from", "back by", "away in"] {
       var parser = Parser.new()
-      expect parser.parse("{verb} it {link} {named}") fails :which_thing
-      expect parser.parse("{verb} it on the desk") fails :which_thing
+      expect parser.parse("{verb} it {link} {named}", all_in_view) fails :which_thing
+      expect parser.parse("{verb} it on the desk", all_in_view) fails :which_thing
     }
   }
 }
@@ -319,7 +327,7 @@ test "when it stands for nothing, no other noun is moved in its place, even on a
 // What "it" stands for after the line, when it stood for the watch before.
 fn it_after(line: Str) -> Thing? {
   var parser = Parser { last_named: :watch }
-  _ = parser.parse(line) catch _ { none }
+  _ = parser.parse(line, all_in_view) catch _ { none }
   parser.last_named
 }
 

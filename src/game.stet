@@ -6,7 +6,7 @@ import ./ending
 import ./guest { Nerve }
 import ./morning { Chore, Refusal }
 import ./prose { capitalized, listed, paragraph, paragraphs }
-import ./room { Place, Pose, Thing }
+import ./room { Place, Pose, Room, Thing }
 import ./scenery
 import ./stay { Stay }
 
@@ -69,9 +69,9 @@ pub fn Game.new() -> Game { Game { stay: Stay.new() } }
 
 pub fn Game.opening(self) -> Text { paragraphs([introduction, @arrival(), @survey()]) }
 
-spec fn meaning_of(line: [u8], parser: Parser) -> Command? {
+spec fn meaning_of(line: [u8], parser: Parser, room: Room) -> Command? {
   var reader = parser
-  order = reader.parse(line) catch _ { return none }
+  order = reader.parse(line, room) catch _ { return none }
   order
 }
 
@@ -83,7 +83,7 @@ spec fn is_same_morning(earlier: Stay, later: Stay) -> Bool {
 // Returns none for a blank line.
 pub fn Game.respond(edit self, line: [u8]) -> Text? {
   // Shutting the door hands the morning to the guest as it stands, and nothing else reaches her.
-  spec meant = meaning_of(line, old @parser)
+  spec meant = meaning_of(line, old @parser, old @stay.morning.room)
   claim if meant == :leave and old @stay.day != :sunday {
     identical(@stay, (old @stay).next_day())
   } else {
@@ -100,6 +100,24 @@ pub fn Game.respond(edit self, line: [u8]) -> Text? {
     @stay.morning.room.differs_only_in(named, old @stay.morning.room)
   }
 
+  // Putting two things together takes nothing out of view.
+  claim if meant is some(:arrange(_, :together_with(_), _)) {
+    every thing: Thing {
+      place = @stay.morning.room.place(thing)
+      place == (old @stay).morning.room.place(thing)
+        or place is not :drawer | :suitcase | :wastebasket | :apron | :away
+    }
+  }
+
+  // Setting a thing beside another never pockets anything.
+  claim if meant is some(:arrange(_, :beside(_), _)) {
+    every thing: Thing {
+      if @stay.morning.room.place(thing) == :apron {
+        (old @stay).morning.room.place(thing) == :apron
+      }
+    }
+  }
+
   // Putting back a thing that was changed this morning always leaves it just as it was found.
   claim if meant is some(:put_back(named)) and old @stay.day != :sunday {
     if (old @stay).morning.is_changed(named) { not @stay.morning.is_changed(named) }
@@ -113,7 +131,7 @@ pub fn Game.respond(edit self, line: [u8]) -> Text? {
     identical(@stay, old @stay) and @is_over == old @is_over
   }
 
-  order = @parser.parse(line) catch puzzle { return puzzle.message }
+  order = @parser.parse(line, @stay.morning.room) catch puzzle { return puzzle.message }
   @carry_out(try order)
 }
 
@@ -263,13 +281,30 @@ fn Game.survey(self) -> Text {
   ])
 }
 
+// Why the thing can't join another one where that is.
+fn obstacle(room: Room, thing: Thing, destination: Destination) -> Text? {
+  from = room.place(thing)
+  match destination {
+    :beside(other) if room.place(other) == :apron and from != :away =>
+      "{capitalized(other.title)} is in your apron. You'd have to set it down somewhere first."
+    :together_with(other) if room.place(other).is_out_of_view() and from != :away => {
+      to = room.place(other)
+      second: Text = if to == from { "so is {other.title}" } else { "{other.title} is {to.phrase}" }
+      "{capitalized(thing.title)} is {from.phrase}, and {second}. Things only sit together in view, so you'd have to bring one out first."
+    }
+    else => none
+  }
+}
+
 fn Game.arrange(edit self, thing: Thing, destination: Destination, turn: Turn) -> Text {
   claim @stay.morning.room.differs_only_in(thing, old @stay.morning.room)
+
+  if obstacle(@stay.morning.room, thing, destination) is some(reason) { return reason }
 
   before = @stay.morning.room.state(thing)
   place = match destination {
     :at(named) => named
-    :beside(other) => @stay.morning.room.place(other)
+    :beside(other) | :together_with(other) => @stay.morning.room.place(other)
     :where_it_is => before.place
   }
 

@@ -3,7 +3,7 @@ import ./ending { Ending }
 import ./meanings
 import ./questions { Answer }
 import ./replies
-import ./room { Chapter, Exposure, Room, State }
+import ./room { Chapter, Exposure, State }
 
 fn Game.say(edit self, line: Str) -> Text { @respond(line) else "" }
 
@@ -39,8 +39,12 @@ test "a turn says which way it went" {
 
 test "her belongings can't be pocketed by any wording" {
   var game = Game.new()
-  line = each("take key", "put key in apron", "put key beside toffee")
-  expect game.say(line).contains("never pocketed")
+  (line, reason) = each(
+    ("take key", "never pocketed"),
+    ("put key in apron", "never pocketed"),
+    ("put key beside toffee", "The toffee is in your apron."),
+  )
+  expect game.say(line).contains(reason)
   expect game.stay.morning.room == Room.at_check_in()
 }
 
@@ -392,6 +396,19 @@ test "putting two belongings together doesn't hide or bin one" {
   expect thursday.place(:ticket) == :windowsill and thursday.place(:photograph) == :windowsill
 }
 
+test "a line that says together keeps its order if it names the place, or doesn't move" {
+  (line, plain) = each(
+    ("put the photograph together with the watch in the drawer", "hide photograph"),
+    ("put the photograph together with the letter beside the watch", "hide photograph"),
+    ("put the halves together beside the watch", "join ticket in drawer"),
+    ("look at the photograph and the watch together", "look photograph"),
+    ("dust the photograph and the watch together", "dust photograph"),
+  )
+  var game = Game.new(), other = Game.new()
+  expect game.say(line) == other.say(plain)
+  expect game == other
+}
+
 type Deed = move(Thing, Place) | turn(Thing) | put_back(Thing) | undo | clean
 
 fn Game.perform(edit self, deed: Deed) {
@@ -510,7 +527,7 @@ test "on any morning, a thing goes wherever the one that it's set beside is, exc
         expect beside.stay == game.stay
         expect reply.starts_with("{capitalized(other.title)} is in your apron.") == can_move
       } else {
-        expect reply == there.say("{verb} {moved.title} {game.place(other).phrase}")
+        expect reply == there.say("{verb} {moved.title} in {game.place(other).title}")
         expect beside == there
       }
     }
@@ -525,6 +542,7 @@ const unfinished_moves: List<(Text, Text)> = [
   ("put NOUN by the note", "put NOUN WHERE"),
   ("put NOUN back on the chair", "put NOUN back WHERE"),
   ("put NOUN and the lamp together", "put NOUN and WHERE together"),
+  ("put NOUN together with the lamp", "put NOUN together with WHERE"),
   ("move NOUN away from the phone", "move NOUN WHERE away from the phone"),
   ("move NOUN from", "move NOUN WHERE from"),
   ("hide NOUN in the wardrobe", "hide NOUN WHERE"),

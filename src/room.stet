@@ -38,6 +38,9 @@ pub table Place | exposure: Exposure | title: Str        | phrase: Str {
 
 pub fn Place.is_in_room(self) -> Bool { @exposure != :outside }
 
+// A thing that's away isn't merely out of view.
+pub fn Place.is_out_of_view(self) -> Bool { @exposure == :put_away or self == :apron }
+
 // Open means that the photograph stands, the watch runs, the letter is unfolded or the ticket's
 // halves are together. Other things stay closed.
 pub type Pose = closed | open
