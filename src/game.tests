@@ -968,6 +968,23 @@ test "a repeat goes altogether if another saying tells of its move" {
   expect not note.contains("put the key")
 }
 
+test "the note tells that she hadn't the nerve on Saturday, though she hadn't on Tuesday either" {
+  note = note_after(
+    "put ticket by phone; leave; put ticket back; leave; leave; leave; leave; put key by phone; leave"
+  )
+  balked = "I hadn't the nerve that night even to look at the telephone."
+  expect account_of(note, :tuesday).ends_with(balked)
+  expect account_of(note, :saturday).ends_with("\"Ask him if you may come in.\" {balked}")
+}
+
+test "an outcome that comes every day is told for Monday and for Saturday" {
+  note = note_after("leave flower on pillow; leave{"; put flower back; leave".repeat(5)}")
+  insisting = "\"No, I mean it. Sleep well, for once.\""
+  expect account_of(note, :monday).contains("We called that flower thrift.")
+  for day in Day.all[1..5] { expect account_of(note, day).ends_with(insisting) }
+  expect account_of(note, :saturday).contains("{insisting} We called that flower thrift.")
+}
+
 test "two things that come out of one hiding place are read together" {
   (monday, tuesday, pair) = each(
     ("look", "put toffee by phone; put flower by phone", "the toffee and the flower"),
