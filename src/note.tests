@@ -153,6 +153,7 @@ test "the note credits you with just what you did, and says what she made of it"
     (quoted, unquoted) = model_account(readings.map(reading => reading.sign), found, left)
     expect acts_missing_from(quoted + unquoted, found, left) == []
     expect recalled.size == quoted.size
+    if Day.all[at] == :saturday { sequels = Set() }
     for position, reading in readings.filter(entry => quoted.has(entry.sign)) {
       said = recalled[position]
       expect true_of[at].get(said.deed) == reading.sign
@@ -165,6 +166,37 @@ test "the note credits you with just what you did, and says what she made of it"
       for sign in alike { expect true_of[at].get(deed(sign)) == sign }
     }
   }
+}
+
+test "the note tells what came of all that it quotes for Saturday, once, whatever it has told before" (
+  routine: [Move; 4],
+  is_busy: [Bool; 5],
+) {
+  var week = Stay.new()
+  for busy in is_busy {
+    week.pass_day(if busy { routine[..] } else { [] })
+  }
+
+  week.pass_day(routine)
+
+  recalled =
+    read_account(((week.note else "").cut_text("\nOn Saturday you ").1 else "").cut('\n').0)
+  for reading in week.guest.diary[5] {
+    expect recalled.count(said => said.sequel == reading.told) == 1
+  }
+}
+
+test "an outcome that two of Saturday's sayings share is told once" {
+  var week = Stay.new()
+  for _ in 0..5 { week.pass_day([]) }
+  week.pass_day([
+    Move { thing: :ticket, place: :wastebasket, pose: :open },
+    Move { thing: :letter, place: :drawer, pose: :open },
+    Move { thing: :key, place: :telephone },
+  ])
+
+  expect week.guest.diary[5].count(reading => reading.told.contains("that had to wait")) == 2
+  expect (week.note else "").count("that had to wait") == 1
 }
 
 test "each deed of a busy morning is followed by what came of that one" {
