@@ -23,6 +23,7 @@ None.
 11. Her note never quotes two sayings for one day that come to the same thing.
 12. Asking for a look never changes the room or costs a minute.
 13. Putting two things together never takes either out of view, unless I name the place.
+14. Her note tells what came of everything that it quotes for Saturday.
 
 ## Other rules
 - Nothing is random: the same week always gets the same answers.
@@ -59,7 +60,10 @@ None.
   week at peace.
 - Two sayings come to the same thing if they urge the same venture, tell her to dwell on, hold on to
   or let be the same thing, or are a kindness with the same gift or present. The note gives only the
-  first of them in that day's diary, and what came of it. Each day stands alone.
+  first of them in that day's diary, whatever was said on other days.
+- The note tells what came of each saying that it quotes, but an outcome only once within a day. From
+  Monday to Friday it leaves out one that it has already told, since the room showed it. For Saturday
+  it tells it again, in the same words.
 - A later saying goes, deed and words alike, unless a move or a turn of mine would then go untold.
   Then its deed follows the first saying, unquoted: "I thought you meant the same when you…". Moving
   a thing and turning it are two things done. A move is told by any one of its place, its rescue or a

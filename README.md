@@ -54,6 +54,9 @@ it is rude. You needn't answer: she waits two mornings at most, and doesn't hold
 If several things that you said on one day came to the same thing, her note quotes only the first. A
 move or a turn that would then go unmentioned is still told, without its words.
 
+The note always tells what came of Saturday's sayings, since she may have packed her answer. It tells
+an outcome only once within a day, and from Monday to Friday leaves out one that it has already told.
+
 ## What's proved
 These rules hold for every week that can be played. They begin once a typed line has been read as a
 command, and end before anything is put into words. Reading the line is only tested, and a misread
