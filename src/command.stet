@@ -107,7 +107,7 @@ pub fn Parser.new() -> Parser { Parser {} }
 pub fn Parser.parse(edit self, line: [u8], room: Room) -> Command? {
   var sentence = try read_sentence(line, @last_named)
   if @unfinished.take() is some(move) and sentence.as_answer() is some(goal) {
-    sentence = move.with_goal(goal)
+    sentence = move.with_goal(goal, answer: sentence)
   }
 
   if sentence.reversed_for(room) is some(reversed) { sentence = reversed }
@@ -161,13 +161,16 @@ fn Sentence.as_answer(self) -> Noun? {
 
 // The sentence as it would have been with `goal` for its destination. As in a whole line, the thing
 // that's being moved can't be its own.
-fn Sentence.with_goal(self, goal: Noun) -> Sentence {
+fn Sentence.with_goal(self, goal: Noun, answer: Sentence) -> Sentence {
   nouns = @nouns.filter(noun => noun != @goal)
   if goal == nouns[0] {
     return Sentence { ..self, nouns, goal: none, is_aimed: true }
   }
 
-  Sentence { ..self, nouns: nouns + [goal], goal, is_aimed: true }
+  // "With" is what tells putting two things together from joining the ticket's halves.
+  var whole = Sentence { ..self, nouns: nouns + [goal], goal, is_aimed: true }
+  if goal is :thing(_) and answer.says("with") { whole.words.push("with") }
+  whole
 }
 
 // Two things are put together where the second is. If only that one is out of view, this is the

@@ -600,6 +600,16 @@ test "every place and thing can be an answer, in every wording" {
   }
 }
 
+test "an answer can name the second of two things to be put together" {
+  var thursday = Game.new()
+  _ = thursday.play("leave; leave; leave")
+  opening = each(answer_openings)
+  for title in titles_besides(:photograph) {
+    answer = "{opening} {title}"
+    thursday.expect_answer_is_heard("put photo together", answer, "put photo together {answer}")
+  }
+}
+
 test "a thing can't go beside itself, so that answer gets the question again" {
   var game = Game.new()
   question = each("put key", "hide key in wardrobe")
