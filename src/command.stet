@@ -251,7 +251,8 @@ fn goes_on_from_source(words_so_far: [Text]) -> Bool {
 }
 
 fn leads_to_place(word: Str) -> Bool {
-  "on onto in into to at by beside near under behind against".words().has(word)
+  word is "on" | "onto" | "in" | "into" | "to" | "at" | "by" | "beside" | "near" | "under"
+    | "behind" | "against"
 }
 
 fn is_preposition(word: Str) -> Bool { leads_to_place(word) or word is "with" | "of" }

@@ -58,3 +58,23 @@ put pawn back' | head -n 20000
 expect_text answered 'to be there when the post comes'
 expect_text answered 'With love'
 expect_text answered 'In April'
+
+# Very long lines that could be taken for slights. The words that matter come last.
+long_line() {
+  printf '%s ' "$1"
+  yes 'very' | head -n 1000000 | tr '\n' ' '
+  echo "$2"
+}
+
+{
+  printf '%s\n' 'leave flower on sill' leave
+  long_line 'take a' 'close look at the flower'
+  long_line 'throw away the' 'old crumbs beside the flower'
+  long_line 'tidy the' 'old crumbs round the flower'
+  echo 'throw it away'
+  long_line 'put the' 'small flower and the shell together'
+  echo leave
+} | "$PROGRAM" > harmless
+expect_text harmless 'A sprig of sea pink'
+expect_text harmless 'You put the shell beside the telephone, with the flower.'
+expect_text harmless 'She has slept in the very middle of the bed'
