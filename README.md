@@ -26,8 +26,8 @@ answer that with just a place or a thing, such as `pillow` or `beside the ticket
 A few simple rules keep a harmless line from hurting her, and each has its limit.
 - **Asking for a look.** A line that begins with take, get, have or pick, and has the word look, peek
   or glance, is a look at whatever it names first, or else at the room. "One thing at a time" still
-  comes first. Only those words count, so `take a squint at the flower` isn't a look, and `take the
-  flower to look after` is one.
+  comes first. Only those words count, so `get a view of the flower` still pockets it, and `take the
+  flower to look after` is a look.
 - **Rubbish beside a keepsake.** A move, a turn or a putting back gets "Which thing?" if a word of
   place comes before the first thing that it names, even as "it". Those words are on, onto, in, into,
   to, at, by, beside, near, under, behind, against, with, from, off, over, round and around, except
@@ -59,13 +59,19 @@ an outcome only once within a day, and from Monday to Friday leaves out one that
 
 ## What's proved
 These rules hold for every week that can be played. They begin once a typed line has been read as a
-command, and end before anything is put into words. Reading the line is only tested, and a misread
-line can move a thing that you didn't mean to move, as REVIEWS.md shows.
+command, and end before anything is put into words. Apart from the rule on asking for a look,
+reading the line is only tested, and a misread line can move a thing that you didn't mean to move, as
+the limits above show.
 - **Only the room counts.** Nothing reaches her until `leave`, which hands over the room as it
   stands. Two mornings that begin alike and end with the same room lead to the same next day, and
   the same note. So undone moves, the order of moves and cleaning mean nothing to her.
 - **A move changes just one thing,** the one that it names. Cleaning moves nothing. A look, or a line
   that isn't understood, changes nothing in the room, the guest or your time.
+- **Asking for a look can only look.** Words that ask for a look, as above, are read as a look or
+  refused. Splitting a line into words, and which thing is looked at, are only tested.
+- **Putting two things together moves nothing out of view,** and setting one thing beside another
+  never pockets anything. Which lines ask for those, which of the two things moves, and that a fair
+  move isn't refused are only tested.
 - **You can change your mind.** From Monday to Saturday, `put X back` always restores a thing that
   you have changed that morning.
 - **No more than three things are left different in a morning.**
@@ -109,21 +115,25 @@ These are tried on generated weeks:
 - The note tells each move and turn that you left, and what she made of it. Each deed that it credits
   you with is true of that day's room, and so is its list of quiet days.
 - Of a day's sayings that come to the same thing, the note quotes just the first, in the diary's order.
+- The note tells what came of each saying that it quotes for Saturday, and each outcome once that day.
 - The note tells each question, which ones had no answer, and what she did of her own accord.
 - Each morning says which question is new, waiting, answered or dropped, and hints at an open one.
 - Her courage, her warmth, her ventures, her presents and her questions follow a plain model of the
   rules.
 - If you never move the pawn, all else goes as it would if she never asked.
 - Answering "Where?" gives the same reply, and the same game, as the whole line would have.
+- Asking for a look gives the same reply, and the same game, as looking.
+- If only the second of two things is out of view, putting them together goes as in the other order.
+  A thing that's set beside another goes where that one is, unless it's in your apron.
 - A week of typed lines runs to its end. No proof rules out a crash.
 
 Examples test which command a line stands for: that a line about cleaning only cleans, that a line
-about something else doesn't leave or quit, where a thing is sent, which lines answer "Where?", and
-which thing "it" is. They also test that a fair move is allowed and does what you asked, `undo`, that
-she notices a rescue or a putting back, what she takes a sign to mean, what she does with a binned
-gift, her whims, what the bed shows, the choice of ending, signature and postscript, how your answers
-bear on her farewell, that all eight endings and "With love" can be reached, and what the program
-prints.
+about something else doesn't leave or quit, that a thing first named after a word of place stays
+put, where a thing is sent, which lines answer "Where?", and which thing "it" is, after cleaning
+too. They also test that a fair move is allowed and does what you asked, `undo`, that she notices a
+rescue or a putting back, what she takes a sign to mean, what she does with a binned gift, her whims,
+what the bed shows, the choice of ending, signature and postscript, how your answers bear on her
+farewell, that all eight endings and "With love" can be reached, and what the program prints.
 
 That she has something to say about each sign is checked every night as the game runs.
 
