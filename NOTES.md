@@ -33,7 +33,7 @@ None.
 - She may pack her answer to Saturday. Looking then shows only that the thing has gone, and the note
   tells the rest.
 - Each gift gets an answer of its own, but two belongings that say the same get one. Set the ticket
-  and the key by the telephone, and the key stays there until you move it.
+  and the key by the telephone, and her answer leaves the key there, though a later whim may move it.
 - It may take the hinted closer look to tell an answer from a whim.
 - Two things sit together if they're in the same place in view, so not in the drawer or your apron.
   She reads every pair that sits together and didn't that morning. A thing that joins a belonging
@@ -68,8 +68,10 @@ None.
   Then its deed follows the first saying, unquoted: "I thought you meant the same when you…". Moving
   a thing and turning it are two things done. A move is told by any one of its place, its rescue or a
   pair that it made.
-- The hotel's own things can't be arranged. A look at one that she may have used, such as the chair
-  or the pen, is a look at the whole room. Chores left undone are done as you leave.
+- The hotel's own things can't be arranged. A look at the chair, the lamp, the door, the carpet, the
+  floor, the kettle, the pen, the trolley or the curtains is a look at the whole room. One that the
+  game doesn't know by name, such as the directory, gets "Which thing?".
+- Chores left undone are done as you leave.
 - On Sunday you can look, clean and take her presents, but not arrange. Leaving shows the note if
   you haven't read it. The end of input or `quit` stops the game with no note, and exit code 0.
 - `leave`, `quit` (or `exit`) and `undo` can't be taken back, so a line that names anything else,
