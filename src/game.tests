@@ -1396,3 +1396,74 @@ test "each morning shows what has become of her questions, and hints at one that
     }
   }
 }
+
+test "a fourth change has to wait, and undoing three gives their minutes back" {
+  var game = Game.new()
+  _ = game.play("put ticket by phone; wind watch; stand photo up")
+  for line in ["leave toffee on pillow", "put the letter and the key together"] {
+    expect game.say(line)
+      == "There isn't time. You've changed three things, and would have to put one back."
+  }
+
+  expect game.play("undo; undo; undo").ends_with("(You have three spare minutes.)")
+  expect game.say("undo") == "You haven't moved anything that you could take back."
+}
+
+test "a thing that can't be put back or turned says why" {
+  var game = first_asked()
+  expect game.say("put boat back") == "It wasn't here yesterday."
+  expect game.say("put key back") == "It's like that already."
+  expect game.say("turn key") == "It's best the way it is."
+}
+
+test "a present that hasn't come yet isn't there, whatever it's to go with" {
+  var game = first_asked()
+  for line in [
+    "put orange back",
+    "put the orange beside the shell",
+    "put the ticket and the orange together",
+    "put the orange and the key together",
+  ] {
+    expect game.say(line) == "There's nothing like that in the room."
+  }
+}
+
+test "when two things change places, the verb and it are the second one's" {
+  var game = Game.new()
+  expect game.say("wind the photograph and the watch together")
+    == "You put the watch on the windowsill, with the photograph. You wind the watch. "
+      + "It thinks for a moment, and goes on. (You have two spare minutes.)"
+  expect game.say("look at it").starts_with("A man's steel wristwatch.")
+}
+
+test "leaving finishes any cleaning that's left, and quitting doesn't" {
+  var game = Game.new()
+  expect game.play("clean; leave").starts_with("You pull the door to.\n\n")
+  expect game.play("make bed; leave")
+    .starts_with("You finish the cleaning, and pull the door to.\n\n")
+  expect game.say("quit") == "You pull the door to, and wheel the trolley on."
+}
+
+test "on Sunday the suitcase has gone, nothing is put together, and taking can be undone" {
+  var game = Game.new()
+  _ = game.play("leave; leave; leave; leave; leave; leave shell on pillow; leave")
+  expect game.say("look suitcase") == "There is only the stand."
+  expect game.say("put the boat and the toffee together") == "There's nobody left to say it to."
+  expect game.play("take boat; undo; leave").contains("Twenty-One, with the note in your apron")
+}
+
+test "once the ticket is mended it can't be parted, and once it's stamped she stands firm" {
+  var game = Game.new()
+  _ = game.play("put ticket on sill; leave toffee in drawer; leave")
+  _ = game.play("put ticket on sill; wind watch; leave")
+  expect game.say("part ticket") == "It's best the way it is."
+
+  friday = game.play("put ticket on sill; leave; throw ticket away; leave")
+  expect friday.contains("It has been put there with some firmness.")
+  expect game.place(:ticket) == :tray and game.say("look ticket").contains("VALID SUNDAY")
+
+  note = game.play("leave; leave; read note")
+  expect account_of(note, :thursday)
+    .ends_with("I found myself arguing with you, which is how I knew that I meant to go.")
+  expect note.contains("Col has no idea.")
+}
