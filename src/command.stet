@@ -89,8 +89,8 @@ type Sentence {
 }
 
 // Whether the nouns being read say where a thing isn't to go, as in "from beside the telephone" or
-// "instead of the pillow". That lasts until a preposition follows one of them, or until the line
-// goes on from a source that the game doesn't know.
+// "instead of the pillow". That lasts until a word after one of them introduces a goal, or until
+// the line goes on from a source that the game doesn't know.
 type RulingOut = no | before_source | before_noun | after_noun
 
 const letters = ascii_set_where(c => c is 'a'..='z' | '0'..='9' | '?')
@@ -124,7 +124,7 @@ pub fn Parser.parse(edit self, line: [u8], room: Room) -> Command? {
 // "Tidy up the rubbish" and "take a look at the rubbish" do, though they name nothing that's known.
 fn Sentence.changes_topic(self) -> Bool {
   if not @nouns.is_empty() or @is_about_cleaning() { return true }
-  @asks_for_look() and not @says("room") and @words.any(word => leads_to_place(word))
+  @asks_for_look() and not @says("room") and @words.any(word => aims_move(word))
 }
 
 // It's none if the line was about something that isn't a Thing, so that "it" never reaches back
@@ -145,7 +145,7 @@ fn Sentence.as_answer(self) -> Noun? {
   if not @is_ascii { return none }
   var name = @words[..]
   if name is ["next", "to", ..] { name = name[1..] }
-  if leads_to_place(name[0]) or name[0] == "with" { name = name[1..] }
+  if aims_move(name[0]) or name[0] == "with" { name = name[1..] }
   if name is ["the", ..] { name = name[1..] }
 
   noun = try noun_for(try name.last())
@@ -202,9 +202,7 @@ fn read_sentence(line: [u8], last_named: Thing?) -> Sentence? {
   for at, word in words {
     ruling_out = ruling_out.after(words[..=at])
     if word == "together" { is_past_together = true }
-    if not nouns.is_empty() and ruling_out != :before_source and leads_to_place(word) {
-      is_aimed = true
-    }
+    if not nouns.is_empty() and ruling_out != :before_source and aims_move(word) { is_aimed = true }
 
     named = if word == "it" { pronoun(words[..at], nouns, last_named) } else { noun_for(word) }
     if word == "it" and named is none and nouns.is_empty() { lacks_subject = true }
@@ -235,7 +233,7 @@ fn RulingOut.after(self, words_so_far: [Text]) -> RulingOut {
     ["turn", .., "off"] => self
     [.., "from" | "off"] | [.., "out", "of"] => :before_source
     [.., "not"] | [.., "instead", "of"] => :before_noun
-    [.., word] if self == :after_noun and is_preposition(word) => :no
+    [.., word] if self == :after_noun and introduces_goal(word) => :no
     _ if self == :before_source and goes_on_from_source(words_so_far) => :no
     else => self
   }
@@ -245,27 +243,33 @@ fn RulingOut.after(self, words_so_far: [Text]) -> RulingOut {
 // boat from next to" or "take the orange from the bowl on".
 fn goes_on_from_source(words_so_far: [Text]) -> Bool {
   [verb, .., previous, word] = words_so_far else return false
-  if not leads_to_place(word) or previous == "from" or is_preposition(previous) { return false }
+  if not aims_move(word) or previous == "from" or introduces_goal(previous) { return false }
   if word is "to" | "onto" | "into" { return previous is not "next" | "close" }
   verb is "hide" | "throw" | "discard" | "pack" and previous is not "right" | "just" | "close"
 }
 
-fn leads_to_place(word: Str) -> Bool {
+// These send a thing somewhere, even if the game doesn't know the place: "hide the key in the
+// sofa".
+fn aims_move(word: Str) -> Bool {
   word is "on" | "onto" | "in" | "into" | "to" | "at" | "by" | "beside" | "near" | "under"
     | "behind" | "against"
 }
 
-fn is_preposition(word: Str) -> Bool { leads_to_place(word) or word is "with" | "of" }
+// These can come just before where a thing is to go, as in "with the key" or "on top of it". "With"
+// and "of" don't aim a move, since "hide the key with care" names no place.
+fn introduces_goal(word: Str) -> Bool { aims_move(word) or word is "with" | "of" }
 
-fn is_word_of_place(word: Str) -> Bool {
-  leads_to_place(word) or word is "with" | "from" | "off" | "over" | "round" | "around"
+// These can say where something already lies, as in "the crumbs round the photograph". README.md
+// lists them as the words of place.
+fn introduces_landmark(word: Str) -> Bool {
+  aims_move(word) or word is "with" | "from" | "off" | "over" | "round" | "around"
 }
 
 // Once a line has named its own thing, "it" is that one again, as in "put the key back where it
 // was", unless it's where the thing is to go, as in "put the key beside it".
 fn pronoun(words_before: [Text], nouns_before: [Noun], last_named: Thing?) -> Noun? {
   previous = words_before.last() else ""
-  is_destination = nouns_before.size == 1 and (is_preposition(previous) or previous == "and")
+  is_destination = nouns_before.size == 1 and (introduces_goal(previous) or previous == "and")
   if nouns_before.first() is some(:thing(_)) and not is_destination { return none }
   :thing(try last_named)
 }
@@ -354,7 +358,7 @@ fn Sentence.looking(self) -> Command {
 // photograph", but not in "turn over the photograph".
 fn Sentence.starts_with_landmark(self) -> Bool {
   for at in 1..@first_noun_at {
-    if is_word_of_place(@words[at]) and @words[at - 1] is not "turn" | "flip" { return true }
+    if introduces_landmark(@words[at]) and @words[at - 1] is not "turn" | "flip" { return true }
   }
 
   false
