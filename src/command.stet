@@ -178,17 +178,11 @@ fn Sentence.with_goal(self, goal: Noun, answer: Sentence) -> Sentence {
 fn Sentence.reversed_for(self, room: Room) -> Sentence? {
   (some(:thing(first)), some(second)) = (@nouns.first(), @partner()) else return none
   is_backwards = room.place(first).exposure == :in_view and room.place(second).is_out_of_view()
-  if not is_backwards or not @tries_to_arrange() { return none }
+  if not is_backwards or not @request().arranges() { return none }
 
   (one, other) = (Noun.thing(first), Noun.thing(second))
   nouns = @nouns.map(noun => if noun == one { other } else if noun == other { one } else { noun })
   Sentence { ..self, nouns, goal: one, companion: first }
-}
-
-// It counts even if its verb doesn't suit the first thing, since it may suit the second.
-fn Sentence.tries_to_arrange(self) -> Bool {
-  order = @command() catch puzzle { return puzzle == :not_like_that and not @is_about_cleaning() }
-  order is :arrange(_, _, _)
 }
 
 fn read_sentence(line: [u8], last_named: Thing?) -> Sentence? {
@@ -276,6 +270,55 @@ fn pronoun(words_before: [Text], nouns_before: [Noun], last_named: Thing?) -> No
 
 fn Sentence.says(self, word: Str) -> Bool { @words.any(said => said == word) }
 
+// What kind of thing a line asks for, before any question of which thing, or where.
+type Request =
+  | look
+  | clean
+  | move
+  | stow(usual: Place)  // a move whose verb has a place of its own, as "hide" has the drawer
+  | flip                // a turn to whichever pose the thing doesn't have
+  | pose                // a turn whose verb gives the pose, as "wind" does
+  | complete(Command)   // with nothing more to work out
+  | misunderstood(Misunderstanding)
+
+fn Request.arranges(self) -> Bool { self is :move | :stow(_) | :flip | :pose }
+
+fn Sentence.request(self) -> Request {
+  is_pairing = @says("together") and @nouns.size <= 2
+  if (@says("and") or @says("then")) and not is_pairing { return :misunderstood(:one_at_a_time) }
+  if @asks_for_look() {
+    return if @nouns.is_empty() { :complete(:look_around) } else { :look }
+  }
+
+  match @verb {
+    "look" | "l" | "examine" | "x" | "inspect" | "read" | "search" | "check" => :look
+    "open" if not @nouns.has(:thing(:letter)) => :look
+    "inventory" | "i" => :complete(:look_in(:apron))
+    "leave" | "done" | "go" | "next" | "finish" if @is_about_going() => :complete(:leave)
+    "exit" if @says("room") and @is_about_going() => :complete(:leave)
+    "put" | "move" | "set" | "place" | "leave" | "give" | "drop" | "return" | "replace" => :move
+    "take" | "get" | "keep" | "pick" => if @is_about_note() {
+      :complete(:read_note)
+    } else {
+      :stow(usual: :apron)
+    }
+    "pack" => :stow(usual: :suitcase)
+    "hide" => :stow(usual: :drawer)
+    "throw" | "discard" => :stow(usual: :wastebasket)
+    "turn" | "flip" => :flip
+    "undo" | "u" if @adds_only("that it the my last latest move") => :complete(:undo)
+    "undo" | "u" => :misunderstood(:undo_alone)
+    _ if @is_about_cleaning() => :clean
+    "write" | "say" | "talk" | "ask" | "call" | "ring" | "dial" => :misunderstood(:words)
+    "help" | "h" | "?" => :complete(:help)
+    "quit" | "exit" if @adds_only("the game now") => :complete(:quit)
+    "quit" | "exit" => :misunderstood(:leave_or_quit)
+    _ if @is_bare_noun() => :look
+    _ if Thing.all.any(thing => pose_for(@verb, thing) is not none) => :pose
+    else => :misunderstood(:unknown_verb)
+  }
+}
+
 fn Sentence.command(self) -> Command {
   // Whatever else it says, a line that asks for a look can do nothing but look.
   claim if succeeds and @verb is "take" | "get" | "have" | "pick" {
@@ -284,33 +327,15 @@ fn Sentence.command(self) -> Command {
     }
   }
 
-  is_pairing = @says("together") and @nouns.size <= 2
-  if (@says("and") or @says("then")) and not is_pairing { fail Misunderstanding.one_at_a_time }
-  if @asks_for_look() {
-    return if @nouns.is_empty() { :look_around } else { @looking() }
-  }
-
-  match @verb {
-    "look" | "l" | "examine" | "x" | "inspect" | "read" | "search" | "check" => @looking()
-    "open" if not @nouns.has(:thing(:letter)) => @looking()
-    "inventory" | "i" => :look_in(:apron)
-    "leave" | "done" | "go" | "next" | "finish" if @is_about_going() => :leave
-    "exit" if @says("room") and @is_about_going() => :leave
-    "put" | "move" | "set" | "place" | "leave" | "give" | "drop" | "return" | "replace" => @moving()
-    "take" | "get" | "keep" | "pick" => @taking()
-    "pack" => @stowing(usual: :suitcase)
-    "hide" => @stowing(usual: :drawer)
-    "throw" | "discard" => @stowing(usual: :wastebasket)
-    "turn" | "flip" =>
-      :arrange(@subject(), @destination() else :where_it_is, @stated_turn() else :over)
-    "undo" | "u" if @adds_only("that it the my last latest move") => :undo
-    "undo" | "u" => fail Misunderstanding.undo_alone
-    _ if @is_about_cleaning() => @cleaning()
-    "write" | "say" | "talk" | "ask" | "call" | "ring" | "dial" => fail Misunderstanding.words
-    "help" | "h" | "?" => :help
-    "quit" | "exit" if @adds_only("the game now") => :quit
-    "quit" | "exit" => fail Misunderstanding.leave_or_quit
-    else => if noun_for(@verb) is none { @turning() } else { @naming() }
+  match @request() {
+    :look => @looking()
+    :clean => @cleaning()
+    :move => @moving()
+    :stow(usual) => @stowing(usual)
+    :flip => :arrange(@subject(), @destination() else :where_it_is, @stated_turn() else :over)
+    :pose => @posing()
+    :complete(order) => order
+    :misunderstood(puzzle) => fail puzzle
   }
 }
 
@@ -331,11 +356,9 @@ fn Sentence.asks_for_look(self) -> Bool {
     and @words.any(word => word is "look" | "peek" | "glance")
 }
 
-// A noun by itself asks for a look.
-fn Sentence.naming(self) -> Command {
-  if @nouns.size > 1 { fail Misunderstanding.unknown_verb }
-  @looking()
-}
+fn Sentence.is_about_note(self) -> Bool { @nouns.first() is some(:note) and not @lacks_subject }
+
+fn Sentence.is_bare_noun(self) -> Bool { noun_for(@verb) is not none and @nouns.size == 1 }
 
 fn Sentence.looking(self) -> Command {
   claim if succeeds {
@@ -446,11 +469,6 @@ fn Sentence.moving(self) -> Command {
   fail Misunderstanding.where_to
 }
 
-fn Sentence.taking(self) -> Command {
-  if @nouns.first() is some(:note) and not @lacks_subject { return :read_note }
-  @stowing(usual: :apron)
-}
-
 fn Sentence.stowing(self, usual: Place) -> Command {
   thing = @subject()
   destination = @destination()
@@ -458,8 +476,7 @@ fn Sentence.stowing(self, usual: Place) -> Command {
   :arrange(thing, destination else :at(usual), :as_it_is)
 }
 
-fn Sentence.turning(self) -> Command {
-  if Thing.all.all(thing => pose_for(@verb, thing) is none) { fail Misunderstanding.unknown_verb }
+fn Sentence.posing(self) -> Command {
   thing = @subject()
   destination = @destination()
   if pose_for(@verb, thing) is some(pose) {
