@@ -1,0 +1,80 @@
+// What carries over from one line to the next: what "it" stands for, and an open "Where?".
+part of command
+
+// What earlier lines have left for the next one to refer to.
+pub type Parser {
+  last_named: Thing? = none,     // what "it" stands for
+  unfinished: Sentence? = none,  // the move that has just got "Where?"
+}
+
+pub fn Parser.new() -> Parser { Parser {} }
+
+// Returns none for a line with no words, which leaves any question open.
+pub fn Parser.parse(edit self, line: [u8], room: Room) -> Command? {
+  var sentence = try read_sentence(line, @last_named)
+  if @unfinished.take() is some(move) and sentence.as_answer() is some(goal) {
+    sentence = move.with_goal(goal, answer: sentence)
+  }
+
+  if sentence.reversed_for(room) is some(reversed) { sentence = reversed }
+  order = sentence.command() catch puzzle {
+    @last_named = if puzzle == :which_thing { none } else { sentence.topic() }
+    if puzzle == :where_to { @unfinished = sentence }
+    fail puzzle
+  }
+
+  if sentence.changes_topic() { @last_named = sentence.topic() }
+  order
+}
+
+// "Tidy up the rubbish" and "take a look at the rubbish" do, though they name nothing that's known.
+fn Sentence.changes_topic(self) -> Bool {
+  if not @nouns.is_empty() or @is_about_cleaning() { return true }
+  @asks_for_look() and not @says("room") and @words.any(word => aims_move(word))
+}
+
+// It's none if the line was about something that isn't a Thing, so that "it" never reaches back
+// past that.
+fn Sentence.topic(self) -> Thing? {
+  if @is_about_cleaning() and not @cleans_first_noun() { return none }
+  if @nouns.first() is some(:thing(thing)) { thing } else { none }
+}
+
+// It doesn't in "clean up the crumbs round the photograph", or in "tidy up the rubbish and bin it".
+fn Sentence.cleans_first_noun(self) -> Bool {
+  is_in_later_clause = @words[..@first_noun_at].any(word => word is "and" | "then")
+  not @starts_with_landmark() and not (is_in_later_clause and @words[@first_noun_at] == "it")
+}
+
+// The place or thing that the line names, if it says no more than that, as in "on the pillow".
+fn Sentence.as_answer(self) -> Noun? {
+  if not @is_ascii { return none }
+  var name = @words[..]
+  if name is ["next", "to", ..] { name = name[1..] }
+  if aims_move(name[0]) or name[0] == "with" { name = name[1..] }
+  if name is ["the", ..] { name = name[1..] }
+
+  noun = try noun_for(try name.last())
+  is_one_name = match name {
+    [_] | ["tea", "tray"] | ["waste", "basket"] | ["paper", "boat"] | ["torn", "ticket"] => true
+    ["my" | "your", _] => noun == :place(:apron)
+    [first, _] => noun_for(first) == noun
+    else => false
+  }
+
+  if is_one_name and noun.as_destination() is not none { noun } else { none }
+}
+
+// The sentence as it would have been with `goal` for its destination. As in a whole line, the thing
+// that's being moved can't be its own.
+fn Sentence.with_goal(self, goal: Noun, answer: Sentence) -> Sentence {
+  nouns = @nouns.filter(noun => noun != @goal)
+  if goal == nouns[0] {
+    return Sentence { ..self, nouns, goal: none, is_aimed: true }
+  }
+
+  // "With" is what tells putting two things together from joining the ticket's halves.
+  var whole = Sentence { ..self, nouns: nouns + [goal], goal, is_aimed: true }
+  if goal is :thing(_) and answer.says("with") { whole.words.push("with") }
+  whole
+}

@@ -1,0 +1,108 @@
+// Splits a line into words, and finds what it names and where it sends that.
+part of command
+
+type Sentence {
+  verb: Text,
+  words: List<Text>,
+  nouns: List<Noun>,
+  first_noun_at: Size,  // how many words come before the first noun, or 0 if there is none
+  goal: Noun?,          // the last noun after the first that isn't ruled out
+  companion: Thing?,    // the first such thing after "together"
+  is_aimed: Bool,       // whether the first noun is sent somewhere, even to a place that's unknown
+  lacks_subject: Bool,  // whether an "it" that stands for nothing comes before every noun
+  is_ascii: Bool,
+}
+
+const letters = ascii_set_where(c => c is 'a'..='z' | '0'..='9' | '?')
+
+fn read_sentence(line: [u8], last_named: Thing?) -> Sentence? {
+  cleaned = line.lower_ascii().map(byte => if letters.has(byte) { byte } else { ' ' })
+  words: List<Text> = cleaned.words().map(word => word.utf8_lossy())
+  verb = try words.first()
+
+  var nouns = List<Noun>(), goal: Noun? = none, ruling_out = RulingOut.no
+  var first_noun_at = 0, is_aimed = false, lacks_subject = false
+  var companion: Thing? = none, is_past_together = false
+  for at, word in words {
+    ruling_out = ruling_out.after(words[..=at])
+    if word == "together" { is_past_together = true }
+    if not nouns.is_empty() and ruling_out != :before_source and aims_move(word) { is_aimed = true }
+
+    named = if word == "it" { pronoun(words[..at], nouns, last_named) } else { noun_for(word) }
+    if word == "it" and named is none and nouns.is_empty() { lacks_subject = true }
+    noun = named else continue
+    if nouns.is_empty() { first_noun_at = at }
+    if nouns.last() != noun { nouns.push(noun) }  // "ticket halves" is one noun.
+    if ruling_out != :no { ruling_out = :after_noun } else if noun != nouns[0] { goal = noun }
+    if is_past_together and goal == noun and noun is :thing(thing) {
+      companion = companion else thing
+    }
+  }
+
+  Sentence {
+    verb,
+    words,
+    nouns,
+    first_noun_at,
+    goal,
+    companion,
+    is_aimed,
+    lacks_subject,
+    is_ascii: line.is_ascii(),
+  }
+}
+
+// Once a line has named its own thing, "it" is that one again, as in "put the key back where it
+// was", unless it's where the thing is to go, as in "put the key beside it".
+fn pronoun(words_before: [Text], nouns_before: [Noun], last_named: Thing?) -> Noun? {
+  previous = words_before.last() else ""
+  is_destination = nouns_before.size == 1 and (introduces_goal(previous) or previous == "and")
+  if nouns_before.first() is some(:thing(_)) and not is_destination { return none }
+  :thing(try last_named)
+}
+
+// Whether the nouns being read say where a thing isn't to go, as in "from beside the telephone" or
+// "instead of the pillow". That lasts until a word after one of them introduces a goal, or until
+// the line goes on from a source that the game doesn't know.
+type RulingOut = no | before_source | before_noun | after_noun
+
+fn RulingOut.after(self, words_so_far: [Text]) -> RulingOut {
+  match words_so_far {
+    ["turn", .., "off"] => self
+    [.., "from" | "off"] | [.., "out", "of"] => :before_source
+    [.., "not"] | [.., "instead", "of"] => :before_noun
+    [.., word] if self == :after_noun and introduces_goal(word) => :no
+    _ if self == :before_source and goes_on_from_source(words_so_far) => :no
+    else => self
+  }
+}
+
+// It does in "move the key from the shelf to" and "hide the key from her in", but not in "take the
+// boat from next to" or "take the orange from the bowl on".
+fn goes_on_from_source(words_so_far: [Text]) -> Bool {
+  [verb, .., previous, word] = words_so_far else return false
+  if not aims_move(word) or previous == "from" or introduces_goal(previous) { return false }
+  if word is "to" | "onto" | "into" { return previous is not "next" | "close" }
+  verb is "hide" | "throw" | "discard" | "pack" and previous is not "right" | "just" | "close"
+}
+
+fn Sentence.says(self, word: Str) -> Bool { @words.any(said => said == word) }
+
+// Tells "leave the watch stopped" from "wind the stopped watch".
+fn Sentence.says_after_noun(self, word: Str) -> Bool {
+  for at, said in @words[1..] {
+    if said == word and (@words[at] == "it" or noun_for(@words[at]) is not none) { return true }
+  }
+
+  false
+}
+
+// Whether the first noun only says where something unknown is, as in "hide the biscuit behind the
+// photograph", but not in "turn over the photograph".
+fn Sentence.starts_with_landmark(self) -> Bool {
+  for at in 1..@first_noun_at {
+    if introduces_landmark(@words[at]) and @words[at - 1] is not "turn" | "flip" { return true }
+  }
+
+  false
+}
