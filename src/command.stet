@@ -47,8 +47,8 @@ type Request =
 fn Request.arranges(self) -> Bool { self is :move | :stow(_) | :flip | :pose }
 
 fn Sentence.request(self) -> Request {
-  is_pairing = @says("together") and @nouns.size <= 2
-  if (@says("and") or @says("then")) and not is_pairing { return :misunderstood(:one_at_a_time) }
+  says_and = @words.any(word => word is "and" | "then")
+  if says_and and not @together().allows_and { return :misunderstood(:one_at_a_time) }
   if @asks_for_look() {
     return if @nouns.is_empty() { :complete(:look_around) } else { :look }
   }
@@ -155,7 +155,7 @@ fn Sentence.subject(self) -> Thing {
 }
 
 fn Sentence.destination(self) -> Destination? {
-  if @partner() is some(other) { return :together_with(other) }
+  if @together().partner is some(other) { return :together_with(other) }
   goal = try @goal
   goal.as_destination() else fail Misunderstanding.where_to
 }
@@ -176,7 +176,7 @@ fn Sentence.stated_turn(self) -> Turn? {
     :photograph if @says_after_noun("upright") or @says_after_noun("standing") => :to(:open)
     :photograph if is_about_facing and @says("down") => :to(:closed)
     :photograph if is_about_facing and (@says("up") or @says("upright")) => :to(:open)
-    :ticket if @joins_halves() => :to(:open)
+    :ticket if @together().joins_halves => :to(:open)
     :ticket if @says("apart") => :to(:closed)
     :watch if @verb == "turn" and @says("off") or @says_after_noun("stopped") => :to(:closed)
     :watch if @verb == "turn" and @says("on") or @says_after_noun("ticking") => :to(:open)

@@ -12,11 +12,11 @@ pub fn Parser.new() -> Parser { Parser {} }
 // Returns none for a line with no words, which leaves any question open.
 pub fn Parser.parse(edit self, line: [u8], room: Room) -> Command? {
   var sentence = try read_sentence(line, @last_named)
-  if @unfinished.take() is some(move) and sentence.as_answer() is some(goal) {
-    sentence = move.with_goal(goal, answer: sentence)
+  if @unfinished.take() is some(move) and sentence.as_goal() is some(goal) {
+    sentence = move.with_goal(goal, follow_up: sentence.words)
   }
 
-  if sentence.reversed_for(room) is some(reversed) { sentence = reversed }
+  sentence.keep_pair_in_view(room)
   order = sentence.command() catch puzzle {
     @last_named = if puzzle == :which_thing { none } else { sentence.topic() }
     if puzzle == :where_to { @unfinished = sentence }
@@ -47,7 +47,7 @@ fn Sentence.cleans_first_noun(self) -> Bool {
 }
 
 // The place or thing that the line names, if it says no more than that, as in "on the pillow".
-fn Sentence.as_answer(self) -> Noun? {
+fn Sentence.as_goal(self) -> Noun? {
   if not @is_ascii { return none }
   var name = @words[..]
   if name is ["next", "to", ..] { name = name[1..] }
@@ -67,14 +67,11 @@ fn Sentence.as_answer(self) -> Noun? {
 
 // The sentence as it would have been with `goal` for its destination. As in a whole line, the thing
 // that's being moved can't be its own.
-fn Sentence.with_goal(self, goal: Noun, answer: Sentence) -> Sentence {
+fn Sentence.with_goal(self, goal: Noun, follow_up: [Text]) -> Sentence {
   nouns = @nouns.filter(noun => noun != @goal)
   if goal == nouns[0] {
-    return Sentence { ..self, nouns, goal: none, is_aimed: true }
+    Sentence { ..self, nouns, goal: none, is_aimed: true }
+  } else {
+    Sentence { ..self, nouns: nouns + [goal], goal, is_aimed: true, follow_up }
   }
-
-  // "With" is what tells putting two things together from joining the ticket's halves.
-  var whole = Sentence { ..self, nouns: nouns + [goal], goal, is_aimed: true }
-  if goal is :thing(_) and answer.says("with") { whole.words.push("with") }
-  whole
 }

@@ -6,11 +6,12 @@ type Sentence {
   words: List<Text>,
   nouns: List<Noun>,
   first_noun_at: Size,  // how many words come before the first noun, or 0 if there is none
-  goal: Noun?,          // the last noun after the first that isn't ruled out
-  companion: Thing?,    // the first such thing after "together"
-  is_aimed: Bool,       // whether the first noun is sent somewhere, even to a place that's unknown
+  goal: Noun?,  // the last noun after the first that isn't ruled out
+  goals_named: List<(Size, Noun)>,  // each word that named the goal so far, by its position
+  is_aimed: Bool,  // whether the first noun is sent somewhere, even to a place that's unknown
   lacks_subject: Bool,  // whether an "it" that stands for nothing comes before every noun
   is_ascii: Bool,
+  follow_up: List<Text> = [],  // the words that gave the goal later, after "Where?"
 }
 
 const letters = ascii_set_where(c => c is 'a'..='z' | '0'..='9' | '?')
@@ -22,10 +23,9 @@ fn read_sentence(line: [u8], last_named: Thing?) -> Sentence? {
 
   var nouns = List<Noun>(), goal: Noun? = none, ruling_out = RulingOut.no
   var first_noun_at = 0, is_aimed = false, lacks_subject = false
-  var companion: Thing? = none, is_past_together = false
+  var goals_named = List<(Size, Noun)>()
   for at, word in words {
     ruling_out = ruling_out.after(words[..=at])
-    if word == "together" { is_past_together = true }
     if not nouns.is_empty() and ruling_out != :before_source and aims_move(word) { is_aimed = true }
 
     named = if word == "it" { pronoun(words[..at], nouns, last_named) } else { noun_for(word) }
@@ -34,9 +34,7 @@ fn read_sentence(line: [u8], last_named: Thing?) -> Sentence? {
     if nouns.is_empty() { first_noun_at = at }
     if nouns.last() != noun { nouns.push(noun) }  // "ticket halves" is one noun.
     if ruling_out != :no { ruling_out = :after_noun } else if noun != nouns[0] { goal = noun }
-    if is_past_together and goal == noun and noun is :thing(thing) {
-      companion = companion else thing
-    }
+    if goal == noun { goals_named.push((at, noun)) }
   }
 
   Sentence {
@@ -45,7 +43,7 @@ fn read_sentence(line: [u8], last_named: Thing?) -> Sentence? {
     nouns,
     first_noun_at,
     goal,
-    companion,
+    goals_named,
     is_aimed,
     lacks_subject,
     is_ascii: line.is_ascii(),

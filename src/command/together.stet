@@ -1,27 +1,56 @@
 // What the word "together" asks for.
 part of command
 
-// The second of two things to be put together. The key is only a place for them in "put the halves
-// together beside the key", and in "put the flower together with the shell beside the key".
-fn Sentence.partner(self) -> Thing? {
-  some(:thing(other)) = @goal else return none
-  is_only_place = @is_aimed and @joins_halves() or (@companion else other) != other
-  if @says("together") and not is_only_place { other } else { none }
+// Its defaults are for a line that doesn't say "together".
+type Together {
+  partner: Thing? = none,      // the second of two things to be put together
+  joins_halves: Bool = false,  // whether the ticket's own halves are to be
+  allows_and: Bool = false,    // whether the line is one command even if it says "and" or "then"
 }
 
-fn Sentence.joins_halves(self) -> Bool {
-  has_partner = @nouns.size > 1 and (@says("and") or @says("with"))
-  @nouns.first() == :thing(:ticket) and @says("together") and not has_partner
+fn Sentence.together(self) -> Together {
+  said_at = @words.find_where(word => word == "together") else return Together {}
+  joins_halves = @nouns.first() == :thing(:ticket) and not @links_nouns()
+
+  // The key is only a place in "put the halves together beside the key", and in "put the flower
+  // together with the shell beside the key".
+  partner: Thing? = match @goal {
+    _ if joins_halves and @is_aimed => none
+    some(:thing(other)) if (@first_thing_aimed_at(after: said_at) else other) == other => other
+    else => none
+  }
+
+  Together { partner, joins_halves, allows_and: @nouns.size <= 2 }
 }
 
-// Two things are put together where the second is. If only that one is out of view, this is the
-// sentence with the two named the other way round.
-fn Sentence.reversed_for(self, room: Room) -> Sentence? {
-  (some(:thing(first)), some(second)) = (@nouns.first(), @partner()) else return none
+// Tells "put the ticket together with the key" from "put the ticket together by the key".
+fn Sentence.links_nouns(self) -> Bool {
+  is_linked_later = @goal is some(:thing(_)) and @follow_up.any(word => word == "with")
+  @nouns.size > 1 and (@says("and") or @says("with") or is_linked_later)
+}
+
+fn Sentence.first_thing_aimed_at(self, after: Size) -> Thing? {
+  for (at, noun) in @goals_named {
+    if at > after and noun is :thing(thing) { return thing }
+  }
+
+  none
+}
+
+// Two things are put together where the second is. So if only that one is out of view, they change
+// places, as if the line had named them the other way round. That's so even if its verb doesn't
+// suit the first thing, since it may suit the second.
+fn Sentence.keep_pair_in_view(edit self, room: Room) {
+  (some(:thing(first)), some(:thing(second))) = (@nouns.first(), @goal) else return
   is_backwards = room.place(first).exposure == :in_view and room.place(second).is_out_of_view()
-  if not is_backwards or not @request().arranges() { return none }
+  if not is_backwards or @together().partner is none or not @request().arranges() { return }
 
   (one, other) = (Noun.thing(first), Noun.thing(second))
-  nouns = @nouns.map(noun => if noun == one { other } else if noun == other { one } else { noun })
-  Sentence { ..self, nouns, goal: one, companion: first }
+  @nouns = @nouns.map(noun => noun.swapping(one, other))
+  @goals_named = @goals_named.map(((at, noun)) => (at, noun.swapping(one, other)))
+  @goal = one
+}
+
+fn Noun.swapping(self, one: Noun, other: Noun) -> Noun {
+  if self == one { other } else if self == other { one } else { self }
 }
