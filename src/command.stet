@@ -156,7 +156,7 @@ fn Sentence.subject(self) -> Thing {
 
 fn Sentence.destination(self) -> Destination? {
   if @together().partner is some(other) { return :together_with(other) }
-  goal = try @goal
+  goal = try @aim.goal
   goal.as_destination() else fail Misunderstanding.where_to
 }
 
@@ -193,7 +193,7 @@ fn Sentence.moving(self) -> Command {
     return :arrange(thing, destination, turn else :as_it_is)
   }
 
-  if @says("away") and @is_aimed { fail Misunderstanding.where_to }
+  if @says("away") and @aim.is_given { fail Misunderstanding.where_to }
   if turn is some(stated) { return :arrange(thing, :where_it_is, stated) }
   if @says("back") or @verb is "return" | "replace" { return :put_back(thing) }
   if @says("away") and not @says("from") { return :arrange(thing, :at(:drawer), :as_it_is) }
@@ -203,7 +203,7 @@ fn Sentence.moving(self) -> Command {
 fn Sentence.stowing(self, usual: Place) -> Command {
   thing = @subject()
   destination = @destination()
-  if destination is none and @is_aimed { fail Misunderstanding.where_to }
+  if destination is none and @aim.is_given { fail Misunderstanding.where_to }
   :arrange(thing, destination else :at(usual), :as_it_is)
 }
 

@@ -68,10 +68,10 @@ fn Sentence.as_goal(self) -> Noun? {
 // The sentence as it would have been with `goal` for its destination. As in a whole line, the thing
 // that's being moved can't be its own.
 fn Sentence.with_goal(self, goal: Noun, follow_up: [Text]) -> Sentence {
-  nouns = @nouns.filter(noun => noun != @goal)
+  nouns = @nouns.filter(noun => noun != @aim.goal)
   if goal == nouns[0] {
-    Sentence { ..self, nouns, goal: none, is_aimed: true }
-  } else {
-    Sentence { ..self, nouns: nouns + [goal], goal, is_aimed: true, follow_up }
+    return Sentence { ..self, nouns, aim: Aim { ..@aim, is_given: true, goal: none } }
   }
+
+  Sentence { ..self, nouns: nouns + [goal], aim: Aim { ..@aim, is_given: true, goal }, follow_up }
 }

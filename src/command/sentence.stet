@@ -6,48 +6,56 @@ type Sentence {
   words: List<Text>,
   nouns: List<Noun>,
   first_noun_at: Size,  // how many words come before the first noun, or 0 if there is none
-  goal: Noun?,  // the last noun after the first that isn't ruled out
-  goals_named: List<(Size, Noun)>,  // each word that named the goal so far, by its position
-  is_aimed: Bool,  // whether the first noun is sent somewhere, even to a place that's unknown
   lacks_subject: Bool,  // whether an "it" that stands for nothing comes before every noun
+  aim: Aim,
   is_ascii: Bool,
   follow_up: List<Text> = [],  // the words that gave the goal later, after "Where?"
 }
 
-const letters = ascii_set_where(c => c is 'a'..='z' | '0'..='9' | '?')
+// Where a line sends its first noun.
+type Aim {
+  is_given: Bool = false,  // whether it says to send it somewhere, even to a place that's unknown
+  goal: Noun? = none,  // the last noun after the first that isn't ruled out
+  history: List<(Size, Noun)> = [],  // each word that named the goal so far, by its position
+}
 
 fn read_sentence(line: [u8], last_named: Thing?) -> Sentence? {
-  cleaned = line.lower_ascii().map(byte => if letters.has(byte) { byte } else { ' ' })
-  words: List<Text> = cleaned.words().map(word => word.utf8_lossy())
+  words = words_of(line)
   verb = try words.first()
-
-  var nouns = List<Noun>(), goal: Noun? = none, ruling_out = RulingOut.no
-  var first_noun_at = 0, is_aimed = false, lacks_subject = false
-  var goals_named = List<(Size, Noun)>()
-  for at, word in words {
-    ruling_out = ruling_out.after(words[..=at])
-    if not nouns.is_empty() and ruling_out != :before_source and aims_move(word) { is_aimed = true }
-
-    named = if word == "it" { pronoun(words[..at], nouns, last_named) } else { noun_for(word) }
-    if word == "it" and named is none and nouns.is_empty() { lacks_subject = true }
-    noun = named else continue
-    if nouns.is_empty() { first_noun_at = at }
-    if nouns.last() != noun { nouns.push(noun) }  // "ticket halves" is one noun.
-    if ruling_out != :no { ruling_out = :after_noun } else if noun != nouns[0] { goal = noun }
-    if goal == noun { goals_named.push((at, noun)) }
-  }
-
+  (nouns, noun_at) = find_nouns(words, last_named)
+  first_noun_at = noun_at.find_where(noun => noun is not none)
+  lacks_subject = words[..(first_noun_at else words.size)].any(word => word == "it")
+  aim = if first_noun_at is some(at) { find_aim(words, noun_at, at) } else { Aim {} }
   Sentence {
     verb,
     words,
     nouns,
-    first_noun_at,
-    goal,
-    goals_named,
-    is_aimed,
+    first_noun_at: first_noun_at else 0,
     lacks_subject,
+    aim,
     is_ascii: line.is_ascii(),
   }
+}
+
+const letters = ascii_set_where(c => c is 'a'..='z' | '0'..='9' | '?')
+
+fn words_of(line: [u8]) -> List<Text> {
+  cleaned = line.lower_ascii().map(byte => if letters.has(byte) { byte } else { ' ' })
+  cleaned.words().map(word => word.utf8_lossy())
+}
+
+// Returns the nouns in order, with "ticket halves" as one, and what each of the words names.
+fn find_nouns(words: [Text], last_named: Thing?) -> (List<Noun>, List<Noun?>) {
+  var nouns = List<Noun>(), noun_at = List<Noun?>()
+  noun_at.grow_to(words.size, none)
+  for at, word in words {
+    named = if word == "it" { pronoun(words[..at], nouns, last_named) } else { noun_for(word) }
+    noun = named else continue
+    noun_at[at] = noun
+    if nouns.last() != noun { nouns.push(noun) }
+  }
+
+  (nouns, noun_at)
 }
 
 // Once a line has named its own thing, "it" is that one again, as in "put the key back where it
@@ -57,6 +65,27 @@ fn pronoun(words_before: [Text], nouns_before: [Noun], last_named: Thing?) -> No
   is_destination = nouns_before.size == 1 and (introduces_goal(previous) or previous == "and")
   if nouns_before.first() is some(:thing(_)) and not is_destination { return none }
   :thing(try last_named)
+}
+
+fn find_aim(words: [Text], noun_at: [Noun?], first_noun_at: Size) -> Aim {
+  var aim = Aim {}, ruling_out = RulingOut.no
+  for at, word in words {
+    ruling_out = ruling_out.after(words[..=at])
+    if at > first_noun_at and ruling_out != :before_source and aims_move(word) {
+      aim.is_given = true
+    }
+
+    noun = noun_at[at] else continue
+    if ruling_out != :no {
+      ruling_out = :after_noun
+    } else if noun != noun_at[first_noun_at] {
+      aim.goal = noun
+    }
+
+    if aim.goal == noun { aim.history.push((at, noun)) }
+  }
+
+  aim
 }
 
 // Whether the nouns being read say where a thing isn't to go, as in "from beside the telephone" or
