@@ -18,32 +18,43 @@ pub fn Parser.parse(edit self, line: [u8], room: Room) -> Command? {
 
   sentence.keep_pair_in_view(room)
   order = sentence.command() catch puzzle {
-    @last_named = if puzzle == :which_thing { none } else { sentence.topic() }
+    @last_named = sentence.next_it(@last_named, puzzle)
     if puzzle == :where_to { @unfinished = sentence }
     fail puzzle
   }
 
-  if sentence.changes_topic() { @last_named = sentence.topic() }
+  @last_named = sentence.next_it(@last_named, puzzle: none)
   order
 }
 
-// "Tidy up the rubbish" and "take a look at the rubbish" do, though they name nothing that's known.
-fn Sentence.changes_topic(self) -> Bool {
-  if not @nouns.is_empty() or @is_about_cleaning() { return true }
-  @asks_for_look() and not @says("room") and @words.any(word => aims_move(word))
+// What "it" stands for after this line, if it stood for `earlier` before. It's none once a line is
+// about something that isn't a Thing, so that "it" never reaches back past that.
+fn Sentence.next_it(self, earlier: Thing?, puzzle: Misunderstanding?) -> Thing? {
+  match @nouns.first() {
+    _ if puzzle == :which_thing => none
+
+    // What's cleaned isn't the thing that's named in "clean up the crumbs round the photograph", or
+    // in "tidy up the rubbish and bin it".
+    some(:thing(thing)) if @is_about_cleaning() => if @starts_with_landmark()
+        or @first_noun_is_later_it() {
+      none
+    } else {
+      thing
+    }
+    some(:thing(thing)) => thing
+    some(:place(_) | :note | :fixture(_)) => none
+
+    // These are about something unknown: "juggle the soap", "tidy up the rubbish" and "take a look
+    // at the rubbish".
+    none if puzzle is not none or @is_about_cleaning() => none
+    none if @asks_for_look() and not @says("room") and @words.any(word => aims_move(word)) => none
+    none => earlier
+  }
 }
 
-// It's none if the line was about something that isn't a Thing, so that "it" never reaches back
-// past that.
-fn Sentence.topic(self) -> Thing? {
-  if @is_about_cleaning() and not @cleans_first_noun() { return none }
-  if @nouns.first() is some(:thing(thing)) { thing } else { none }
-}
-
-// It doesn't in "clean up the crumbs round the photograph", or in "tidy up the rubbish and bin it".
-fn Sentence.cleans_first_noun(self) -> Bool {
-  is_in_later_clause = @words[..@first_noun_at].any(word => word is "and" | "then")
-  not @starts_with_landmark() and not (is_in_later_clause and @words[@first_noun_at] == "it")
+// Whether the first noun is an "it" that only comes after "and" or "then".
+fn Sentence.first_noun_is_later_it(self) -> Bool {
+  @words[@first_noun_at] == "it" and @words[..@first_noun_at].any(word => word is "and" | "then")
 }
 
 // The place or thing that the line names, if it says no more than that, as in "on the pillow".
