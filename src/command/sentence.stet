@@ -40,8 +40,13 @@ fn read_sentence(line: [u8], last_named: Thing?) -> Sentence? {
 const letters = ascii_set_where(c => c is 'a'..='z' | '0'..='9' | '?')
 
 fn words_of(line: [u8]) -> List<Text> {
-  cleaned = line.lower_ascii().map(byte => if letters.has(byte) { byte } else { ' ' })
-  cleaned.words().map(word => word.utf8_lossy())
+  var cleaned = line.lower_ascii()
+  for edit byte in cleaned {
+    if not letters.has(byte) { byte = ' ' }
+  }
+
+  text = cleaned.into_text() else panic("only ASCII is left")
+  text.words().map(word => copy word)
 }
 
 // Returns the nouns in order, with "ticket halves" as one, and what each of the words names.
