@@ -32,15 +32,7 @@ pub fn Parser.parse(edit self, line: [u8], room: Room) -> Command? {
 fn Sentence.next_it(self, earlier: Thing?, puzzle: Misunderstanding?) -> Thing? {
   match @nouns.first() {
     _ if puzzle == :which_thing => none
-
-    // What's cleaned isn't the thing that's named in "clean up the crumbs round the photograph", or
-    // in "tidy up the rubbish and bin it".
-    some(:thing(thing)) if @is_about_cleaning() => if @starts_with_landmark()
-        or @first_noun_is_later_it() {
-      none
-    } else {
-      thing
-    }
+    some(:thing(_)) if @is_about_cleaning() and @cleans_something_else() => none
     some(:thing(thing)) => thing
     some(:place(_) | :note | :fixture(_)) => none
 
@@ -52,9 +44,11 @@ fn Sentence.next_it(self, earlier: Thing?, puzzle: Misunderstanding?) -> Thing? 
   }
 }
 
-// Whether the first noun is an "it" that only comes after "and" or "then".
-fn Sentence.first_noun_is_later_it(self) -> Bool {
-  @words[@first_noun_at] == "it" and @words[..@first_noun_at].any(word => word is "and" | "then")
+// What's cleaned isn't the first noun in "clean up the crumbs round the photograph", or in "tidy up
+// the rubbish and bin it".
+fn Sentence.cleans_something_else(self) -> Bool {
+  is_in_later_clause = @words[..@first_noun_at].any(word => word is "and" | "then")
+  @starts_with_landmark() or is_in_later_clause and @words[@first_noun_at] == "it"
 }
 
 // The place or thing that the line names, if it says no more than that, as in "on the pillow".
