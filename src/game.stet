@@ -1,11 +1,11 @@
 // Carries out each command, and says what came of it.
 import ./command { Command, Destination, Parser, Turn }
-import ./day { Day }
 import ./differences
 import ./ending
 import ./guest { Nerve }
-import ./morning { Chore, Refusal }
+import ./morning { Chore }
 import ./prose { capitalized, listed, paragraph, paragraphs }
+import ./refusal { Refusal }
 import ./room { Place, Pose, Room, Thing }
 import ./scenery
 import ./stay { Stay }
@@ -132,9 +132,10 @@ pub fn Game.respond(edit self, line: [u8]) -> Text? {
   }
 
   order = @parser.parse(line, @stay.morning.room) catch puzzle { return puzzle.message }
-  @carry_out(try order)
+  @carry_out(try order) catch reason { reason.excuse(@stay.day, @stay.morning.room) }
 }
 
+// Fails with a Refusal if the command can't be carried out.
 fn Game.carry_out(edit self, order: Command) -> Text {
   // Looking costs nothing.
   claim if order is :look_around | :look_at(_) | :look_in(_) | :read_note | :help {
@@ -148,17 +149,15 @@ fn Game.carry_out(edit self, order: Command) -> Text {
   claim if order is not :leave { is_same_morning(old @stay, @stay) }
 
   is_message = order is :put_back(_) or order is :arrange(_, to, _) and to != :at(:apron)
-  if is_message and @stay.day == :sunday { return "There's nobody left to say it to." }
+  if is_message and @stay.day == :sunday { fail Refusal.guest_has_gone }
 
   match order {
     :look_around => paragraphs([differences.from_the_door(@stay.last_night), @survey()])
     :look_at(thing) => @look_at(thing)
     :look_in(place) => @look_in(place)
     :read_note => @read_note()
-    :arrange(thing, destination, turn) => @arrange(thing, destination, turn) catch e {
-      excuse(e, @stay.day)
-    }
-    :put_back(thing) => @put_back(thing) catch e { excuse(e, @stay.day) }
+    :arrange(thing, destination, turn) => @arrange(thing, destination, turn)
+    :put_back(thing) => @put_back(thing)
     :undo => @undo()
     :clean(chore) => @clean(chore)
     :help => help
@@ -196,7 +195,7 @@ fn Game.leave(edit self) -> Text {
 }
 
 fn Game.read_note(edit self) -> Text {
-  note = @stay.note else return "There's no note. She isn't the kind, or not yet."
+  note = @stay.note else fail Refusal.no_note_yet
   @has_read_note = true
   note
 }
@@ -244,15 +243,6 @@ fn Game.look_in(self, place: Place) -> Text {
   paragraphs([scenery.of_place(@stay.morning.room, place), paragraph([sleep, change])])
 }
 
-table excuse(refusal: Refusal, day: Day) -> Text {
-  :not_here      | _       => "There's nothing like that in the room."
-  :not_yours     | :sunday => "In nineteen years you have never pocketed so much as a hairpin. She will be back for it."
-  :not_yours     | _       => "In nineteen years you have never pocketed so much as a hairpin. You could put it somewhere else in the room."
-  :will_not_turn | _       => "It's best the way it is."
-  :already_so    | _       => "It's like that already."
-  :no_time       | _       => "There isn't time. You've changed three things, and would have to put one back."
-}
-
 table minutes_in_words(minutes: Int) -> Str {
   3    => "three spare minutes"
   2    => "two spare minutes"
@@ -281,33 +271,27 @@ fn Game.survey(self) -> Text {
   ])
 }
 
-// Why the thing can't join another one where that is.
-fn obstacle(room: Room, thing: Thing, destination: Destination) -> Text? {
-  from = room.place(thing)
+// Where the thing would end up. It can't follow a companion into the apron, or a partner out of
+// view.
+fn place_for(thing: Thing, destination: Destination, room: Room) -> Place {
+  // This comes first, since the other refusals speak as if the thing were there to be moved.
+  if room.place(thing) == :away { fail Refusal.not_here }
+
   match destination {
-    :beside(other) if room.place(other) == :apron and from != :away =>
-      "{capitalized(other.title)} is in your apron. You'd have to set it down somewhere first."
-    :together_with(other) if room.place(other).is_out_of_view() and from != :away => {
-      to = room.place(other)
-      second: Text = if to == from { "so is {other.title}" } else { "{other.title} is {to.phrase}" }
-      "{capitalized(thing.title)} is {from.phrase}, and {second}. Things only sit together in view, so you'd have to bring one out first."
-    }
-    else => none
+    :at(named) => named
+    :where_it_is => room.place(thing)
+    :beside(other) if room.place(other) == :apron => fail Refusal.companion_in_apron(other)
+    :together_with(other) if room.place(other).is_out_of_view() =>
+      fail Refusal.pair_out_of_view(thing, other)
+    :beside(other) | :together_with(other) => room.place(other)
   }
 }
 
 fn Game.arrange(edit self, thing: Thing, destination: Destination, turn: Turn) -> Text {
   claim @stay.morning.room.differs_only_in(thing, old @stay.morning.room)
 
-  if obstacle(@stay.morning.room, thing, destination) is some(reason) { return reason }
-
   before = @stay.morning.room.state(thing)
-  place = match destination {
-    :at(named) => named
-    :beside(other) | :together_with(other) => @stay.morning.room.place(other)
-    :where_it_is => before.place
-  }
-
+  place = place_for(thing, destination, @stay.morning.room)
   pose: Pose = match turn {
     :to(named) => named
     :over => if before.pose == :open { :closed } else { :open }
@@ -344,7 +328,7 @@ fn Game.put_back(edit self, thing: Thing) -> Text {
   }
 
   yesterday = @stay.last_night.before.state(thing)
-  if yesterday.place == :away and found.place != :away { return "It wasn't here yesterday." }
+  if yesterday.place == :away and found.place != :away { fail Refusal.not_here_yesterday }
   moved = @arrange(thing, :at(yesterday.place), :as_it_is)
 
   // The pawn can't insist.
@@ -353,9 +337,7 @@ fn Game.put_back(edit self, thing: Thing) -> Text {
 
 fn Game.undo(edit self) -> Text {
   before = @stay.morning.room
-  if not @stay.morning.undo() {
-    return "You haven't moved anything that you could take back."
-  }
+  if not @stay.morning.undo() { fail Refusal.nothing_to_undo }
 
   things = scenery.titles(@stay.morning.room.things_changed_since(before))
   "You think better of it. {capitalized(things)} is as it was a moment ago. {@reminder()}"
@@ -369,5 +351,6 @@ fn Game.clean(edit self, only: Chore?) -> Text {
     }
   }
 
-  if done.is_empty() { "That's done already." } else { paragraph(done) }
+  if done.is_empty() { fail Refusal.already_clean }
+  paragraph(done)
 }

@@ -412,13 +412,15 @@ test "a line that says together keeps its order if it names the place, or doesn'
 type Deed = move(Thing, Place) | turn(Thing) | put_back(Thing) | undo | clean
 
 fn Game.perform(edit self, deed: Deed) {
-  _ = @carry_out(match deed {
+  order: Command = match deed {
     :move(thing, place) => :arrange(thing, :at(place), :as_it_is)
     :turn(thing) => :arrange(thing, :where_it_is, :over)
     :put_back(thing) => :put_back(thing)
     :undo => :undo
     :clean => :clean(none)
-  })
+  }
+
+  _ = @carry_out(order) catch _ {}  // A drawn deed may well be refused.
 }
 
 fn played_until(today: Day, days: [[Deed; 4]; 7]) -> Game {

@@ -1,12 +1,11 @@
 // One visit to the room: what the housekeeper may do, and what she has done so far.
+import ./refusal { Refusal }
 import ./room { Place, Pose, Room, State, Thing }
 
 // How many things can be left different from how they were found.
 pub const spare_minutes = 3
 
 pub type Chore = bed | towels | cup | wastebasket | dusting
-
-pub type Refusal = not_here | not_yours | will_not_turn | already_so | no_time
 
 pub type Morning {
   pub readonly found: Room,

@@ -1,6 +1,7 @@
 // What the housekeeper sees of the room as it is now.
 import ./morning { Chore }
 import ./prose { capitalized, listed, paragraph }
+import ./refusal { Refusal }
 import ./room { Chapter, Place, Pose, Room, State, Thing }
 
 pub table appearance(thing: Thing, chapter: Chapter) -> Str {
@@ -135,7 +136,7 @@ pub fn of_place(room: Room, place: Place) -> Text {
 
 pub fn of_thing(room: Room, thing: Thing) -> Text {
   state = room.state(thing)
-  if state.place == :away { return "There's nothing like that in the room." }
+  if state.place == :away { fail Refusal.not_here }
   paragraph([
     appearance(thing, state.chapter),
     "{capitalized(with_pose(thing, state))} is {whereabouts(room, thing)}.",
