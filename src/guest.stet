@@ -45,9 +45,9 @@ pub fn Guest.steps_taken(self, venture: Venture, room: Room) -> Chapter {
 // gift.
 pub spec fn is_slighted(thing: Thing, found: Room, left: Room) -> Bool {
   left.place(thing) != found.place(thing) and match left.place(thing) {
-    :wastebasket if thing.kind == :offering => found.place(thing) != :apron
+    :wastebasket if thing.kind == :gift => found.place(thing) != :apron
     :wastebasket => thing is :photograph | :watch | :key | :pawn or thing.kind == :present
-    :apron => thing.kind == :offering
+    :apron => thing.kind == :gift
     else => false
   }
 }
@@ -79,7 +79,7 @@ pub fn Guest.spend_night(edit self, found: Room, left: Room) -> Overnight {
   spec is_unhurt = every thing: Thing { not is_slighted(thing, found, left) }
   spec is_exchange = any thing: Thing {
     (was_mine, is_mine) = (found.place(thing) == :apron, left.place(thing) == :apron)
-    thing.kind == :offering and was_mine and not is_mine
+    thing.kind == :gift and was_mine and not is_mine
       or thing.kind == :present and is_mine and not was_mine
   }
 
@@ -155,7 +155,7 @@ spec fn is_within_reach(intent: Intent, subject: Thing, room: Room) -> Bool {
   match intent {
     :urge(_) => room.place(subject).is_in_room()
     :dwell_on(thing) | :hold_on(thing) | :let_be(thing) => room.place(thing).is_in_room()
-    :slight(thing) => thing.kind == :offering or room.place(thing).is_in_room()
+    :slight(thing) => thing.kind == :gift or room.place(thing).is_in_room()
     :kindness(thing) => room.place(thing) != :away
     :answer(_) | :unsure => room.place(:pawn).is_in_room()
   }
@@ -338,7 +338,7 @@ fn warmth_from(intents: [Intent], found: Room, left: Room) -> Int {
 fn is_handed_over(thing: Thing, found: Room, left: Room) -> Bool {
   (from, to) = (found.place(thing), left.place(thing))
   from != to and match thing.kind {
-    :offering => from == :apron
+    :gift => from == :apron
     :present => to == :apron
     :belonging => false
   }

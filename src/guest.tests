@@ -126,23 +126,24 @@ test "every night answers, and takes nothing from the apron" (days: [[Move; 6]; 
   }
 }
 
-// Gifts seldom meet by chance, so one of the morning's moves takes a gift to another.
+// These seldom meet by chance, so one of the morning's moves takes one of them to another.
 test "she picks up every gift and present that's left for her, whatever it's left with" (
   days: [(Thing, Thing, [Move; 4]); 6],
 ) {
   var week = Week {}
-  gifts = Thing.all.filter(thing => thing.kind != :belonging)
+  gifts_and_presents = Thing.all.filter(thing => thing.kind != :belonging)
   for (one, other, moves) in days {
     var morning = Morning.new(week.room)
-    (gift, company) = (gifts[Int(one) % gifts.size], gifts[Int(other) % gifts.size])
-    morning.arrange(gift, week.room.place(company), :closed) catch _ {}
+    moved = gifts_and_presents[Int(one) % gifts_and_presents.size]
+    company = gifts_and_presents[Int(other) % gifts_and_presents.size]
+    morning.arrange(moved, week.room.place(company), :closed) catch _ {}
     for move in moves {
       morning.arrange(move.thing, move.place, week.room.pose(move.thing)) catch _ {}
     }
 
     left = morning.room
     week.room = week.guest.spend_night(morning.found, left).after
-    for thing in gifts.filter(thing => morning.changed_things().has(thing)) {
+    for thing in gifts_and_presents.filter(thing => morning.changed_things().has(thing)) {
       expect left.place(thing) == :apron or week.room.place(thing) != left.place(thing)
     }
   }
@@ -194,7 +195,7 @@ fn Model.hear(edit self, day: Day, intents: [Intent], found: Room, left: Room) {
 
   if left != found { @warmth += 1 }
   (apron_before, apron_after) = (found.things_at(:apron), left.things_at(:apron))
-  has_given = apron_before.any(thing => thing.kind == :offering and not apron_after.has(thing))
+  has_given = apron_before.any(thing => thing.kind == :gift and not apron_after.has(thing))
   has_taken = apron_after.any(thing => thing.kind == :present and not apron_before.has(thing))
   if has_given or has_taken { @warmth += 1 }
 

@@ -12,7 +12,7 @@ pub type Intent =
   | hold_on(Thing)
   | let_be(Thing)
   | slight(Thing)
-  | kindness(Thing)  // shown with an offering or a present
+  | kindness(Thing)  // shown with a gift or a present
   | answer(Answer)
   | unsure  // of the answer to her question
 
@@ -113,7 +113,7 @@ table of_placing(thing: Thing, place: Place) -> (Intent, Str) {
   _                            | _            => (:kindness(thing), "Not everything you find in a drawer is bad.")
 }
 
-// The two come in the order of Thing.all, so the last rows are those whose second is a gift.
+// The two come in the order of Thing.all, so in the last rows the second isn't a belonging.
 table of_pair(first: Thing, second: Thing) -> (Intent, Str) {
   :ticket                      | :photograph                  => (:urge(:sail), "Go and see him.")
   :ticket                      | :watch                       => (:urge(:sail), "Take it over to him yourself.")

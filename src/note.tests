@@ -54,9 +54,9 @@ fn truths(yesterday: Room, found: Room, left: Room) -> Map<Text, Sign> {
     if from == to { continue }
     deeds["got {thing.title} out of {from.title}"] = :rescued(thing, from)
     if to == :apron {
-      verb = if thing.kind == :offering { "took back" } else { "took" }
+      verb = if thing.kind == :gift { "took back" } else { "took" }
       deeds["{verb} {thing.title}"] = :placed(thing, to)
-    } else if thing.kind == :offering and from == :apron and to == :wastebasket {
+    } else if thing.kind == :gift and from == :apron and to == :wastebasket {
       deeds["put {thing.title} in the wastebasket"] = :tossed(thing)
     } else if thing == :pawn and answer_to(found.chapter(thing), to) is some(answer) {
       deeds["put the pawn {to.phrase}"] = :answered(answer)

@@ -179,7 +179,7 @@ pub fn smarting(thing: Thing, place: Place) -> Reply {
       },
       told: "I felt that I had presumed.",
     }
-    :offering if place == :wastebasket => Reply {
+    :gift if place == :wastebasket => Reply {
       gesture: Gesture {
         thing,
         to: :drawer,
@@ -188,7 +188,7 @@ pub fn smarting(thing: Thing, place: Place) -> Reply {
       },
       told: "I fished {thing.title} out, and shut it in the drawer. I was more hurt than I had any right to be.",
     }
-    :offering => Reply {
+    :gift => Reply {
       trace: Trace {
         place: :tray,
         text: "The DO NOT DISTURB card had been got out, and left on the tray.",

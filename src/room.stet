@@ -3,8 +3,8 @@
 
 pub type Kind =
   | belonging  // the guest's own
-  | offering   // the housekeeper's, to leave if she likes
-  | present    // the guest's gift to the housekeeper
+  | gift       // the housekeeper's, to leave if she likes
+  | present    // what the guest leaves for the housekeeper
 
 pub table Thing | kind: Kind | title: Str {
   ticket        | :belonging | "the ticket"
@@ -12,9 +12,9 @@ pub table Thing | kind: Kind | title: Str {
   watch         | :belonging | "the watch"
   letter        | :belonging | "the letter"
   key           | :belonging | "the key"
-  toffee        | :offering  | "the toffee"
-  flower        | :offering  | "the flower"
-  shell         | :offering  | "the shell"
+  toffee        | :gift      | "the toffee"
+  flower        | :gift      | "the flower"
+  shell         | :gift      | "the shell"
   boat          | :present   | "the paper boat"
   orange        | :present   | "the orange"
   drawing       | :present   | "the drawing"

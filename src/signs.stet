@@ -74,7 +74,7 @@ spec fn sit_together(room: Room, one: Thing, other: Thing) -> Bool {
 }
 
 spec fn Comparison.is_tossed(self, thing: Thing) -> Bool {
-  thing.kind == :offering and @found.place(thing) == :apron and @left.place(thing) == :wastebasket
+  thing.kind == :gift and @found.place(thing) == :apron and @left.place(thing) == :wastebasket
 }
 
 spec fn Comparison.is_answered(self, answer: Answer) -> Bool {
@@ -191,7 +191,7 @@ fn Comparison.signs_of(self, thing: Thing) -> List<Sign> {
 
   // The company of a belonging speaks louder than any place but the telephone.
   is_drowned_out = company.any(other => other.kind == :belonging)
-  if thing.kind == :offering and from == :apron and to == :wastebasket {
+  if thing.kind == :gift and from == :apron and to == :wastebasket {
     signs.push(:tossed(thing))
   } else if to == earlier and not is_rescued {
     signs.push(:put_back(thing, to))
