@@ -95,9 +95,9 @@ test "cleaning does the chores that are left" {
 
 // Types each of the lines, which are separated by semicolons, and returns the last reply.
 fn Game.play(edit self, lines: Str) -> Text {
-  var reply = ""
-  for line in lines.split(';') { reply = @say(line) }
-  reply
+  var response = ""
+  for line in lines.split(';') { response = @say(line) }
+  response
 }
 
 test "the next morning dwells on what changed" {
@@ -281,9 +281,9 @@ test "it is the thing that the line before was about, whatever came of that line
   _ = game.play("look {each("letter", "shell")}; {verb} {named}")
   var spelled_out = copy game
   for order in ["look at NOUN", "put NOUN by phone", "turn NOUN"] {
-    reply = game.say(order.replace("NOUN", "it"))
+    response = game.say(order.replace("NOUN", "it"))
     if things.has(named) {
-      expect reply == spelled_out.say(order.replace("NOUN", named))
+      expect response == spelled_out.say(order.replace("NOUN", named))
     }
 
     expect game.stay == spelled_out.stay
@@ -497,7 +497,7 @@ test "on any morning, two things are put together in view or not at all" (
   for second in Thing.all.filter(thing => thing != first) {
     for wording in pairings {
       var paired = copy game
-      reply = paired.say(pairing(wording, first, second))
+      response = paired.say(pairing(wording, first, second))
       expect Thing.all.all(
         thing => not paired.hides(thing) or paired.place(thing) == game.place(thing)
       )
@@ -507,7 +507,7 @@ test "on any morning, two things are put together in view or not at all" (
         expect paired.stay == game.stay
       } else {
         var reversed = copy game
-        expect reply == reversed.say(pairing(wording, second, first))
+        expect response == reversed.say(pairing(wording, second, first))
         expect paired == reversed
       }
     }
@@ -524,12 +524,12 @@ test "on any morning, a thing goes wherever the one that it's set beside is, exc
   for other in Thing.all.filter(thing => thing != moved and game.place(thing) != :away) {
     for verb in ["put", "stand", "turn", "take", "hide"] {
       var beside = copy game, there = copy game
-      reply = beside.say("{verb} {moved.title} beside {other.title}")
+      response = beside.say("{verb} {moved.title} beside {other.title}")
       if game.place(other) == :apron {
         expect beside.stay == game.stay
-        expect reply.starts_with("{capitalized(other.title)} is in your apron.") == can_move
+        expect response.starts_with("{capitalized(other.title)} is in your apron.") == can_move
       } else {
-        expect reply == there.say("{verb} {moved.title} in {game.place(other).title}")
+        expect response == there.say("{verb} {moved.title} in {game.place(other).title}")
         expect beside == there
       }
     }
@@ -776,25 +776,25 @@ test "the second cup isn't both upside down and set out" {
   expect tray.contains("DO NOT DISTURB")
 }
 
-// Any answers may fall on one night, along with a present, so they can't share a prop.
+// Any replies may fall on one night, along with a present, so they can't share a prop.
 test "only one thing that she can do in a night makes use of the second cup" {
-  var answers = List<replies.Reply>(), sights = Set<Text>()
-  answers += [replies.putting_off(1), replies.standing_firm()]
+  var all_replies = List<replies.Reply>(), sights = Set<Text>()
+  all_replies += [replies.putting_off(1), replies.standing_firm()]
   chapters: List<Chapter> = [0, 1, 2, 3]
   for thing in Thing.all {
     if thing.kind == :present { sights.add(replies.presenting(thing)) }
-    answers += [replies.holding_on(thing), replies.letting_be(thing)]
-    answers += Place.all.map(place => replies.smarting(thing, place))
-    answers += Place.all.map(place => replies.warming_to(thing, place))
-    answers += chapters.map(chapter => replies.dwelling_on(thing, chapter))
+    all_replies += [replies.holding_on(thing), replies.letting_be(thing)]
+    all_replies += Place.all.map(place => replies.smarting(thing, place))
+    all_replies += Place.all.map(place => replies.warming_to(thing, place))
+    all_replies += chapters.map(chapter => replies.dwelling_on(thing, chapter))
     for venture in meanings.Venture.all {
-      answers.push(replies.balking(venture, thing))
-      answers += chapters.map(steps => replies.venturing(venture, steps, thing))
+      all_replies.push(replies.balking(venture, thing))
+      all_replies += chapters.map(steps => replies.venturing(venture, steps, thing))
     }
   }
 
-  for answer in answers {
-    sights.extend([answer.trace?.text else "", answer.gesture?.manner else ""])
+  for reply in all_replies {
+    sights.extend([reply.trace?.text else "", reply.gesture?.manner else ""])
   }
 
   for (_, _, manner) in replies.whims { sights.add(manner) }
@@ -833,7 +833,7 @@ test "until Saturday, a changed room makes the next morning look different" (day
   }
 }
 
-test "an answer that looks like a whim from the door is told apart by a closer look" {
+test "a reply that looks like a whim from the door is told apart by a closer look" {
   var idle = Game.new()
   _ = idle.play("leave; leave; leave; put flower in bin; turn photo; leave")
   var game = copy idle
@@ -842,7 +842,7 @@ test "an answer that looks like a whim from the door is told apart by a closer l
   expect idle.follow_hints().contains("She has begun to pack")
 }
 
-test "she may pack her answer to Saturday, and then only the note shows it" {
+test "she may pack her reply to Saturday, and then only the note shows it" {
   var idle = Game.new()
   _ = idle.play("leave toffee on pillow; wind watch; leave; leave; leave; leave; leave")
   var game = copy idle
@@ -857,7 +857,7 @@ test "she may pack her answer to Saturday, and then only the note shows it" {
   expect idle.say("read note").contains("and Saturday everything was as I had left it.")
 }
 
-test "an answer that she can't pack still shows on Sunday" {
+test "a reply that she can't pack still shows on Sunday" {
   var game = Game.new()
   sunday = game.play("leave; leave; leave; leave; leave; put key by phone; leave")
   expect sunday.contains("Worth a closer look: the telephone and the tea tray.")
@@ -1304,7 +1304,7 @@ test "a third venture has to wait, and she says why" {
   expect note.contains("I can face only two frightening things")
 }
 
-test "a letter that she has just posted doesn't come back to answer for the telephone" {
+test "a letter that she has just posted doesn't come back in her reply about the telephone" {
   (kindness, calls) = each(("look", 0), ("leave shell in drawer", 1))
   var game = blamed("on desk")
 

@@ -1,4 +1,4 @@
-// The guest's state of mind, and how she answers the room each night.
+// The guest's state of mind, and how she replies to the room each night.
 import ./day { Day }
 import ./meanings { Intent, Venture }
 import ./morning { could_be_left }
@@ -67,7 +67,7 @@ pub fn Guest.spend_night(edit self, found: Room, left: Room) -> Overnight {
   spec is_real_morning = could_be_left(found, left) and left.has_nothing_stolen()
   claim if is_real_morning { result.after.has_same_apron(left) }
 
-  // A changed room always gets an answer.
+  // A changed room always gets a reply.
   claim if is_real_morning and left != found { result.shows_something() }
 
   // A slight takes all her nerve, whatever else was done that morning.
@@ -109,9 +109,9 @@ pub fn Guest.spend_night(edit self, found: Room, left: Room) -> Overnight {
   rooms = Comparison { yesterday: @last_seen, found, left }
   signs = rooms.signs()
   prove every sign in signs {
-    if is_real_morning { can_answer(sign, left) }
+    if is_real_morning { can_reply_to(sign, left) }
   } by {
-    true_signs_can_be_answered(rooms, sign)
+    true_signs_allow_a_reply(rooms, sign)
   }
 
   prove every thing: Thing {
@@ -130,7 +130,7 @@ pub fn Guest.spend_night(edit self, found: Room, left: Room) -> Overnight {
   unprompted = @resolve_to_follow(intents, most_ventures, left)
 
   var night = Overnight.new(left)
-  told = @answer(signs, most_ventures, edit night)
+  told = @reply_to(signs, most_ventures, edit night)
   if unprompted is some(venture) and @nerve > 0 { @step_unprompted(venture, edit night) }
   @warmth += warmth_from(intents, found, left)
   @follow_whim(left.things_changed_since(found), edit night)
@@ -141,7 +141,7 @@ pub fn Guest.spend_night(edit self, found: Room, left: Room) -> Overnight {
   @diary.push(signs.map(sign => Reading {
     sign,
     acts: rooms.acts_behind(sign),
-    told: told.get(meanings.of(sign).intent) else panic("every intent is answered"),
+    told: told.get(meanings.of(sign).intent) else panic("every intent gets a reply"),
   }))
 
   @last_seen = left
@@ -150,7 +150,7 @@ pub fn Guest.spend_night(edit self, found: Room, left: Room) -> Overnight {
 
 fn Guest.is_last_night(self) -> Bool { @diary.size == Int(Day.saturday) }
 
-// Whether the thing that she'd answer this intent with is there to be picked up.
+// Whether the thing that she'd reply to this intent with is there to be picked up.
 spec fn is_within_reach(intent: Intent, subject: Thing, room: Room) -> Bool {
   match intent {
     :urge(_) => room.place(subject).is_in_room()
@@ -161,21 +161,21 @@ spec fn is_within_reach(intent: Intent, subject: Thing, room: Room) -> Bool {
   }
 }
 
-spec fn can_answer(sign: Sign, room: Room) -> Bool {
+spec fn can_reply_to(sign: Sign, room: Room) -> Bool {
   is_within_reach(meanings.of(sign).intent, sign.subject(), room)
 }
 
-proof fn true_signs_can_be_answered(rooms: Comparison, sign: Sign) {
+proof fn true_signs_allow_a_reply(rooms: Comparison, sign: Sign) {
   require could_be_left(rooms.found, rooms.left) and rooms.left.has_nothing_stolen()
   require rooms.bears_out(sign)
 
-  claim can_answer(sign, rooms.left)
+  claim can_reply_to(sign, rooms.left)
 }
 
 spec fn is_a_blow(intent: Intent) -> Bool { intent is :slight(_) | :answer(:her_fault) }
 
-// Answers each intent once, however many signs said it, and returns her account of each.
-fn Guest.answer(
+// Replies to each intent once, however many signs said it, and returns her account of each.
+fn Guest.reply_to(
   edit self,
   signs: [Sign],
   most_ventures: Int,
@@ -183,22 +183,22 @@ fn Guest.answer(
 ) -> Map<Intent, Text> {
   spec left = old night.before
   claim night.before == left
-  spec can_answer_all = left.has_nothing_stolen() and signs.all(sign => can_answer(sign, left))
-  claim if can_answer_all and (old night.after) == left { night.after.has_same_apron(left) }
-  claim if can_answer_all and not signs.is_empty() { night.shows_something() }
+  spec can_reply_to_all = left.has_nothing_stolen() and signs.all(sign => can_reply_to(sign, left))
+  claim if can_reply_to_all and (old night.after) == left { night.after.has_same_apron(left) }
+  claim if can_reply_to_all and not signs.is_empty() { night.shows_something() }
   claim if signs.any(sign => is_a_blow(meanings.of(sign).intent)) { @nerve == 0 }
 
   var told = Map<Intent, Text>(), ventures_faced = 0
-  in_turn = signs.sorted_by(sign => @turn_to_answer(meanings.of(sign).intent, night.before))
-  for at, sign in in_turn {
+  in_order = signs.sorted_by(sign => @reply_order(meanings.of(sign).intent, night.before))
+  for at, sign in in_order {
     invariant told.is_empty() == (at == 0)
-    invariant if can_answer_all and at > 0 { night.shows_something() }
-    invariant every done in in_turn[..at] { told.has(meanings.of(done).intent) }
+    invariant if can_reply_to_all and at > 0 { night.shows_something() }
+    invariant every done in in_order[..at] { told.has(meanings.of(done).intent) }
 
     // Once she has been slighted or blamed, nothing that's still to come gives nerve.
     invariant every blow: Intent {
       if told.has(blow) and is_a_blow(blow) {
-        @nerve == 0 and every later in in_turn[at..] {
+        @nerve == 0 and every later in in_order[at..] {
           is_a_blow(meanings.of(later).intent) or meanings.of(later).intent is :urge(_)
         }
       }
@@ -224,7 +224,7 @@ fn Guest.answer(
 
 // A slight or the blame comes after all that gives nerve, so that it takes that too. Ventures come
 // last, so that the same morning's kindness helps. She faces the one that's furthest on first.
-fn Guest.turn_to_answer(self, intent: Intent, room: Room) -> Int {
+fn Guest.reply_order(self, intent: Intent, room: Room) -> Int {
   match intent {
     :dwell_on(_) | :hold_on(_) | :let_be(_) | :kindness(_) | :unsure => 0
     :slight(_) | :answer(:her_fault) => 1
@@ -344,7 +344,7 @@ fn is_handed_over(thing: Thing, found: Room, left: Room) -> Bool {
   }
 }
 
-// A whim never disturbs an answer, or a thing that the housekeeper has just changed.
+// A whim never disturbs a reply, or a thing that the housekeeper has just changed.
 fn Guest.follow_whim(self, changed: [Thing], edit night: Overnight) {
   claim if (old night).shows_something() { night.shows_something() }
 

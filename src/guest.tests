@@ -91,7 +91,7 @@ test "binning the pawn is a slight, and not knowing is a message that gives no n
 
 type Move { thing: Thing, place: Place, pose: Pose }
 
-test "every night answers, and takes nothing from the apron" (days: [[Move; 6]; 6]) {
+test "every night she replies, and takes nothing from the apron" (days: [[Move; 6]; 6]) {
   var guest = Guest {}, room = Room.at_check_in()
   for moves in days {
     var morning = Morning.new(room)
@@ -101,10 +101,10 @@ test "every night answers, and takes nothing from the apron" (days: [[Move; 6]; 
 
     left = morning.room
 
-    // Whims and presents don't count as answers, so this tries her answer without them.
+    // Whims and presents don't count as replies, so this tries her reply without them.
     var alone = Overnight.new(left), twin = copy guest
     signs = Comparison { yesterday: guest.last_seen, found: room, left }.signs()
-    _ = twin.answer(signs, if guest.questions.has_answer(:her_fault) { 2 } else { 1 }, edit alone)
+    _ = twin.reply_to(signs, if guest.questions.has_answer(:her_fault) { 2 } else { 1 }, edit alone)
     expect (left == room) == (alone.after == left and alone.traces.is_empty())
 
     night = guest.spend_night(room, left)

@@ -14,6 +14,6 @@ fn main() {
   show(game.opening())
   while not game.is_over {
     line = input.read_line() else return
-    if game.respond(line) is some(reply) { show(reply) }
+    if game.respond(line) is some(response) { show(response) }
   }
 }

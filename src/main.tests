@@ -21,7 +21,7 @@ test "the end of input ends the game quietly" with scenarios {
   })
 }
 
-test "every word of every reply is printed, and nothing else" with scenarios {
+test "every word of every response is printed, and nothing else" with scenarios {
   scenarios.run(main, autostart: false, () => {
     input = "put ticket by phone\nwind watch\n\nleave\nlook phone\n{"leave\n".repeat(6)}"
     var game = Game.new(), said = game.opening()

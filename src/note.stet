@@ -25,7 +25,7 @@ pub fn write(guest: Guest, room: Room) -> Text {
 const preamble = "I came here to cross to Hallay and see my brother, whom I did not ring in time when our father was dying. I got as far as this room. Then things began to move about in it. I may have misunderstood you from first to last, but this is what I heard."
 
 // She tells what came of each reading only the first time, since a letter doesn't repeat itself.
-// But she starts afresh for Saturday, whose answer she may have packed before it could be seen.
+// But she starts afresh for Saturday, whose reply she may have packed before it could be seen.
 fn recollections(guest: Guest) -> Text {
   var days = List<Text>(), quiet_days = List<Text>(), already_told = Set<Text>()
   for at, readings in guest.diary {

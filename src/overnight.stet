@@ -56,7 +56,7 @@ fn Overnight.crowd_at(self, place: Place) -> Int {
 pub fn Overnight.show(edit self, reply: Reply) {
   claim if reply.would_show(@before) { @shows_something() }
 
-  // A letter that she has just posted can't answer for a second venture.
+  // A letter that she has just posted can't be moved in reply to a second venture.
   is_posted = @manners.has(:letter) and @after.place(:letter) == :away
   if reply.gesture is some(gesture) and not (gesture.thing == :letter and is_posted) {
     @make(gesture)

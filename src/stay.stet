@@ -48,8 +48,8 @@ pub fn Stay.next_day(self) -> Stay {
       left: @morning.room,
     }.signs()
 
-  // A changed room gets an answer that's still there in the morning. That stops at Saturday, whose
-  // answer she may pack.
+  // A changed room gets a reply that's still there in the morning. That stops at Saturday, whose
+  // reply she may pack.
   claim if @morning.room.has_nothing_stolen()
       and @morning.room != @morning.found
       and @day != :saturday {

@@ -12,7 +12,7 @@ rest_of_week() {
 }
 
 # What's printed from Tuesday on.
-replies() { sed -n '/^--- Tuesday ---$/,$p' "$1"; }
+responses() { sed -n '/^--- Tuesday ---$/,$p' "$1"; }
 
 {
   printf '%s\n' 'set the torn ticket beside the telephone' 'stand the photograph up'
@@ -32,8 +32,8 @@ put watch back' | head -n 20000
   printf '\n%s\n' 'put ticket by phone'
   rest_of_week
 } | "$PROGRAM" > fussy
-replies plain > expected
-replies fussy | diff expected -
+responses plain > expected
+responses fussy | diff expected -
 
 # A very long line that gets "Where?" can still be answered after many blank ones.
 {
