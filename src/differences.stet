@@ -29,7 +29,7 @@ fn is_packed(night: Overnight, thing: Thing) -> Bool {
 // The places that hold a change which can't be seen from the door.
 pub fn places_to_inspect(night: Overnight) -> List<Place> {
   Place.all.filter(place => {
-    night.traces.any(left => left.place == place)
+    night.traces.any(trace => trace.place == place)
       or place.exposure == :put_away
         and changed_things(night)
           .any(thing => scene_of(night, thing) == place and not is_packed(night, thing))
@@ -72,7 +72,7 @@ table of_question(question: Question, status: Status) -> Text {
 }
 
 pub fn of_place(night: Overnight, place: Place) -> Text {
-  var seen = night.traces.filter(left => left.place == place).map(left => left.text)
+  var seen = night.traces.filter(trace => trace.place == place).map(trace => trace.text)
   for thing in changed_things(night) {
     if scene_of(night, thing) != place { continue }
     seen.push(of_thing(night, thing))

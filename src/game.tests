@@ -722,7 +722,7 @@ fn expect_change_is_told(read: Str, thing: Thing, was: State, now: State) {
 
 fn Game.expect_hints_find_all(edit self, left: Room, found: Room) {
   read = @follow_hints()
-  for left_behind in @stay.last_night.traces { expect read.contains(left_behind.text) }
+  for trace in @stay.last_night.traces { expect read.contains(trace.text) }
   for _, manner in @stay.last_night.manners { expect read.contains(manner) }
   for thing in Thing.all {
     expect_change_is_told(read, thing, left.state(thing), found.state(thing))
@@ -762,7 +762,7 @@ test "looking at whatever a trace mentions never says that it's as in every othe
     _ = game.say(line)
     if line.trim() != "leave" { continue }
     night = copy game.stay.last_night
-    told = night.traces.map(left => left.text) + night.manners.values() + [game.reminder()]
+    told = night.traces.map(trace => trace.text) + night.manners.values() + [game.reminder()]
     for word in told.join(" ").words() {
       expect game.say("look at {word}") != command.Misunderstanding.hotel_property.message
     }
@@ -866,7 +866,7 @@ test "a reply that she can't pack still shows on Sunday" {
 
 fn note_after(week: Str) -> Text { Game.new().play("{week}; read note") }
 
-table walkthrough(outcome: Ending) -> Str {
+table walkthrough(her_ending: Ending) -> Str {
   :expected    => "put ticket by phone; stand photo up; leave; put ticket back; wind watch; leave; put ticket back; put toffee in drawer; leave; put ticket on sill; put shell in drawer; leave; put ticket back; put flower in drawer; leave; put ticket back; leave"
   :unannounced => "join ticket; stand photo up; leave; put ticket back; wind watch; leave; put ticket back; leave; leave; leave; leave"
   :visited     => "put ticket by phone; stand photo up; leave; put ticket back; wind watch; leave; put ticket back; leave; leave; leave; leave"
@@ -878,9 +878,9 @@ table walkthrough(outcome: Ending) -> Str {
 }
 
 test "every ending can be reached" {
-  outcome = each(Ending.all)
-  expect note_after(walkthrough(outcome)).contains(outcome.farewell)
-  expect Game.new().play("{walkthrough(outcome)}; look tray").contains(outcome.sight)
+  her_ending = each(Ending.all)
+  expect note_after(walkthrough(her_ending)).contains(her_ending.farewell)
+  expect Game.new().play("{walkthrough(her_ending)}; look tray").contains(her_ending.sight)
 }
 
 test "the note tells what she thought you were saying, day by day" {

@@ -12,10 +12,10 @@ import ./signs { Act, Comparison, Sign }
 const most_nerve = 3
 pub type Nerve = Int where 0 <= it <= most_nerve
 
-pub data Reading { sign: Sign, acts: List<Act>, told: Text }
+pub data Reading { sign: Sign, acts: List<Act>, outcome: Text }
 
 // Something that she did of her own accord, and will tell in her note.
-pub type Initiative = stepped(told: Text) | asked(Question)
+pub type Initiative = stepped(outcome: Text) | asked(Question)
 
 pub type Guest {
   pub readonly nerve: Nerve = 1,
@@ -130,7 +130,7 @@ pub fn Guest.spend_night(edit self, found: Room, left: Room) -> Overnight {
   unprompted = @resolve_to_follow(intents, most_ventures, left)
 
   var night = Overnight.new(left)
-  told = @reply_to(signs, most_ventures, edit night)
+  outcomes = @reply_to(signs, most_ventures, edit night)
   if unprompted is some(venture) and @nerve > 0 { @step_unprompted(venture, edit night) }
   @warmth += warmth_from(intents, found, left)
   @follow_whim(left.things_changed_since(found), edit night)
@@ -141,7 +141,7 @@ pub fn Guest.spend_night(edit self, found: Room, left: Room) -> Overnight {
   @diary.push(signs.map(sign => Reading {
     sign,
     acts: rooms.acts_behind(sign),
-    told: told.get(meanings.of(sign).intent) else panic("every intent gets a reply"),
+    outcome: outcomes.get(meanings.of(sign).intent) else panic("every intent gets a reply"),
   }))
 
   @last_seen = left
@@ -174,7 +174,7 @@ proof fn true_signs_allow_a_reply(rooms: Comparison, sign: Sign) {
 
 spec fn is_a_blow(intent: Intent) -> Bool { intent is :slight(_) | :answer(:her_fault) }
 
-// Replies to each intent once, however many signs said it, and returns her account of each.
+// Replies to each intent once, however many signs said it, and returns the outcome of each.
 fn Guest.reply_to(
   edit self,
   signs: [Sign],
@@ -188,16 +188,16 @@ fn Guest.reply_to(
   claim if can_reply_to_all and not signs.is_empty() { night.shows_something() }
   claim if signs.any(sign => is_a_blow(meanings.of(sign).intent)) { @nerve == 0 }
 
-  var told = Map<Intent, Text>(), ventures_faced = 0
+  var outcomes = Map<Intent, Text>(), ventures_faced = 0
   in_order = signs.sorted_by(sign => @reply_order(meanings.of(sign).intent, night.before))
   for at, sign in in_order {
-    invariant told.is_empty() == (at == 0)
+    invariant outcomes.is_empty() == (at == 0)
     invariant if can_reply_to_all and at > 0 { night.shows_something() }
-    invariant every done in in_order[..at] { told.has(meanings.of(done).intent) }
+    invariant every done in in_order[..at] { outcomes.has(meanings.of(done).intent) }
 
     // Once she has been slighted or blamed, nothing that's still to come gives nerve.
     invariant every blow: Intent {
-      if told.has(blow) and is_a_blow(blow) {
+      if outcomes.has(blow) and is_a_blow(blow) {
         @nerve == 0 and every later in in_order[at..] {
           is_a_blow(meanings.of(later).intent) or meanings.of(later).intent is :urge(_)
         }
@@ -205,7 +205,7 @@ fn Guest.reply_to(
     }
 
     intent = meanings.of(sign).intent
-    if told.has(intent) { continue }
+    if outcomes.has(intent) { continue }
 
     is_daunting = intent is :urge(venture) and @steps_taken(venture, night.before) < last_chapter
     reply = if is_daunting and ventures_faced >= most_ventures {
@@ -216,10 +216,10 @@ fn Guest.reply_to(
 
     if is_daunting { ventures_faced += 1 }
     night.show(reply)
-    told[intent] = reply.told
+    outcomes[intent] = reply.outcome
   }
 
-  told
+  outcomes
 }
 
 // A slight or the blame comes after all that gives nerve, so that it takes that too. Ventures come
@@ -326,7 +326,7 @@ fn Guest.step_unprompted(edit self, venture: Venture, edit night: Overnight) {
   reply = replies.persevering(venture, @steps_taken(venture, night.before))
   @take_step(venture, edit night)
   night.show(reply)
-  @initiatives.push((@diary.size, :stepped(reply.told)))
+  @initiatives.push((@diary.size, :stepped(reply.outcome)))
 }
 
 fn warmth_from(intents: [Intent], found: Room, left: Room) -> Int {

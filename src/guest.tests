@@ -22,7 +22,7 @@ test "she dares once, and then needs kindness" {
   expect week.steps() == [1, 0, 0]
 
   // The last two are the scenes for her first question.
-  expect night.traces.map(left => left.place) == [:telephone, :telephone, :desk]
+  expect night.traces.map(trace => trace.place) == [:telephone, :telephone, :desk]
 
   _ = week.pass_day([(:ticket, :telephone)])
   expect week.steps() == [1, 0, 0] and week.room.place(:ticket) == :drawer

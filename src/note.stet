@@ -10,15 +10,15 @@ import ./signs { Act, Sign }
 
 // `room` is as it was just before she packed.
 pub fn write(guest: Guest, room: Room) -> Text {
-  outcome = ending.of(guest, room)
-  has_heard = outcome != :unspoken
+  her_ending = ending.of(guest, room)
+  has_heard = her_ending != :unspoken
   paragraphs([
     "To whoever does Room Twenty,",
     if has_heard { preamble } else { "" },
     if has_heard { recollections(guest) } else { "" },
-    outcome.farewell_after(guest.questions),
+    her_ending.farewell_after(guest.questions),
     if has_heard { signature(guest.warmth) } else { "Yours faithfully,\nI. Marwick (Miss)" },
-    postscript(outcome, room),
+    postscript(her_ending, room),
   ])
 }
 
@@ -47,8 +47,8 @@ fn recollections(guest: Guest) -> Text {
       sentences.push(
         "{opening} {deed(reading.sign)}{hearing} \"{meanings.of(reading.sign).words}\""
       )
-      if not already_told.has(reading.told) { sentences.push(reading.told) }
-      already_told.add(reading.told)
+      if not already_told.has(reading.outcome) { sentences.push(reading.outcome) }
+      already_told.add(reading.outcome)
 
       alike = unquoted.filter(other => mean_the_same(reading, other)).map(other => deed(other.sign))
       if not alike.is_empty() {
@@ -122,7 +122,7 @@ fn tells_of(readings: [Reading], act: Act) -> Bool {
 
 fn own_doing(initiative: Initiative, questions: Questions) -> Text {
   match initiative {
-    :stepped(told) => "I went ahead of my own accord. {told}"
+    :stepped(outcome) => "I went ahead of my own accord. {outcome}"
     :asked(question) => "I stood the pawn on the tray, to ask {asking(question)}. {upshot(questions.status(question))}"
   }
 }
@@ -185,9 +185,9 @@ fn signature(warmth: Int) -> Text {
   }
 }
 
-fn postscript(outcome: Ending, room: Room) -> Text {
+fn postscript(her_ending: Ending, room: Room) -> Text {
   if room.chapter(:watch) == last_chapter {
-    if outcome.meets_brother {
+    if her_ending.meets_brother {
       "P.S. He will have the watch by dinner time."
     } else {
       "P.S. I shall send him the watch, registered."

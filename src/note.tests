@@ -72,7 +72,7 @@ fn truths(yesterday: Room, found: Room, left: Room) -> Map<Text, Sign> {
   deeds
 }
 
-type Recollection { deed: Text, heard: Text, sequel: Text, unquoted: Text }
+type Recollection { deed: Text, heard: Text, outcome: Text, unquoted: Text }
 
 // Splits what follows "On Monday you " into what she says of each deed.
 fn read_account(account: Str) -> List<Recollection> {
@@ -82,8 +82,8 @@ fn read_account(account: Str) -> List<Recollection> {
   marked.lines().map(line => {
     (did, rest) = line.cut('"')
     (heard, after) = (rest else "").cut('"')
-    (sequel, unquoted) = (after else "").cut_text("I thought you meant the same when you ")
-    Recollection { deed: did, heard, sequel: sequel.trim(), unquoted: unquoted else "" }
+    (outcome, unquoted) = (after else "").cut_text("I thought you meant the same when you ")
+    Recollection { deed: did, heard, outcome: outcome.trim(), unquoted: unquoted else "" }
   })
 }
 
@@ -145,7 +145,7 @@ test "the note credits you with just what you did, and says what she made of it"
   }
 
   note = week.note else ""
-  var sequels = Set<Text>()
+  var outcomes = Set<Text>()
   for at, readings in week.guest.diary {
     account = (note.cut_text("\nOn {Day.all[at].title} you ").1 else "").cut('\n').0
     recalled = read_account(account)
@@ -153,13 +153,13 @@ test "the note credits you with just what you did, and says what she made of it"
     (quoted, unquoted) = model_account(readings.map(reading => reading.sign), found, left)
     expect acts_missing_from(quoted + unquoted, found, left) == []
     expect recalled.size == quoted.size
-    if Day.all[at] == :saturday { sequels = Set() }
+    if Day.all[at] == :saturday { outcomes = Set() }
     for position, reading in readings.filter(entry => quoted.has(entry.sign)) {
       said = recalled[position]
       expect true_of[at].get(said.deed) == reading.sign
       expect said.heard == meanings.of(reading.sign).words
-      expect said.sequel == if sequels.has(reading.told) { "" } else { reading.told }
-      sequels.add(reading.told)
+      expect said.outcome == if outcomes.has(reading.outcome) { "" } else { reading.outcome }
+      outcomes.add(reading.outcome)
 
       alike = unquoted.filter(sign => come_to_the_same(reading.sign, sign))
       expect said.unquoted.trim_suffix(".") == listed(alike.map(sign => deed(sign)))
@@ -182,7 +182,7 @@ test "the note tells what came of all that it quotes for Saturday, once, whateve
   recalled =
     read_account(((week.note else "").cut_text("\nOn Saturday you ").1 else "").cut('\n').0)
   for reading in week.guest.diary[5] {
-    expect recalled.count(said => said.sequel == reading.told) == 1
+    expect recalled.count(said => said.outcome == reading.outcome) == 1
   }
 }
 
@@ -195,7 +195,7 @@ test "an outcome that two of Saturday's sayings share is told once" {
     Move { thing: :key, place: :telephone },
   ])
 
-  expect week.guest.diary[5].count(reading => reading.told.contains("that had to wait")) == 2
+  expect week.guest.diary[5].count(reading => reading.outcome.contains("that had to wait")) == 2
   expect (week.note else "").count("that had to wait") == 1
 }
 
@@ -209,7 +209,7 @@ test "each deed of a busy morning is followed by what came of that one" {
   for _ in 0..5 { week.pass_day([]) }
 
   account = ((week.note else "").cut_text("On Monday you ").1 else "").cut('\n').0
-  expect read_account(account).map(said => "{said.deed}: {said.sequel.first_bytes(23)}") == [
+  expect read_account(account).map(said => "{said.deed}: {said.outcome.first_bytes(23)}") == [
     "put the ticket beside the telephone: I looked up my brother'",
     "wound the watch: The watch was my father",
     "put the shell on the pillow: I listened to the shell",
@@ -238,7 +238,7 @@ test "she signs more warmly at 2, and again at 8" {
 }
 
 test "a postscript needs a keepsake that she has finished with" {
-  (thing, outcome, words) = each(
+  (thing, her_ending, words) = each(
     (Thing.watch, Ending.visited, "He will have the watch"),
     (Thing.watch, Ending.posted, "I shall send him the watch"),
     (Thing.key, Ending.begun, "Lift AND push"),
@@ -246,9 +246,9 @@ test "a postscript needs a keepsake that she has finished with" {
   )
   var room = Room.at_check_in()
   room.set(thing, State { place: :desk, chapter: 2 })
-  expect postscript(outcome, room) == ""
+  expect postscript(her_ending, room) == ""
   room.set(thing, State { place: :desk, chapter: 3 })
-  expect postscript(outcome, room).starts_with("P.S. {words}")
+  expect postscript(her_ending, room).starts_with("P.S. {words}")
 }
 
 test "the note tells each question and unprompted step on its night, and which had no answer" (
@@ -266,7 +266,7 @@ test "the note tells each question and unprompted step on its night, and which h
   for at, night in nights {
     account = (note.cut_text("\nOn {Day.all[at].title} night ").1 else "").cut('\n').0
     expect account.contains("of my own accord")
-      == night.traces.any(left => left.text.contains("no urging"))
+      == night.traces.any(trace => trace.text.contains("no urging"))
 
     asked = night.after.chapter(:pawn)
     is_new = asked > night.before.chapter(:pawn)

@@ -62,7 +62,7 @@ pub fn Overnight.show(edit self, reply: Reply) {
     @make(gesture)
   }
 
-  if reply.trace is some(left_behind) { @traces.push_unique(left_behind) }
+  if reply.trace is some(trace) { @traces.push_unique(trace) }
 }
 
 pub fn Overnight.advance(edit self, thing: Thing) {

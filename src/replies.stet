@@ -18,7 +18,8 @@ pub spec fn Gesture.always_moves(self) -> Bool {
 // told after the housekeeper has cleaned.
 pub data Trace { place: Place, text: Text }
 
-pub data Reply { gesture: Gesture? = none, trace: Trace? = none, told: Text }
+// `outcome` is what came of the saying, in the words of her note.
+pub data Reply { gesture: Gesture? = none, trace: Trace? = none, outcome: Text }
 
 pub spec fn Reply.would_show(self, room: Room) -> Bool {
   @trace is not none
@@ -27,10 +28,10 @@ pub spec fn Reply.would_show(self, room: Room) -> Bool {
 
 // `chapter` is how far she had got with the thing before tonight.
 pub fn dwelling_on(thing: Thing, chapter: Chapter) -> Reply {
-  (manner, told) = memory(thing, chapter)
+  (manner, outcome) = memory(thing, chapter)
   (to, or_else) = favorite_places(thing)
   pose: Pose? = if thing != :key and chapter > 0 { :open } else { none }
-  Reply { gesture: Gesture { thing, to, or_else, pose, manner }, told }
+  Reply { gesture: Gesture { thing, to, or_else, pose, manner }, outcome }
 }
 
 table favorite_places(thing: Thing) -> (Place, Place) {
@@ -54,16 +55,16 @@ table memory(thing: Thing, chapter: Chapter) -> (Str, Text) {
 
 // `steps` is how many she had taken before tonight.
 pub fn venturing(venture: Venture, steps: Chapter, subject: Thing) -> Reply {
-  (place, text, told) = attempt(venture, steps)
+  (place, text, outcome) = attempt(venture, steps)
   gesture: Gesture? = if steps == last_chapter { none } else { flourish(venture, steps, subject) }
-  Reply { gesture, trace: Trace { place, text }, told }
+  Reply { gesture, trace: Trace { place, text }, outcome }
 }
 
 // A step that she takes unprompted. No thing asked her to ring, so ringing moves none.
 pub fn persevering(venture: Venture, steps: Chapter) -> Reply {
-  (place, text, told) = attempt(venture, steps)
+  (place, text, outcome) = attempt(venture, steps)
   gesture: Gesture? = if venture == :write { flourish(venture, steps, :letter) } else { none }
-  Reply { gesture, trace: Trace { place, text: "{text} She had needed no urging." }, told }
+  Reply { gesture, trace: Trace { place, text: "{text} She had needed no urging." }, outcome }
 }
 
 table attempt(venture: Venture, steps: Chapter) -> (Place, Str, Str) {
@@ -105,13 +106,16 @@ table staging(venture: Venture, steps: Chapter) -> (Place, Place, Str) {
 
 pub fn balking(venture: Venture, thing: Thing) -> Reply {
   manner = "It has been shoved right to the back, in a hurry. She looks to need kindness before she can stand any more advice."
-  told = match venture {
+  outcome = match venture {
     :ring => "I hadn't the nerve that night even to look at the telephone."
     :sail => "I had no courage left, and I'm afraid I thought you rather bossy."
     :write => "I was too tired to be brave, and I didn't so much as pick up the pen."
   }
 
-  Reply { gesture: Gesture { thing, to: :drawer, or_else: :suitcase, pose: :closed, manner }, told }
+  Reply {
+    gesture: Gesture { thing, to: :drawer, or_else: :suitcase, pose: :closed, manner },
+    outcome,
+  }
 }
 
 pub fn putting_off(most_ventures: Int) -> Reply {
@@ -121,7 +125,7 @@ pub fn putting_off(most_ventures: Int) -> Reply {
       place: :tray,
       text: "There was an aspirin wrapper in the saucer. It may have been a lot to be told in one day.",
     },
-    told: "But I can face only {limit} in an evening, and that had to wait.",
+    outcome: "But I can face only {limit} in an evening, and that had to wait.",
   }
 }
 
@@ -129,13 +133,16 @@ pub fn holding_on(thing: Thing) -> Reply {
   manner = "It has been straightened with a fingertip, and given another chance."
   Reply {
     gesture: Gesture { thing, to: :tray, or_else: :pillow, manner },
-    told: "So I kept {thing.title} by me, and felt steadier for it.",
+    outcome: "So I kept {thing.title} by me, and felt steadier for it.",
   }
 }
 
 pub fn letting_be(thing: Thing) -> Reply {
   manner = "It has been wrapped in a cardigan: put to bed, rather than got rid of."
-  Reply { gesture: Gesture { thing, to: :suitcase, or_else: :drawer, manner }, told: relief(thing) }
+  Reply {
+    gesture: Gesture { thing, to: :suitcase, or_else: :drawer, manner },
+    outcome: relief(thing),
+  }
 }
 
 table relief(thing: Thing) -> Text {
@@ -150,7 +157,7 @@ pub fn standing_firm() -> Reply {
   manner = "It has been put there with some firmness."
   Reply {
     gesture: Gesture { thing: :ticket, to: :tray, or_else: :desk, manner },
-    told: "I found myself arguing with you, which is how I knew that I meant to go.",
+    outcome: "I found myself arguing with you, which is how I knew that I meant to go.",
   }
 }
 
@@ -158,7 +165,7 @@ pub fn smarting(thing: Thing, place: Place) -> Reply {
   match thing.kind {
     :belonging if thing == :pawn => picking_up_pawn(
       manner: "She has fished it out, and is sorry that she asked.",
-      told: "I fished the pawn out, with my face burning, and asked you nothing more.",
+      outcome: "I fished the pawn out, with my face burning, and asked you nothing more.",
     )
     :belonging => Reply {
       gesture: Gesture {
@@ -168,7 +175,7 @@ pub fn smarting(thing: Thing, place: Place) -> Reply {
         pose: :closed,
         manner: "It has been wiped clean, and buried under everything she owns.",
       },
-      told: "I fished {thing.title} out, and very nearly spoke to the manager.",
+      outcome: "I fished {thing.title} out, and very nearly spoke to the manager.",
     }
     :present => Reply {
       gesture: Gesture {
@@ -177,7 +184,7 @@ pub fn smarting(thing: Thing, place: Place) -> Reply {
         or_else: :suitcase,
         manner: "It has been put where it can't embarrass anybody.",
       },
-      told: "I felt that I had presumed.",
+      outcome: "I felt that I had presumed.",
     }
     :gift if place == :wastebasket => Reply {
       gesture: Gesture {
@@ -186,14 +193,14 @@ pub fn smarting(thing: Thing, place: Place) -> Reply {
         or_else: :suitcase,
         manner: "It has been brushed off and covered with a handkerchief, by somebody too hurt to look at it.",
       },
-      told: "I fished {thing.title} out, and shut it in the drawer. I was more hurt than I had any right to be.",
+      outcome: "I fished {thing.title} out, and shut it in the drawer. I was more hurt than I had any right to be.",
     }
     :gift => Reply {
       trace: Trace {
         place: :tray,
         text: "The DO NOT DISTURB card had been got out, and left on the tray.",
       },
-      told: "I missed {thing.title} more than a sensible person would.",
+      outcome: "I missed {thing.title} more than a sensible person would.",
     }
   }
 }
@@ -205,12 +212,12 @@ pub fn warming_to(thing: Thing, place: Place) -> Reply {
         place: :tray,
         text: "The second cup had been set out on its saucer, with its handle toward the door.",
       },
-      told: "I looked for {thing.title} the moment I came in, and was absurdly pleased.",
+      outcome: "I looked for {thing.title} the moment I came in, and was absurdly pleased.",
     }
   }
 
-  (to, or_else, manner, told) = gratitude(thing)
-  Reply { gesture: Gesture { thing, to, or_else, manner }, told }
+  (to, or_else, manner, outcome) = gratitude(thing)
+  Reply { gesture: Gesture { thing, to, or_else, manner }, outcome }
 }
 
 table gratitude(thing: Thing) -> (Place, Place, Str, Text) {
@@ -233,8 +240,8 @@ table props(answer: Answer) -> Str {
 }
 
 pub fn accepting(answer: Answer) -> Reply {
-  (manner, told) = acceptance(answer)
-  picking_up_pawn(manner, told)
+  (manner, outcome) = acceptance(answer)
+  picking_up_pawn(manner, outcome)
 }
 
 // These have to be true even if a slight took her nerve that night, or she never found enough.
@@ -250,13 +257,13 @@ table acceptance(answer: Answer) -> (Str, Str) {
 pub fn shrugging() -> Reply {
   picking_up_pawn(
     manner: "She seems to have taken that for \"I don't know.\"",
-    told: "Well, nor did I.",
+    outcome: "Well, nor did I.",
   )
 }
 
 // She stands it on the tray again at the end of the night, if she has a question open then.
-fn picking_up_pawn(manner: Str, told: Str) -> Reply {
-  Reply { gesture: Gesture { thing: :pawn, to: :away, or_else: :away, manner }, told }
+fn picking_up_pawn(manner: Str, outcome: Str) -> Reply {
+  Reply { gesture: Gesture { thing: :pawn, to: :away, or_else: :away, manner }, outcome }
 }
 
 pub table presenting(present: Thing) -> Str {

@@ -45,8 +45,11 @@ pub fn Place.is_out_of_view(self) -> Bool { @exposure == :put_away or self == :a
 // halves are together. Other things stay closed.
 pub type Pose = closed | open
 
-// How far the guest has got with a thing. Only she can change it, and it shows on the thing itself.
 pub const last_chapter = 3
+
+// Which of its looks a thing has. Only the guest can change it. For the pawn, it's the number of
+// the question that it asks, or 0 if it asks none. For her other belongings, it's how far she has
+// got with them. Gifts and presents stay at 0.
 pub type Chapter = Int where 0 <= it <= last_chapter
 pub const ticket_mended = 2
 
