@@ -24,51 +24,78 @@ pub fn write(guest: Guest, room: Room) -> Text {
 
 const preamble = "I came here to cross to Hallay and see my brother, whom I did not ring in time when our father was dying. I got as far as this room. Then things began to move about in it. I may have misunderstood you from first to last, but this is what I heard."
 
-// She tells what came of each reading only the first time, since a letter doesn't repeat itself.
-// But she starts afresh for Saturday, whose reply she may have packed before it could be seen.
 fn recollections(guest: Guest) -> Text {
-  var days = List<Text>(), quiet_days = List<Text>(), already_told = Set<Text>()
-  for at, readings in guest.diary {
-    day = Day.all[at].title
-    if readings.is_empty() { quiet_days.push(day) }
-    if Day.all[at] == :saturday { already_told = Set() }
-
-    quoted = first_sayings(readings)
-    unquoted = deeds_left_untold(readings, quoted)
-    var sentences = List<Text>()
-    for position, reading in quoted {
-      opening: Text = if position == 0 {
-        "On {day} you"
-      } else {
-        links[(at + position) % links.size]
-      }
-
-      hearing = hearings[(at + position) % hearings.size]
-      sentences.push(
-        "{opening} {deed(reading.sign)}{hearing} \"{meanings.of(reading.sign).words}\""
-      )
-      if not already_told.has(reading.outcome) { sentences.push(reading.outcome) }
-      already_told.add(reading.outcome)
-
-      alike = unquoted.filter(other => mean_the_same(reading, other)).map(other => deed(other.sign))
-      if not alike.is_empty() {
-        sentences.push("I thought you meant the same when you {listed(alike)}.")
-      }
-    }
-
-    days.push(paragraph(sentences))
-
-    own_doings = guest.initiatives
-      .filter(((page, _)) => page == at)
-      .map(((_, initiative)) => own_doing(initiative, guest.questions))
-    if not own_doings.is_empty() { days.push("On {day} night {own_doings.join(" Then ")}") }
+  var accounts = List<Text>()
+  for at, page in guest.diary {
+    day = Day.all[at]
+    accounts.push(account_of_morning(day, page, pages_not_to_repeat(day, guest.diary)))
+    accounts.push(account_of_night(day, guest))
   }
 
-  if not quiet_days.is_empty() {
-    days.push("On {listed(quiet_days)} everything was as I had left it. I did check.")
+  accounts.push(account_of_quiet_days(guest.diary))
+  paragraphs(accounts)
+}
+
+// She tells an outcome only the first time, since a letter doesn't repeat itself. But she starts
+// afresh for Saturday, whose reply she may have packed before it could be seen.
+fn pages_not_to_repeat(day: Day, diary: [List<Reading>]) -> [List<Reading>] {
+  if day == :saturday { [] } else { diary[..Int(day)] }
+}
+
+fn account_of_morning(day: Day, page: [Reading], not_to_repeat: [List<Reading>]) -> Text {
+  quoted = first_sayings(page)
+  unquoted = deeds_left_untold(page, quoted)
+  var sentences = List<Text>()
+  for position, reading in quoted {
+    sentences.push(quotation(reading.sign, day, position))
+
+    is_repeat = has_outcome(quoted[..position], reading.outcome)
+      or not_to_repeat.any(earlier => has_outcome(earlier, reading.outcome))
+    if not is_repeat { sentences.push(reading.outcome) }
+
+    sentences.push(deeds_like(reading, unquoted))
   }
 
-  paragraphs(days)
+  paragraph(sentences)
+}
+
+fn has_outcome(readings: [Reading], outcome: Str) -> Bool {
+  readings.any(reading => reading.outcome == outcome)
+}
+
+// A deed, and what she took it to say. `position` is how many she has quoted already for that day.
+fn quotation(sign: Sign, day: Day, position: Size) -> Text {
+  // Her wording moves on with each saying, and starts one further on each day, so that neither one
+  // day's sayings nor the days' openings all sound alike. Nothing in the game is random.
+  wording = Int(day) + position
+  opening: Text = if position == 0 { "On {day.title} you" } else { links[wording % links.size] }
+  hearing = hearings[wording % hearings.size]
+  "{opening} {deed(sign)}{hearing} \"{meanings.of(sign).words}\""
+}
+
+// Is empty if none of the unquoted deeds came to the same thing as the quoted one.
+fn deeds_like(quoted: Reading, unquoted: [Reading]) -> Text {
+  alike = unquoted.filter(other => mean_the_same(quoted, other)).map(other => deed(other.sign))
+  if alike.is_empty() { "" } else { "I thought you meant the same when you {listed(alike)}." }
+}
+
+// Is empty if she did nothing of her own accord.
+fn account_of_night(day: Day, guest: Guest) -> Text {
+  own_doings = guest.initiatives
+    .filter(((page, _)) => page == Int(day))
+    .map(((_, initiative)) => own_doing(initiative, guest.questions))
+  if own_doings.is_empty() { "" } else { "On {day.title} night {own_doings.join(" Then ")}" }
+}
+
+// Is empty if something was changed every day.
+fn account_of_quiet_days(diary: [List<Reading>]) -> Text {
+  var days = List<Text>()
+  for at, page in diary {
+    if page.is_empty() { days.push(Day.all[at].title) }
+  }
+
+  if days.is_empty() { return "" }
+  "On {listed(days)} everything was as I had left it. I did check."
 }
 
 fn mean_the_same(one: Reading, other: Reading) -> Bool {
