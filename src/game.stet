@@ -137,17 +137,6 @@ pub fn Game.respond(edit self, line: [u8]) -> Text? {
 
 // Fails with a Refusal if the command can't be carried out.
 fn Game.carry_out(edit self, order: Command) -> Text {
-  // Looking costs nothing.
-  claim if order is :look_around | :look_at(_) | :look_in(_) | :read_note | :help {
-    identical(@stay, old @stay)
-  }
-
-  // Cleaning moves nothing.
-  claim if order is :clean(_) { @stay.morning.room == old @stay.morning.room }
-
-  // Nothing reaches the guest until the door is shut.
-  claim if order is not :leave { is_same_morning(old @stay, @stay) }
-
   is_message = order is :put_back(_) or order is :arrange(_, to, _) and to != :at(:apron)
   if is_message and @stay.day == :sunday { fail Refusal.guest_has_gone }
 

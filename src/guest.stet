@@ -63,7 +63,7 @@ pub fn Guest.spend_night(edit self, found: Room, left: Room) -> Overnight {
   // The changes that are described next morning are measured from the room as it was left.
   claim result.before == left
 
-  // She never touches the apron.
+  // She never touches the apron. The claims on Morning and Game make every morning a real one.
   spec is_real_morning = could_be_left(found, left) and left.has_nothing_stolen()
   claim if is_real_morning { result.after.has_same_apron(left) }
 
@@ -83,12 +83,13 @@ pub fn Guest.spend_night(edit self, found: Room, left: Room) -> Overnight {
       or thing.kind == :present and is_mine and not was_mine
   }
 
-  claim if is_real_morning and is_unhurt {
-    @warmth - old @warmth == if is_exchange { 2 } else if left != found { 1 } else { 0 }
+  spec is_message = any thing: Thing {
+    left.place(thing) != found.place(thing) or left.pose(thing) != found.pose(thing)
   }
 
-  // Nothing that leaves the apron as it was is worth more than 1.
-  claim if left.has_same_apron(found) { @warmth <= old @warmth + 1 }
+  claim if is_unhurt {
+    @warmth - old @warmth == if is_exchange { 2 } else if is_message { 1 } else { 0 }
+  }
 
   // She gains an answer just when the pawn is left in its place while its question is open.
   claim every answer: Answer {
@@ -99,10 +100,13 @@ pub fn Guest.spend_night(edit self, found: Room, left: Room) -> Overnight {
 
   claim @questions.follows(old @questions) and @questions.are_shown_in(result.after)
 
-  // She asks only when she's warm enough, and never after a slight or on her last night.
+  // She asks only when she's warm enough, and never after a slight or on her last night. These
+  // numbers are kept apart from the code's own, so that a slip in those is noticed.
+  spec warmth_to_ask = [1, 4, 6]             // her first, second and third questions
+  spec is_saturday = (old @diary).size == 5  // a page for each night from Monday to Friday
   claim every question: Question {
     if @questions.status(question) == :new {
-      @warmth >= [1, 4, 6][Int(question)] and is_unhurt and (old @diary).size != 5
+      @warmth >= warmth_to_ask[Int(question)] and is_unhurt and not is_saturday
     }
   }
 

@@ -105,7 +105,9 @@ pub fn Morning.clean(edit self, chore: Chore) -> Bool {
   true
 }
 
-// Any move that's allowed can be undone, and leaves no mark on the room.
+// Any move that's allowed can be undone at once, and leaves no mark on the room. No other claim
+// says what an undo restores. Nothing needs to call this: it's a function only because a claim
+// can't make calls that edit the morning.
 pub fn undoing_restores_the_room(
   take morning: Morning,
   thing: Thing,
