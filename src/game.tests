@@ -1,14 +1,66 @@
+// The helpers for playing the game in a test come first.
 import ./day { Day }
 import ./ending { Ending }
+import ./guest { Guest }
 import ./meanings
 import ./questions { Answer }
 import ./replies
 import ./room { Chapter, Exposure, State }
 
-fn Game.say(edit self, line: Str) -> Text { @respond(line) else "" }
+// A Game that a test can type lines into, and look inside.
+pub type TestGame { game: Game }
+
+pub fn TestGame.new() -> TestGame { TestGame { game: Game.new() } }
+
+pub fn TestGame.stay(self) -> read Stay { @game.stay }
+pub fn TestGame.guest(self) -> read Guest { @game.stay.guest }
+pub fn TestGame.room(self) -> Room { @game.stay.morning.room }
+pub fn TestGame.place(self, thing: Thing) -> Place { @room().place(thing) }
+pub fn TestGame.reminder(self) -> Text { @game.reminder() }
+pub fn TestGame.has_read_note(self) -> Bool { @game.has_read_note }
+pub fn TestGame.is_over(self) -> Bool { @game.is_over }
+
+pub fn TestGame.say(edit self, line: Str) -> Text { @game.respond(line) else "" }
+
+// Types each of the lines, which are separated by semicolons, and returns the last reply.
+pub fn TestGame.play(edit self, lines: Str) -> Text {
+  var response = ""
+  for line in lines.split(';') { response = @say(line) }
+  response
+}
+
+pub type Deed = move(Thing, Place) | turn(Thing) | put_back(Thing) | undo | clean
+
+pub fn TestGame.perform(edit self, deed: Deed) {
+  order: Command = match deed {
+    :move(thing, place) => :arrange(thing, :at(place), :as_it_is)
+    :turn(thing) => :arrange(thing, :where_it_is, :over)
+    :put_back(thing) => :put_back(thing)
+    :undo => :undo
+    :clean => :clean(none)
+  }
+
+  _ = @game.carry_out(order) catch _ {}  // A drawn deed may well be refused.
+}
+
+// Her nerve and warmth are both 2, and her first question is new.
+pub fn first_asked() -> TestGame {
+  var game = TestGame.new()
+  _ = game.play("leave flower on pillow; leave")
+  game
+}
+
+pub fn note_after(week: Str) -> Text { TestGame.new().play("{week}; read note") }
+
+// What follows the first `opening`, to the end of its line.
+pub fn rest_of_line(text: Str, opening: Str) -> Text {
+  (text.cut_text(opening).1 else "").cut('\n').0
+}
+
+pub fn hints_in(text: Str) -> Text { rest_of_line(text, "Worth a closer look: ") }
 
 test "what's put away is found by a closer look" {
-  var game = Game.new()
+  var game = TestGame.new()
   expect not game.say("look").contains("watch")
   expect game.say("look in drawer").ends_with("In the drawer: the watch (stopped).")
   expect game.say("look at watch").ends_with("The watch (stopped) is in the drawer.")
@@ -16,7 +68,7 @@ test "what's put away is found by a closer look" {
 }
 
 test "a move says what it did, and what time is left" {
-  var game = Game.new()
+  var game = TestGame.new()
   expect game.say("put ticket beside letter")
     == "You put the ticket on the desk, with the letter. (You have two spare minutes.)"
   expect game.say("stand photo up").ends_with("(You have one spare minute.)")
@@ -32,24 +84,24 @@ test "a turn says which way it went" {
     ("watch", "You wind the watch", "You ease out the crown"),
     ("letter", "You open the letter", "You fold the letter"),
   )
-  var game = Game.new()
+  var game = TestGame.new()
   expect game.say("turn {thing}").starts_with(opening)
   expect game.say("turn {thing}").starts_with(closing)
 }
 
 test "her belongings can't be pocketed by any wording" {
-  var game = Game.new()
+  var game = TestGame.new()
   (line, reason) = each(
     ("take key", "never pocketed"),
     ("put key in apron", "never pocketed"),
     ("put key beside toffee", "The toffee is in your apron."),
   )
   expect game.say(line).contains(reason)
-  expect game.stay.morning.room == Room.at_check_in()
+  expect game.room() == Room.at_check_in()
 }
 
 test "a thing that's sent to an unknown place stays put, and a known place wins" {
-  var game = Game.new()
+  var game = TestGame.new()
   for line in [
     "throw watch on the sofa",
     "hide key in wardrobe",
@@ -60,48 +112,41 @@ test "a thing that's sent to an unknown place stays put, and a known place wins"
     expect game.say(line).starts_with("Where?")
   }
 
-  expect game.stay == Stay.new() and game.say("look").contains("three spare minutes")
+  expect game.stay() == Stay.new() and game.say("look").contains("three spare minutes")
   expect game.say("pack ticket in drawer").starts_with("You put the ticket in the drawer.")
   expect game.say("hide key").starts_with("You put the key in the drawer.")
   expect game.say("throw the letter away").starts_with("You put the letter in the wastebasket.")
 }
 
 test "an answer to Where? finishes the move, with its turn" {
-  var game = Game.new()
+  var game = TestGame.new()
   expect game.play("give toffee; pillow").starts_with("You put the toffee on the pillow.")
   _ = game.play("stand photograph on the chair; ; on the desk")
-  expect game.stay.morning.room.state(:photograph) == State { place: :desk, pose: :open }
+  expect game.room().state(:photograph) == State { place: :desk, pose: :open }
   expect game.play("give shell; beside the ticket")
     == "You put the shell on the tea tray, with the ticket. (You have no spare minutes.)"
   _ = game.say("undo")
-  expect game.stay.morning.changed_things() == [:photograph, :toffee]
+  expect game.stay().morning.changed_things() == [:photograph, :toffee]
 }
 
 test "another line drops the question, and so does an answer that's refused" {
-  var game = Game.new()
-  expect game.play("give toffee; look pillow") == Game.new().say("look pillow")
-  expect game.say("pillow") == Game.new().say("look pillow")
-  expect game.play("put key; apron") == Game.new().say("put key in apron")
-  expect game.say("desk") == Game.new().say("look desk")
-  expect game.stay == Stay.new()
+  var game = TestGame.new()
+  expect game.play("give toffee; look pillow") == TestGame.new().say("look pillow")
+  expect game.say("pillow") == TestGame.new().say("look pillow")
+  expect game.play("put key; apron") == TestGame.new().say("put key in apron")
+  expect game.say("desk") == TestGame.new().say("look desk")
+  expect game.stay() == Stay.new()
 }
 
 test "cleaning does the chores that are left" {
-  var game = Game.new()
+  var game = TestGame.new()
   expect game.say("make bed").starts_with("You make the bed")
   expect game.say("clean").starts_with("You change the towels")
   expect game.say("dust") == "That's done already."
 }
 
-// Types each of the lines, which are separated by semicolons, and returns the last reply.
-fn Game.play(edit self, lines: Str) -> Text {
-  var response = ""
-  for line in lines.split(';') { response = @say(line) }
-  response
-}
-
 test "the next morning dwells on what changed" {
-  var game = Game.new()
+  var game = TestGame.new()
   tuesday = game.play("put ticket beside telephone; stand photograph up; leave")
   expect tuesday.contains("--- Tuesday ---")
   expect tuesday.contains(
@@ -115,7 +160,7 @@ test "the next morning dwells on what changed" {
 }
 
 test "what she puts away is missed from the door, and found by looking" {
-  var game = Game.new()
+  var game = TestGame.new()
   thursday = game.play("leave; leave; leave")
   expect thursday.contains("The ticket is no longer on the tea tray.")
   expect thursday.contains("Worth a closer look: the wastebasket.")
@@ -129,7 +174,7 @@ test "the bed shows her nerve, on arrival and at a closer look" {
     ("wind watch", "She has slept well"),
     ("wind watch; stand photo up", "She has slept in the very middle"),
   )
-  var game = Game.new()
+  var game = TestGame.new()
   expect game.play("{monday}; leave").contains(bed)
   expect game.say("look bed").contains(bed)
 }
@@ -139,15 +184,15 @@ test "a slight leaves her no courage, even among kindnesses" {
     "put key in bin; wind watch; put photo on pillow",
     "put photo in bin; wind watch; put key on pillow",
   )
-  expect Game.new().play("{monday}; leave").contains("can have no courage left")
+  expect TestGame.new().play("{monday}; leave").contains("can have no courage left")
 }
 
 test "binning a gift that she has kept hurts her" {
-  var game = Game.new()
+  var game = TestGame.new()
   wednesday = game.play("leave flower on pillow; leave; throw flower in bin; leave")
   expect wednesday.contains("can have no courage left")
-  expect rest_of_line(wednesday, "Worth a closer look: ").contains("the drawer")
-  expect game.stay.morning.room.place(:flower) == :drawer
+  expect hints_in(wednesday).contains("the drawer")
+  expect game.room().place(:flower) == :drawer
   expect game.say("look drawer").contains("too hurt to look at it")
 
   note = game.play("leave; leave; leave; leave; read note")
@@ -157,40 +202,42 @@ test "binning a gift that she has kept hurts her" {
 }
 
 test "a gift is binned kindly only if it began the morning in your apron" {
-  tuesday = Game.new().play("throw flower in bin; leave")
+  tuesday = TestGame.new().play("throw flower in bin; leave")
   expect tuesday.contains("She has slept well")
   expect tuesday.contains("Something new has come: the paper boat")
   expect note_after("throw flower in bin{"; leave".repeat(6)}").contains("It's nothing, really")
 
-  var game = Game.new(), plain = Game.new()
+  var game = TestGame.new(), plain = TestGame.new()
   expect game.play("leave flower on pillow; leave; take flower; throw flower in bin; leave")
     == plain.play("leave flower on pillow; leave; throw flower in bin; leave")
-  expect game.stay == plain.stay
-  expect Game.new()
+  expect game.stay() == plain.stay()
+  expect TestGame.new()
     .play("throw flower in bin; leave; put flower back; leave")
     .contains("can have no courage left")
 }
 
 test "a gift that's binned and then put back was never binned" {
-  var idle = Game.new()
+  var idle = TestGame.new()
   _ = idle.play("leave flower on pillow; leave")
   var game = copy idle
   expect game.play("throw flower in bin; {each("undo", "put flower back")}; leave")
     == idle.say("leave")
-  expect game.stay == idle.stay
+  expect game.stay() == idle.stay()
 }
 
 type Courtship { warmth: List<Int> = [], nerve: List<Int> = [], presents: List<(Day, Thing)> = [] }
 
 // Plays each morning, and records what its night led to.
-fn Game.court(edit self, mornings: [Str]) -> Courtship {
+fn TestGame.court(edit self, mornings: [Str]) -> Courtship {
   var week = Courtship {}
   for lines in mornings {
     arrival = @play("{lines}; leave")
-    week.warmth.push(@stay.guest.warmth)
-    week.nerve.push(@stay.guest.nerve)
+    week.warmth.push(@guest().warmth)
+    week.nerve.push(@guest().nerve)
     for thing in Thing.all.filter(thing => thing != :pawn) {
-      if arrival.contains("new has come: {thing.title}") { week.presents.push((@stay.day, thing)) }
+      if arrival.contains("new has come: {thing.title}") {
+        week.presents.push((@stay().day, thing))
+      }
     }
   }
 
@@ -198,7 +245,7 @@ fn Game.court(edit self, mornings: [Str]) -> Courtship {
 }
 
 test "one flower, put back each day, gives her nerve but doesn't win her heart" {
-  var game = Game.new()
+  var game = TestGame.new()
   again = "put flower back"
   week = game.court(["leave flower on pillow", again, again, again, again, again])
   expect week.nerve == [2, 3, 3, 3, 3, 3]
@@ -208,44 +255,44 @@ test "one flower, put back each day, gives her nerve but doesn't win her heart" 
 }
 
 test "giving and taking wins all her presents, and her love" {
-  var game = Game.new()
+  var game = TestGame.new()
   week = game.court(["leave flower on pillow", "take boat", "leave shell on desk", "take orange"])
   expect week.presents == [(:tuesday, :boat), (:thursday, :orange), (:friday, :drawing)]
   expect game.play("leave; leave; read note").contains("With love")
 }
 
 test "a gift that's left beside an earlier one is noticed too" {
-  var game = Game.new()
+  var game = TestGame.new()
   _ = game.play("put flower on pillow; pack photo; leave; put toffee beside flower")
   expect game.say("leave").contains("The toffee, which was on the windowsill, has gone.")
 }
 
 test "putting back takes back your own move first, and then hers" {
-  var game = Game.new()
+  var game = TestGame.new()
   _ = game.play("put ticket by phone; leave; put ticket on sill")
   expect game.say("put ticket back").contains("she'll never know")
-  expect game.stay.morning.room.place(:ticket) == :pillow
+  expect game.room().place(:ticket) == :pillow
   expect game.say("put ticket back").contains("she will see that you have")
-  expect game.stay.morning.room.place(:ticket) == :telephone
+  expect game.room().place(:ticket) == :telephone
 }
 
 test "undone moves, their order and cleaning make no difference to the next day" {
-  var plain = Game.new(), fussy = Game.new()
+  var plain = TestGame.new(), fussy = TestGame.new()
   _ = plain.play("put ticket by phone; wind watch; leave")
   _ = fussy.play(
     "wind watch; put photo in bin; clean; put photo back; leave toffee on bed; undo; "
       + "put ticket on desk; put ticket by phone; stand photo up; lay photo down; leave"
   )
-  expect fussy.stay == plain.stay
+  expect fussy.stay() == plain.stay()
 }
 
 test "a line about something else doesn't end the week or the morning, or undo a move" {
-  var game = Game.new()
+  var game = TestGame.new()
   _ = game.play("put ticket by phone; wind watch")
-  before = copy game.stay
+  before = copy game.stay()
   _ = game.say(each("exit the bathroom", "quit cleaning", "leave 🌸", "undo the ticket"))
-  expect not game.is_over
-  expect game.stay == before
+  expect not game.is_over()
+  expect game.stay() == before
 }
 
 test "it doesn't stand for a thing that you've gone on from" {
@@ -255,21 +302,21 @@ test "it doesn't stand for a thing that you've gone on from" {
     ("look watch; leave the ticket where it is", "look"),
     ("look letter; look suitcase; open it", "look"),
   )
-  var game = Game.new(), plain = Game.new()
+  var game = TestGame.new(), plain = TestGame.new()
   _ = game.play(typed)
   _ = plain.play(meant)
-  expect game.stay.morning.room == plain.stay.morning.room
+  expect game.room() == plain.room()
 }
 
 test "moving it after a look at a place asks which thing" {
-  var game = Game.new()
+  var game = TestGame.new()
   expect game.play("look pillow; put it on the desk").starts_with("Which thing?")
-  expect game.stay == Stay.new()
+  expect game.stay() == Stay.new()
 }
 
 test "it outlasts a line that's understood and names nothing, unless it cleans" {
   between = each("", "look", "help", "undo", "leave")
-  expect Game.new().play("look key; {between}; look at it").starts_with("An iron key")
+  expect TestGame.new().play("look key; {between}; look at it").starts_with("An iron key")
 }
 
 test "it is the thing that the line before was about, whatever came of that line" {
@@ -277,7 +324,7 @@ test "it is the thing that the line before was about, whatever came of that line
   others: List<Text> = ["the drawer", "the bed", "the cup", "the towels", "the note", "the zebra"]
   verb = each("look at", "put", "wind", "take", "juggle")
   named = each(things + others)
-  var game = Game.new()
+  var game = TestGame.new()
   _ = game.play("look {each("letter", "shell")}; {verb} {named}")
   var spelled_out = copy game
   for order in ["look at NOUN", "put NOUN by phone", "turn NOUN"] {
@@ -286,14 +333,14 @@ test "it is the thing that the line before was about, whatever came of that line
       expect response == spelled_out.say(order.replace("NOUN", named))
     }
 
-    expect game.stay == spelled_out.stay
+    expect game.stay() == spelled_out.stay()
   }
 }
 
 test "taking a look at a gift doesn't take it back" {
-  var game = Game.new()
+  var game = TestGame.new()
   _ = game.play("leave flower on sill; leave")
-  before = copy game.stay
+  before = copy game.stay()
   for (asked, plain) in [
     ("take a closer look at the flower", "look flower"),
     ("get a better look at the flower", "look flower"),
@@ -307,20 +354,20 @@ test "taking a look at a gift doesn't take it back" {
   }
 
   expect game.say("take the flower and look at it") == "One thing at a time."
-  expect game.stay == before and game.say("look").contains("three spare minutes")
+  expect game.stay() == before and game.say("look").contains("three spare minutes")
   expect game.say("take the flower").starts_with("You put the flower in your apron.")
 }
 
 test "a look at something unknown shows the room, and it doesn't reach back past that" {
-  var game = Game.new()
-  expect game.play("look photograph; take a look at the rubbish") == Game.new().say("look")
+  var game = TestGame.new()
+  expect game.play("look photograph; take a look at the rubbish") == TestGame.new().say("look")
   expect game.say("throw it away").starts_with("Which thing?")
 }
 
 test "throwing out rubbish doesn't bin the keepsake beside it" {
-  var game = Game.new()
+  var game = TestGame.new()
   _ = game.play("wind watch; leave")
-  before = copy game.stay
+  before = copy game.stay()
   for lines in [
     "throw away the damp handkerchief beside the watch",
     "throw away the crumbs of rubber round the photograph",
@@ -334,18 +381,18 @@ test "throwing out rubbish doesn't bin the keepsake beside it" {
     expect game.say("pillow") == game.say("look pillow")
   }
 
-  expect game.stay == before and game.say("look").contains("three spare minutes")
+  expect game.stay() == before and game.say("look").contains("three spare minutes")
 }
 
 test "a word of place may come straight after turn" {
-  var game = Game.new()
+  var game = TestGame.new()
   expect game.say("turn on the watch").starts_with("You wind the watch.")
   expect game.say("turn over the photograph").starts_with("You stand the photograph up.")
   expect game.say("throw out the torn ticket").starts_with("You put the ticket in the wastebasket.")
 }
 
 test "after cleaning, it isn't an earlier keepsake" {
-  var game = Game.new()
+  var game = TestGame.new()
   for lines in [
     "look at the photograph; tidy up the rubbish; throw it away",
     "look ticket; clean; hide it",
@@ -356,42 +403,42 @@ test "after cleaning, it isn't an earlier keepsake" {
 
   expect game.play("dust the photograph; stand it up").starts_with("You stand the photograph up.")
 
-  var friday = Game.new()
+  var friday = TestGame.new()
   expect friday.play("leave; leave; leave; leave; look letter; dust the Bible; put it back")
     .starts_with("Which thing?")
   expect friday.place(:letter) == :drawer
 }
 
 test "putting two gifts together doesn't take one back" {
-  var game = Game.new()
+  var game = TestGame.new()
   _ = game.play("leave flower on sill; leave")
-  before = copy game.stay
+  before = copy game.stay()
   refusal = game.say("put the flower beside the shell")
   expect refusal.starts_with("The shell is in your apron.")
   expect game.say("put flower").starts_with("Where?")
   expect game.say("shell") == refusal
   expect game.say("put the shell and the toffee together")
     .starts_with("The shell is in your apron, and so is the toffee.")
-  expect game.stay == before and game.say("look").contains("three spare minutes")
+  expect game.stay() == before and game.say("look").contains("three spare minutes")
 
   for line in ["put the flower and the shell together", "put the flower together with the shell"] {
     expect game.say(line).starts_with("You put the shell beside the telephone, with the flower.")
     _ = game.say(each("undo", "put it back"))
-    expect game.stay.morning.room == before.morning.room
+    expect game.room() == before.morning.room
   }
 }
 
 test "putting two belongings together doesn't hide or bin one" {
-  var game = Game.new()
+  var game = TestGame.new()
   expect game.say("put the watch and the key together")
     .starts_with("The watch is in the drawer, and the key is in the suitcase.")
-  expect game.stay == Stay.new()
+  expect game.stay() == Stay.new()
   expect game.say("put the photograph and the watch together")
     .starts_with("You put the watch on the windowsill, with the photograph.")
   expect game.play("undo; put the photograph beside the watch")
     .starts_with("You put the photograph in the drawer.")
 
-  var thursday = Game.new()
+  var thursday = TestGame.new()
   _ = thursday.play("leave; leave; leave; put the photograph and the ticket together")
   expect thursday.place(:ticket) == :windowsill and thursday.place(:photograph) == :windowsill
 }
@@ -404,27 +451,13 @@ test "a line that says together keeps its order if it names the place, or doesn'
     ("look at the photograph and the watch together", "look photograph"),
     ("dust the photograph and the watch together", "dust photograph"),
   )
-  var game = Game.new(), other = Game.new()
+  var game = TestGame.new(), other = TestGame.new()
   expect game.say(line) == other.say(plain)
   expect game == other
 }
 
-type Deed = move(Thing, Place) | turn(Thing) | put_back(Thing) | undo | clean
-
-fn Game.perform(edit self, deed: Deed) {
-  order: Command = match deed {
-    :move(thing, place) => :arrange(thing, :at(place), :as_it_is)
-    :turn(thing) => :arrange(thing, :where_it_is, :over)
-    :put_back(thing) => :put_back(thing)
-    :undo => :undo
-    :clean => :clean(none)
-  }
-
-  _ = @carry_out(order) catch _ {}  // A drawn deed may well be refused.
-}
-
-fn played_until(today: Day, days: [[Deed; 4]; 7]) -> Game {
-  var game = Game.new()
+fn played_until(today: Day, days: [[Deed; 4]; 7]) -> TestGame {
+  var game = TestGame.new()
   for at, deeds in days[..=Int(today)] {
     if at > 0 { _ = game.say("leave") }
     for deed in deeds { game.perform(deed) }
@@ -459,7 +492,7 @@ test "on any morning, asking for a look is the same as looking" (
       for word in ["look", "peek", "glance"] {
         var asked = copy game
         expect asked.say("{opening} {word} {rest}") == seen
-        expect asked == looked and asked.stay == game.stay
+        expect asked == looked and asked.stay() == game.stay()
       }
     }
   }
@@ -482,7 +515,7 @@ const pairings: List<Text> = [
 // These are kept apart from the game's own, so that a slip in those is noticed.
 const out_of_view: List<Place> = [:drawer, :suitcase, :wastebasket, :apron]
 
-fn Game.hides(self, thing: Thing) -> Bool { out_of_view.has(@place(thing)) }
+fn TestGame.hides(self, thing: Thing) -> Bool { out_of_view.has(@place(thing)) }
 
 fn pairing(wording: Str, one: Thing, two: Thing) -> Text {
   wording.replace("ONE", one.title).replace("TWO", two.title)
@@ -504,7 +537,7 @@ test "on any morning, two things are put together in view or not at all" (
       if not game.hides(second) { continue }
 
       if game.hides(first) or game.place(first) == :away {
-        expect paired.stay == game.stay
+        expect paired.stay() == game.stay()
       } else {
         var reversed = copy game
         expect response == reversed.say(pairing(wording, second, first))
@@ -526,7 +559,7 @@ test "on any morning, a thing goes wherever the one that it's set beside is, exc
       var beside = copy game, there = copy game
       response = beside.say("{verb} {moved.title} beside {other.title}")
       if game.place(other) == :apron {
-        expect beside.stay == game.stay
+        expect beside.stay() == game.stay()
         expect response.starts_with("{capitalized(other.title)} is in your apron.") == can_move
       } else {
         expect response == there.say("{verb} {moved.title} in {game.place(other).title}")
@@ -569,10 +602,10 @@ fn titles_besides(moved: Thing) -> List<Text> {
     + Thing.all.filter(thing => thing != moved).map(thing => "{thing.title}")
 }
 
-fn Game.expect_answer_is_heard(self, question: Str, answer: Str, whole_line: Str) {
+fn TestGame.expect_answer_is_heard(self, question: Str, answer: Str, whole_line: Str) {
   var asked = copy self, told = copy self
   expect asked.say(question).starts_with("Where?")
-  expect asked.stay == @stay
+  expect asked.stay() == @stay()
   expect asked.say(answer) == told.say(whole_line)
   expect asked == told
 }
@@ -597,13 +630,13 @@ test "every place and thing can be an answer, in every wording" {
   opening = each(answer_openings)
   for title in titles_besides(:shell) + ["the BED!", "the window sill", "the cup", "my pocket"] {
     for answer in ["{opening} {title}", "{opening} {title.trim_prefix("the ")}"] {
-      Game.new().expect_answer_is_heard("give shell", answer, "give shell {answer}")
+      TestGame.new().expect_answer_is_heard("give shell", answer, "give shell {answer}")
     }
   }
 }
 
 test "an answer can name the second of two things to be put together" {
-  var thursday = Game.new()
+  var thursday = TestGame.new()
   _ = thursday.play("leave; leave; leave")
   opening = each(answer_openings)
   for title in titles_besides(:photograph) {
@@ -613,14 +646,14 @@ test "an answer can name the second of two things to be put together" {
 }
 
 test "a thing can't go beside itself, so that answer gets the question again" {
-  var game = Game.new()
+  var game = TestGame.new()
   question = each("put key", "hide key in wardrobe")
   expect game.play("{question}; beside the key").starts_with("Where?")
-  expect game.say("desk") == Game.new().say("put key on desk")
+  expect game.say("desk") == TestGame.new().say("put key on desk")
 }
 
 test "a line that isn't just a place or a thing means the same after Where?, and drops it" {
-  var asked = Game.new(), unasked = Game.new()
+  var asked = TestGame.new(), unasked = TestGame.new()
   _ = asked.say("give toffee")
   _ = unasked.say("look toffee")
   commands = "look;look pillow;help;clean;undo;leave;next;put it on desk;wind watch;give shell"
@@ -633,24 +666,21 @@ test "a line that isn't just a place or a thing means the same after Where?, and
 }
 
 test "a week in which every move is put back is a week of silence" (days: [[Deed; 6]; 6]) {
-  var game = Game.new(), idle = Game.new()
+  var game = TestGame.new(), idle = TestGame.new()
   for deeds in days {
     for deed in deeds { game.perform(deed) }
-    for thing in game.stay.morning.changed_things() { _ = game.say("put {thing.title} back") }
+    for thing in game.stay().morning.changed_things() { _ = game.say("put {thing.title} back") }
     expect game.play("clean; leave") == idle.play("clean; leave")
   }
 
   expect game.say("read note") == idle.say("read note")
 }
 
-// What follows the first `opening`, to the end of its line.
-fn rest_of_line(text: Str, opening: Str) -> Text { (text.cut_text(opening).1 else "").cut('\n').0 }
-
 // What a player reads who looks only where the game says to, and on Sunday at what it says has
 // gone.
-fn Game.follow_hints(edit self) -> Text {
+fn TestGame.follow_hints(edit self) -> Text {
   door = @say("look")
-  var read = copy door, hints = rest_of_line(door, "Worth a closer look: ")
+  var read = copy door, hints = hints_in(door)
   for place in Place.all.filter(place => hints.contains(place.title)) {
     seen = @say("look {place.title}")
     read.add("\n{seen}")
@@ -720,10 +750,10 @@ fn expect_change_is_told(read: Str, thing: Thing, was: State, now: State) {
   expect read.contains("Yesterday {thing.title} was {from}. She has put it {to}")
 }
 
-fn Game.expect_hints_find_all(edit self, left: Room, found: Room) {
+fn TestGame.expect_hints_find_all(edit self, left: Room, found: Room) {
   read = @follow_hints()
-  for trace in @stay.last_night.traces { expect read.contains(trace.text) }
-  for _, manner in @stay.last_night.manners { expect read.contains(manner) }
+  for trace in @stay().last_night.traces { expect read.contains(trace.text) }
+  for _, manner in @stay().last_night.manners { expect read.contains(manner) }
   for thing in Thing.all {
     expect_change_is_told(read, thing, left.state(thing), found.state(thing))
     if found.place(thing) != :away {
@@ -735,33 +765,33 @@ fn Game.expect_hints_find_all(edit self, left: Room, found: Room) {
 test "every overnight change is found by following the hints, even after cleaning and moving" (
   days: [[Deed; 6]; 6],
 ) {
-  var game = Game.new(), left = Room.at_check_in(), found = Room.at_check_in()
+  var game = TestGame.new(), left = Room.at_check_in(), found = Room.at_check_in()
   for deeds in days {
     for deed in deeds { game.perform(deed) }
     game.expect_hints_find_all(left, found)
 
-    left = game.stay.morning.room
-    expect game.say("leave").contains(differences.from_the_door(game.stay.last_night))
+    left = game.room()
+    expect game.say("leave").contains(differences.from_the_door(game.stay().last_night))
     _ = game.say("clean")
-    found = game.stay.morning.room
+    found = game.room()
     game.expect_hints_find_all(left, found)
-    expect game.stay.morning.room == found and game.stay.morning.minutes_left() == 3
+    expect game.room() == found and game.stay().morning.minutes_left() == 3
   }
 }
 
 test "looking at the pen that she has run dry leads to the desk" {
-  var game = Game.new()
+  var game = TestGame.new()
   _ = game.play("open letter; stand photo up; leave; put letter back; leave")
   expect game.say("look desk").contains("The hotel's pen had run dry")
-  expect rest_of_line(game.say("look at the pen"), "Worth a closer look: ").contains("the desk")
+  expect hints_in(game.say("look at the pen")).contains("the desk")
 }
 
 test "looking at whatever a trace mentions never says that it's as in every other room" {
-  var game = Game.new()
+  var game = TestGame.new()
   for line in walkthrough(each(Ending.all)).split(';') {
     _ = game.say(line)
     if line.trim() != "leave" { continue }
-    night = copy game.stay.last_night
+    night = copy game.stay().last_night
     told = night.traces.map(trace => trace.text) + night.manners.values() + [game.reminder()]
     for word in told.join(" ").words() {
       expect game.say("look at {word}") != command.Misunderstanding.hotel_property.message
@@ -770,7 +800,8 @@ test "looking at whatever a trace mentions never says that it's as in every othe
 }
 
 test "the second cup isn't both upside down and set out" {
-  tray = Game.new().play("put flower on pillow; leave; take flower; take boat; leave; look tray")
+  tray =
+    TestGame.new().play("put flower on pillow; leave; take flower; take boat; leave; look tray")
   expect tray.contains("The second cup had been set out")
   expect not tray.contains("The second cup had been turned upside down")
   expect tray.contains("DO NOT DISTURB")
@@ -803,7 +834,7 @@ test "only one thing that she can do in a night makes use of the second cup" {
 }
 
 test "a place says when a thing that's hidden in it is worth a closer look" {
-  var game = Game.new()
+  var game = TestGame.new()
   expect game.play("wind watch; put watch in bin; leave").contains("closer look: the suitcase.")
   expect game.say("look suitcase").ends_with("everything she owns. It's worth a closer look.")
   expect game.follow_hints().contains("A funeral card")
@@ -819,11 +850,11 @@ test "a belonging looks different after each step that she takes with it" {
 }
 
 test "until Saturday, a changed room makes the next morning look different" (days: [[Deed; 3]; 5]) {
-  var game = Game.new()
+  var game = TestGame.new()
   for deeds in days {
     var idle = copy game
     for deed in deeds { game.perform(deed) }
-    is_changed = game.stay.morning.room != idle.stay.morning.room
+    is_changed = game.room() != idle.room()
     arrival = game.play("clean; leave")
     _ = idle.play("clean; leave")
     expect (game.follow_hints() != idle.follow_hints()) == is_changed
@@ -834,7 +865,7 @@ test "until Saturday, a changed room makes the next morning look different" (day
 }
 
 test "a reply that looks like a whim from the door is told apart by a closer look" {
-  var idle = Game.new()
+  var idle = TestGame.new()
   _ = idle.play("leave; leave; leave; put flower in bin; turn photo; leave")
   var game = copy idle
   expect game.play("turn photo; leave") == idle.say("leave")
@@ -843,7 +874,7 @@ test "a reply that looks like a whim from the door is told apart by a closer loo
 }
 
 test "she may pack her reply to Saturday, and then only the note shows it" {
-  var idle = Game.new()
+  var idle = TestGame.new()
   _ = idle.play("leave toffee on pillow; wind watch; leave; leave; leave; leave; leave")
   var game = copy idle
   expect game.play("stop watch; leave") == idle.say("leave")
@@ -858,13 +889,11 @@ test "she may pack her reply to Saturday, and then only the note shows it" {
 }
 
 test "a reply that she can't pack still shows on Sunday" {
-  var game = Game.new()
+  var game = TestGame.new()
   sunday = game.play("leave; leave; leave; leave; leave; put key by phone; leave")
   expect sunday.contains("Worth a closer look: the telephone and the tea tray.")
   expect game.say("look telephone").contains("first four digits")
 }
-
-fn note_after(week: Str) -> Text { Game.new().play("{week}; read note") }
 
 table walkthrough(her_ending: Ending) -> Str {
   :expected    => "put ticket by phone; stand photo up; leave; put ticket back; wind watch; leave; put ticket back; put toffee in drawer; leave; put ticket on sill; put shell in drawer; leave; put ticket back; put flower in drawer; leave; put ticket back; leave"
@@ -880,7 +909,7 @@ table walkthrough(her_ending: Ending) -> Str {
 test "every ending can be reached" {
   her_ending = each(Ending.all)
   expect note_after(walkthrough(her_ending)).contains(her_ending.farewell)
-  expect Game.new().play("{walkthrough(her_ending)}; look tray").contains(her_ending.sight)
+  expect TestGame.new().play("{walkthrough(her_ending)}; look tray").contains(her_ending.sight)
 }
 
 test "the note tells what she thought you were saying, day by day" {
@@ -895,9 +924,9 @@ test "the note tells what she thought you were saying, day by day" {
 
 // Plays `lines` from Wednesday, when the photograph and the key are on the windowsill.
 fn note_from_wednesday(lines: Str) -> Text {
-  var game = Game.new()
+  var game = TestGame.new()
   _ = game.play("leave; leave; {lines}")
-  while game.stay.day != :sunday { _ = game.say("leave") }
+  while game.stay().day != :sunday { _ = game.say("leave") }
   game.say("read note")
 }
 
@@ -1007,21 +1036,21 @@ test "two things that come out of one hiding place are read together" {
 }
 
 test "the note comes at checkout, and can't be missed" {
-  var game = Game.new()
+  var game = TestGame.new()
   expect game.play("leave; leave; leave; leave; leave; read note").starts_with("There's no note.")
   expect game.say("leave").contains("An envelope")
-  expect game.say("leave").contains("To whoever does Room Twenty") and game.is_over
+  expect game.say("leave").contains("To whoever does Room Twenty") and game.is_over()
 }
 
 test "a note that has been read isn't shown again on leaving" {
-  var game = Game.new()
+  var game = TestGame.new()
   _ = game.play("leave; leave; leave; leave; leave; leave; read note")
   expect game.say("look").ends_with("(Type leave when you're ready.)")
   expect game.say("leave").starts_with("You strip the bed")
 }
 
 test "on Sunday a present can be kept, and nothing more can be said" {
-  var game = Game.new()
+  var game = TestGame.new()
   _ = game.play("leave; leave; leave; leave; leave; leave shell on pillow; leave")
   expect game.say(each("put boat on desk", "put boat back")) == "There's nobody left to say it to."
   expect not game.say("look").contains("In the suitcase")
@@ -1029,16 +1058,16 @@ test "on Sunday a present can be kept, and nothing more can be said" {
 }
 
 test "the note speaks of just the things that were left different each day" (days: [[Deed; 6]; 6]) {
-  var game = Game.new(), changed = List<List<Thing>>()
+  var game = TestGame.new(), changed = List<List<Thing>>()
   for deeds in days {
-    found = game.stay.morning.room
+    found = game.room()
     for deed in deeds { game.perform(deed) }
-    left = game.stay.morning.room
+    left = game.room()
     changed.push(Thing.all.filter(thing => found.state(thing) != left.state(thing)))
     _ = game.say("leave")
   }
 
-  expect game.stay.morning.room.things_at(:suitcase) == []
+  expect game.room().things_at(:suitcase) == []
   note = game.say("read note")
   for at, things in changed {
     account = note.lines().first_where(line => line.starts_with("On {Day.all[at].title} you "))
@@ -1056,10 +1085,10 @@ test "the note speaks of just the things that were left different each day" (day
 }
 
 test "putting back her move keeps the way that she turned the thing" {
-  var game = Game.new()
+  var game = TestGame.new()
   _ = game.play("put ticket on sill; put photo on bed; leave; put ticket back")
-  expect game.stay.morning.room.place(:ticket) == :windowsill
-  expect game.stay.morning.room.pose(:ticket) == :open
+  expect game.room().place(:ticket) == :windowsill
+  expect game.room().pose(:ticket) == :open
 }
 
 table Verb  | text: Str {
@@ -1077,33 +1106,22 @@ table Verb  | text: Str {
 test "a week of typed lines always ends with a note, and nothing is stolen" (
   days: [[(Verb, Thing, Thing?, Place?); 8]; 7],
 ) {
-  var game = Game.new()
+  var game = TestGame.new()
   for lines in days {
-    expect not game.is_over
+    expect not game.is_over()
     for (verb, thing, other, place) in lines {
       expect game.say("{verb.text} {thing.title} {other?.title else ""} {place?.phrase else ""}")
         != ""
     }
 
-    pocketed = game.stay.morning.room.things_at(:apron)
+    pocketed = game.room().things_at(:apron)
     expect pocketed.all(thing => thing.kind != :belonging)
     _ = game.say("leave")
-    expect game.stay.morning.room.things_at(:apron) == pocketed
+    expect game.room().things_at(:apron) == pocketed
   }
 
-  expect game.is_over and game.has_read_note
+  expect game.is_over() and game.has_read_note()
 }
-
-// Her nerve and warmth are both 2, and her first question is new.
-fn first_asked() -> Game {
-  var game = Game.new()
-  _ = game.play("leave flower on pillow; leave")
-  game
-}
-
-fn Game.place(self, thing: Thing) -> Place { @stay.morning.room.place(thing) }
-
-fn hints_in(text: Str) -> Text { rest_of_line(text, "Worth a closer look: ") }
 
 test "a question is new, then waits, and is then dropped" {
   var game = first_asked()
@@ -1120,7 +1138,7 @@ test "a question is new, then waits, and is then dropped" {
   expect game.say("look desk").contains("A clean sheet of notepaper")
 
   expect game.say("leave").contains("She has dropped her first question")
-  expect game.place(:pawn) == :away and game.stay.guest.nerve == 2 and game.stay.guest.warmth == 2
+  expect game.place(:pawn) == :away and game.guest().nerve == 2 and game.guest().warmth == 2
 
   note = game.play("leave; leave; leave; read note")
   expect note.contains("to ask whether I should ring Col, or write. No answer came")
@@ -1156,7 +1174,7 @@ test "once the pawn has been binned, she asks no more" {
     _ = game.play("{lines}; leave")
   }
 
-  expect game.stay.guest.warmth == 6 and game.place(:pawn) == :away
+  expect game.guest().warmth == 6 and game.place(:pawn) == :away
 }
 
 test "she asks nothing on the night of a slight, however warm she is" {
@@ -1166,7 +1184,7 @@ test "she asks nothing on the night of a slight, however warm she is" {
 }
 
 test "she asks nothing on Saturday night, and checkout drops a question that's open" {
-  var game = Game.new()
+  var game = TestGame.new()
   _ = game.play("leave; leave; leave; leave")
   var later = copy game
   expect game.play("wind watch; leave").contains("a new question")
@@ -1195,11 +1213,11 @@ test "the answer about her fault sets her nerve, and a slight still takes it all
   var game = first_asked()
   expect game.court(["open letter", "put letter back"]).nerve == [1, 0]
   expect game.play("{thursday}; leave").contains("Her second question has been answered.")
-  expect game.stay.guest.nerve == nerve and game.stay.guest.warmth == warmth
+  expect game.guest().nerve == nerve and game.guest().warmth == warmth
   expect (game.place(:pawn) == :tray) == (warmth == 6)
 }
 
-fn Game.calls(self) -> Int { @stay.guest.steps_taken(:ring, @stay.morning.room) }
+fn TestGame.calls(self) -> Int { @guest().steps_taken(:ring, @room()) }
 
 test "told to ring, she rings by herself whenever she has the nerve" {
   var game = first_asked()
@@ -1207,12 +1225,12 @@ test "told to ring, she rings by herself whenever she has the nerve" {
   expect game.say("look phone").contains("The directory was lying open")
 
   // The key is Tuesday's whim.
-  expect game.stay.morning.room.things_changed_since(game.stay.last_night.before) == [:key, :pawn]
+  expect game.room().things_changed_since(game.stay().last_night.before) == [:key, :pawn]
 
   expect game.say("leave").contains("no courage left")
   expect game.say("look phone").contains("eleven seconds. She had needed no urging.")
   expect not game.play("leave; look phone").contains("meter")
-  expect game.stay.guest.warmth == 3
+  expect game.guest().warmth == 3
 
   expect game.play("take boat; leave").contains("a new question for you, her second")
   expect game.say("look phone").contains("two hours and ten minutes")
@@ -1256,7 +1274,7 @@ test "her resolve gives way to letting be, and to a venture that you urge" {
 }
 
 // It's Thursday. She has taken one step in her resolve, has no nerve, and can face two ventures.
-fn blamed(first_answer: Str) -> Game {
+fn blamed(first_answer: Str) -> TestGame {
   var game = first_asked()
   _ = game.play("put pawn {first_answer}; take boat; leave; put pawn on sill; leave")
   game
@@ -1264,7 +1282,7 @@ fn blamed(first_answer: Str) -> Game {
 
 test "the blame costs her a night, and then she can face two ventures" {
   var game = blamed("by phone")
-  expect game.stay.guest.nerve == 0 and game.calls() == 1 and game.place(:orange) == :tray
+  expect game.guest().nerve == 0 and game.calls() == 1 and game.place(:orange) == :tray
 
   expect game.play("put ticket on sill; take orange; leave; look sill").contains("elbow marks")
   expect game.say("look phone").contains("eleven seconds")
@@ -1281,7 +1299,7 @@ test "with the nerve for one of two ventures, she hides the thing that asked for
 
   // The key joins the flower, which is the one kindness.
   _ = game.play("put key by phone; open letter; leave")
-  expect game.calls() == 2 and game.stay.morning.room.state(:letter) == State { place: :drawer }
+  expect game.calls() == 2 and game.room().state(:letter) == State { place: :drawer }
   expect game.say("look letter").contains("shoved right to the back")
 }
 
@@ -1295,7 +1313,7 @@ test "on the night of the blame she still faces only one venture" {
 test "urging her resolve doesn't give it two steps" {
   var game = blamed("by phone")
   _ = game.play("take orange; leave toffee in drawer; put watch by phone; leave")
-  expect game.calls() == 2 and game.stay.guest.nerve > 0
+  expect game.calls() == 2 and game.guest().nerve > 0
 }
 
 test "a third venture has to wait, and she says why" {
@@ -1311,12 +1329,12 @@ test "a letter that she has just posted doesn't come back in her reply about the
   // The flower is by the telephone too, which gives her the nerve for one step.
   _ = game.play("take orange; leave; put letter by phone; put key by phone")
   _ = game.play("{kindness}; leave")
-  expect game.stay.morning.room.chapter(:letter) == 3 and game.calls() == calls
+  expect game.room().chapter(:letter) == 3 and game.calls() == calls
   expect game.place(:letter) == :away
 }
 
 // It's Friday, the letter has been posted, and her third question is new.
-fn last_asked() -> Game {
+fn last_asked() -> TestGame {
   var game = first_asked()
   _ = game.play("put pawn on desk; take boat; leave; put pawn on pillow; leave; take orange; leave")
   game
@@ -1362,7 +1380,7 @@ test "her farewell doesn't contradict the last answer" {
 }
 
 test "the help explains the pawn" {
-  expect Game.new().say("help").contains("A chess pawn on the tea tray is a question")
+  expect TestGame.new().say("help").contains("A chess pawn on the tea tray is a question")
 }
 
 // Each question, with its two places. These are kept apart from the game's own.
@@ -1375,14 +1393,14 @@ const her_questions: List<(Text, [Place; 2])> = [
 test "each morning shows what has become of her questions, and hints at one that's open" (
   days: [(Place, [Deed; 4]); 6],
 ) {
-  var game = Game.new()
+  var game = TestGame.new()
   for (place, deeds) in days {
     for deed in [Deed.move(:pawn, place)] + deeds[..] { game.perform(deed) }
-    left = game.stay.morning.room.state(:pawn)
+    left = game.room().state(:pawn)
     arrival = game.say("leave")
     for at, (nth, places) in her_questions {
       was_open = left.chapter == at + 1
-      is_open = game.stay.morning.room.chapter(:pawn) == at + 1
+      is_open = game.room().chapter(:pawn) == at + 1
       is_answered = was_open and places.has(left.place)
       expect arrival.contains("new question for you, her {nth}") == (is_open and not was_open)
       expect arrival.contains("{nth} question is still waiting") == (is_open and was_open)
@@ -1400,7 +1418,7 @@ test "each morning shows what has become of her questions, and hints at one that
 }
 
 test "a fourth change has to wait, and undoing three gives their minutes back" {
-  var game = Game.new()
+  var game = TestGame.new()
   _ = game.play("put ticket by phone; wind watch; stand photo up")
   for line in ["leave toffee on pillow", "put the letter and the key together"] {
     expect game.say(line)
@@ -1431,7 +1449,7 @@ test "a present that hasn't come yet isn't there, whatever it's to go with" {
 }
 
 test "when two things change places, the verb and it are the second one's" {
-  var game = Game.new()
+  var game = TestGame.new()
   expect game.say("wind the photograph and the watch together")
     == "You put the watch on the windowsill, with the photograph. You wind the watch. "
       + "It thinks for a moment, and goes on. (You have two spare minutes.)"
@@ -1439,7 +1457,7 @@ test "when two things change places, the verb and it are the second one's" {
 }
 
 test "leaving finishes any cleaning that's left, and quitting doesn't" {
-  var game = Game.new()
+  var game = TestGame.new()
   expect game.play("clean; leave").starts_with("You pull the door to.\n\n")
   expect game.play("make bed; leave")
     .starts_with("You finish the cleaning, and pull the door to.\n\n")
@@ -1447,7 +1465,7 @@ test "leaving finishes any cleaning that's left, and quitting doesn't" {
 }
 
 test "on Sunday the suitcase has gone, nothing is put together, and taking can be undone" {
-  var game = Game.new()
+  var game = TestGame.new()
   _ = game.play("leave; leave; leave; leave; leave; leave shell on pillow; leave")
   expect game.say("look suitcase") == "There is only the stand."
   expect game.say("put the boat and the toffee together") == "There's nobody left to say it to."
@@ -1455,7 +1473,7 @@ test "on Sunday the suitcase has gone, nothing is put together, and taking can b
 }
 
 test "once the ticket is mended it can't be parted, and once it's stamped she stands firm" {
-  var game = Game.new()
+  var game = TestGame.new()
   _ = game.play("put ticket on sill; leave toffee in drawer; leave")
   _ = game.play("put ticket on sill; wind watch; leave")
   expect game.say("part ticket") == "It's best the way it is."
