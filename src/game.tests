@@ -22,11 +22,22 @@ pub fn TestGame.is_over(self) -> Bool { @game.is_over }
 
 pub fn TestGame.say(edit self, line: Str) -> Text { @game.respond(line) else "" }
 
-// Types each of the lines, which are separated by semicolons, and returns the last reply.
-pub fn TestGame.play(edit self, lines: Str) -> Text {
+// Plays each step of the script, and returns the last response. Semicolons part the steps.
+pub fn TestGame.play(edit self, script: Str) -> Text {
   var response = ""
-  for line in lines.split(';') { response = @say(line) }
+  for step in script.split(';') {
+    for line in @lines_for(step) { response = @say(line) }
+  }
+
   response
+}
+
+// A step is a line to type, or a later day such as [Thursday], which types "leave" until then.
+pub fn TestGame.lines_for(self, step: Str) -> List<Text> {
+  day = Day.all.first_where(named => step.trim() == "[{named.title}]") else return [step]
+  nights = Int(day) - Int(@stay().day)
+  expect nights > 0
+  List.filled(nights, "leave")
 }
 
 pub type Deed = move(Thing, Place) | turn(Thing) | put_back(Thing) | undo | clean
@@ -46,7 +57,7 @@ pub fn TestGame.perform(edit self, deed: Deed) {
 // Her nerve and warmth are both 2, and her first question is new.
 pub fn first_asked() -> TestGame {
   var game = TestGame.new()
-  _ = game.play("leave flower on pillow; leave")
+  _ = game.play("leave flower on pillow; [Tuesday]")
   game
 }
 
@@ -147,7 +158,7 @@ test "cleaning does the chores that are left" {
 
 test "the next morning dwells on what changed" {
   var game = TestGame.new()
-  tuesday = game.play("put ticket beside telephone; stand photograph up; leave")
+  tuesday = game.play("put ticket beside telephone; stand photograph up; [Tuesday]")
   expect tuesday.contains("--- Tuesday ---")
   expect tuesday.contains(
     "Yesterday the ticket was beside the telephone. She has put it on the pillow"
@@ -161,7 +172,7 @@ test "the next morning dwells on what changed" {
 
 test "what she puts away is missed from the door, and found by looking" {
   var game = TestGame.new()
-  thursday = game.play("leave; leave; leave")
+  thursday = game.play("[Thursday]")
   expect thursday.contains("The ticket is no longer on the tea tray.")
   expect thursday.contains("Worth a closer look: the wastebasket.")
   expect game.play("empty bin; look bin").contains("like a question")
@@ -175,7 +186,7 @@ test "the bed shows her nerve, on arrival and at a closer look" {
     ("wind watch; stand photo up", "She has slept in the very middle"),
   )
   var game = TestGame.new()
-  expect game.play("{monday}; leave").contains(bed)
+  expect game.play("{monday}; [Tuesday]").contains(bed)
   expect game.say("look bed").contains(bed)
 }
 
@@ -184,44 +195,45 @@ test "a slight leaves her no courage, even among kindnesses" {
     "put key in bin; wind watch; put photo on pillow",
     "put photo in bin; wind watch; put key on pillow",
   )
-  expect TestGame.new().play("{monday}; leave").contains("can have no courage left")
+  expect TestGame.new().play("{monday}; [Tuesday]").contains("can have no courage left")
 }
 
 test "binning a gift that she has kept hurts her" {
   var game = TestGame.new()
-  wednesday = game.play("leave flower on pillow; leave; throw flower in bin; leave")
+  wednesday = game.play("leave flower on pillow; [Tuesday]; throw flower in bin; [Wednesday]")
   expect wednesday.contains("can have no courage left")
   expect hints_in(wednesday).contains("the drawer")
   expect game.room().place(:flower) == :drawer
   expect game.say("look drawer").contains("too hurt to look at it")
 
-  note = game.play("leave; leave; leave; leave; read note")
+  note = game.play("[Sunday]; read note")
   tuesday = rest_of_line(note, "On Tuesday you ")
   expect tuesday.contains("I was more hurt") and not tuesday.contains("It's nothing, really")
   expect note.contains("Yours sincerely")
 }
 
 test "a gift is binned kindly only if it began the morning in your apron" {
-  tuesday = TestGame.new().play("throw flower in bin; leave")
+  tuesday = TestGame.new().play("throw flower in bin; [Tuesday]")
   expect tuesday.contains("She has slept well")
   expect tuesday.contains("Something new has come: the paper boat")
-  expect note_after("throw flower in bin{"; leave".repeat(6)}").contains("It's nothing, really")
+  expect note_after("throw flower in bin; [Sunday]").contains("It's nothing, really")
 
   var game = TestGame.new(), plain = TestGame.new()
-  expect game.play("leave flower on pillow; leave; take flower; throw flower in bin; leave")
-    == plain.play("leave flower on pillow; leave; throw flower in bin; leave")
+  expect game.play(
+    "leave flower on pillow; [Tuesday]; take flower; throw flower in bin; [Wednesday]"
+  ) == plain.play("leave flower on pillow; [Tuesday]; throw flower in bin; [Wednesday]")
   expect game.stay() == plain.stay()
   expect TestGame.new()
-    .play("throw flower in bin; leave; put flower back; leave")
+    .play("throw flower in bin; [Tuesday]; put flower back; [Wednesday]")
     .contains("can have no courage left")
 }
 
 test "a gift that's binned and then put back was never binned" {
   var idle = TestGame.new()
-  _ = idle.play("leave flower on pillow; leave")
+  _ = idle.play("leave flower on pillow; [Tuesday]")
   var game = copy idle
-  expect game.play("throw flower in bin; {each("undo", "put flower back")}; leave")
-    == idle.say("leave")
+  expect game.play("throw flower in bin; {each("undo", "put flower back")}; [Wednesday]")
+    == idle.play("[Wednesday]")
   expect game.stay() == idle.stay()
 }
 
@@ -258,18 +270,18 @@ test "giving and taking wins all her presents, and her love" {
   var game = TestGame.new()
   week = game.court(["leave flower on pillow", "take boat", "leave shell on desk", "take orange"])
   expect week.presents == [(:tuesday, :boat), (:thursday, :orange), (:friday, :drawing)]
-  expect game.play("leave; leave; read note").contains("With love")
+  expect game.play("[Sunday]; read note").contains("With love")
 }
 
 test "a gift that's left beside an earlier one is noticed too" {
   var game = TestGame.new()
-  _ = game.play("put flower on pillow; pack photo; leave; put toffee beside flower")
-  expect game.say("leave").contains("The toffee, which was on the windowsill, has gone.")
+  _ = game.play("put flower on pillow; pack photo; [Tuesday]; put toffee beside flower")
+  expect game.play("[Wednesday]").contains("The toffee, which was on the windowsill, has gone.")
 }
 
 test "putting back takes back your own move first, and then hers" {
   var game = TestGame.new()
-  _ = game.play("put ticket by phone; leave; put ticket on sill")
+  _ = game.play("put ticket by phone; [Tuesday]; put ticket on sill")
   expect game.say("put ticket back").contains("she'll never know")
   expect game.room().place(:ticket) == :pillow
   expect game.say("put ticket back").contains("she will see that you have")
@@ -278,10 +290,10 @@ test "putting back takes back your own move first, and then hers" {
 
 test "undone moves, their order and cleaning make no difference to the next day" {
   var plain = TestGame.new(), fussy = TestGame.new()
-  _ = plain.play("put ticket by phone; wind watch; leave")
+  _ = plain.play("put ticket by phone; wind watch; [Tuesday]")
   _ = fussy.play(
     "wind watch; put photo in bin; clean; put photo back; leave toffee on bed; undo; "
-      + "put ticket on desk; put ticket by phone; stand photo up; lay photo down; leave"
+      + "put ticket on desk; put ticket by phone; stand photo up; lay photo down; [Tuesday]"
   )
   expect fussy.stay() == plain.stay()
 }
@@ -339,7 +351,7 @@ test "it is the thing that the line before was about, whatever came of that line
 
 test "taking a look at a gift doesn't take it back" {
   var game = TestGame.new()
-  _ = game.play("leave flower on sill; leave")
+  _ = game.play("leave flower on sill; [Tuesday]")
   before = copy game.stay()
   for (asked, plain) in [
     ("take a closer look at the flower", "look flower"),
@@ -366,7 +378,7 @@ test "a look at something unknown shows the room, and it doesn't reach back past
 
 test "throwing out rubbish doesn't bin the keepsake beside it" {
   var game = TestGame.new()
-  _ = game.play("wind watch; leave")
+  _ = game.play("wind watch; [Tuesday]")
   before = copy game.stay()
   for lines in [
     "throw away the damp handkerchief beside the watch",
@@ -404,14 +416,14 @@ test "after cleaning, it isn't an earlier keepsake" {
   expect game.play("dust the photograph; stand it up").starts_with("You stand the photograph up.")
 
   var friday = TestGame.new()
-  expect friday.play("leave; leave; leave; leave; look letter; dust the Bible; put it back")
+  expect friday.play("[Friday]; look letter; dust the Bible; put it back")
     .starts_with("Which thing?")
   expect friday.place(:letter) == :drawer
 }
 
 test "putting two gifts together doesn't take one back" {
   var game = TestGame.new()
-  _ = game.play("leave flower on sill; leave")
+  _ = game.play("leave flower on sill; [Tuesday]")
   before = copy game.stay()
   refusal = game.say("put the flower beside the shell")
   expect refusal.starts_with("The shell is in your apron.")
@@ -439,7 +451,7 @@ test "putting two belongings together doesn't hide or bin one" {
     .starts_with("You put the photograph in the drawer.")
 
   var thursday = TestGame.new()
-  _ = thursday.play("leave; leave; leave; put the photograph and the ticket together")
+  _ = thursday.play("[Thursday]; put the photograph and the ticket together")
   expect thursday.place(:ticket) == :windowsill and thursday.place(:photograph) == :windowsill
 }
 
@@ -637,7 +649,7 @@ test "every place and thing can be an answer, in every wording" {
 
 test "an answer can name the second of two things to be put together" {
   var thursday = TestGame.new()
-  _ = thursday.play("leave; leave; leave")
+  _ = thursday.play("[Thursday]")
   opening = each(answer_openings)
   for title in titles_besides(:photograph) {
     answer = "{opening} {title}"
@@ -781,27 +793,29 @@ test "every overnight change is found by following the hints, even after cleanin
 
 test "looking at the pen that she has run dry leads to the desk" {
   var game = TestGame.new()
-  _ = game.play("open letter; stand photo up; leave; put letter back; leave")
+  _ = game.play("open letter; stand photo up; [Tuesday]; put letter back; [Wednesday]")
   expect game.say("look desk").contains("The hotel's pen had run dry")
   expect hints_in(game.say("look at the pen")).contains("the desk")
 }
 
 test "looking at whatever a trace mentions never says that it's as in every other room" {
   var game = TestGame.new()
-  for line in walkthrough(each(Ending.all)).split(';') {
-    _ = game.say(line)
-    if line.trim() != "leave" { continue }
-    night = copy game.stay().last_night
-    told = night.traces.map(trace => trace.text) + night.manners.values() + [game.reminder()]
-    for word in told.join(" ").words() {
-      expect game.say("look at {word}") != command.Misunderstanding.hotel_property.message
+  for step in walkthrough(each(Ending.all)).split(';') {
+    for line in game.lines_for(step) {
+      _ = game.say(line)
+      if line != "leave" { continue }
+      night = copy game.stay().last_night
+      told = night.traces.map(trace => trace.text) + night.manners.values() + [game.reminder()]
+      for word in told.join(" ").words() {
+        expect game.say("look at {word}") != command.Misunderstanding.hotel_property.message
+      }
     }
   }
 }
 
 test "the second cup isn't both upside down and set out" {
-  tray =
-    TestGame.new().play("put flower on pillow; leave; take flower; take boat; leave; look tray")
+  tray = TestGame.new()
+    .play("put flower on pillow; [Tuesday]; take flower; take boat; [Wednesday]; look tray")
   expect tray.contains("The second cup had been set out")
   expect not tray.contains("The second cup had been turned upside down")
   expect tray.contains("DO NOT DISTURB")
@@ -835,7 +849,7 @@ test "only one thing that she can do in a night makes use of the second cup" {
 
 test "a place says when a thing that's hidden in it is worth a closer look" {
   var game = TestGame.new()
-  expect game.play("wind watch; put watch in bin; leave").contains("closer look: the suitcase.")
+  expect game.play("wind watch; put watch in bin; [Tuesday]").contains("closer look: the suitcase.")
   expect game.say("look suitcase").ends_with("everything she owns. It's worth a closer look.")
   expect game.follow_hints().contains("A funeral card")
 }
@@ -866,18 +880,18 @@ test "until Saturday, a changed room makes the next morning look different" (day
 
 test "a reply that looks like a whim from the door is told apart by a closer look" {
   var idle = TestGame.new()
-  _ = idle.play("leave; leave; leave; put flower in bin; turn photo; leave")
+  _ = idle.play("[Thursday]; put flower in bin; turn photo; [Friday]")
   var game = copy idle
-  expect game.play("turn photo; leave") == idle.say("leave")
+  expect game.play("turn photo; [Saturday]") == idle.play("[Saturday]")
   expect game.follow_hints().contains("wrapped in a cardigan")
   expect idle.follow_hints().contains("She has begun to pack")
 }
 
 test "she may pack her reply to Saturday, and then only the note shows it" {
   var idle = TestGame.new()
-  _ = idle.play("leave toffee on pillow; wind watch; leave; leave; leave; leave; leave")
+  _ = idle.play("leave toffee on pillow; wind watch; [Saturday]")
   var game = copy idle
-  expect game.play("stop watch; leave") == idle.say("leave")
+  expect game.play("stop watch; [Sunday]") == idle.play("[Sunday]")
   for title in Place.all.map(place => place.title) + Thing.all.map(thing => thing.title) {
     expect game.say("look {title}") == idle.say("look {title}")
   }
@@ -890,20 +904,20 @@ test "she may pack her reply to Saturday, and then only the note shows it" {
 
 test "a reply that she can't pack still shows on Sunday" {
   var game = TestGame.new()
-  sunday = game.play("leave; leave; leave; leave; leave; put key by phone; leave")
+  sunday = game.play("[Saturday]; put key by phone; [Sunday]")
   expect sunday.contains("Worth a closer look: the telephone and the tea tray.")
   expect game.say("look telephone").contains("first four digits")
 }
 
 table walkthrough(her_ending: Ending) -> Str {
-  :expected    => "put ticket by phone; stand photo up; leave; put ticket back; wind watch; leave; put ticket back; put toffee in drawer; leave; put ticket on sill; put shell in drawer; leave; put ticket back; put flower in drawer; leave; put ticket back; leave"
-  :unannounced => "join ticket; stand photo up; leave; put ticket back; wind watch; leave; put ticket back; leave; leave; leave; leave"
-  :visited     => "put ticket by phone; stand photo up; leave; put ticket back; wind watch; leave; put ticket back; leave; leave; leave; leave"
-  :posted      => "open letter; stand photo up; leave; put letter back; wind watch; leave; put letter on desk; leave; leave; leave; leave"
-  :at_peace    => "pack ticket; pack letter; pack photo; leave; leave; leave; leave; leave; leave"
-  :begun       => "put ticket by phone; leave; leave; leave; leave; leave; leave"
-  :unmoved     => "leave; leave; leave; leave; leave; leave toffee on pillow; leave"
-  :unspoken    => "clean; leave; wind watch; stop watch; leave; leave; leave; leave; leave"
+  :expected    => "put ticket by phone; stand photo up; [Tuesday]; put ticket back; wind watch; [Wednesday]; put ticket back; put toffee in drawer; [Thursday]; put ticket on sill; put shell in drawer; [Friday]; put ticket back; put flower in drawer; [Saturday]; put ticket back; [Sunday]"
+  :unannounced => "join ticket; stand photo up; [Tuesday]; put ticket back; wind watch; [Wednesday]; put ticket back; [Sunday]"
+  :visited     => "put ticket by phone; stand photo up; [Tuesday]; put ticket back; wind watch; [Wednesday]; put ticket back; [Sunday]"
+  :posted      => "open letter; stand photo up; [Tuesday]; put letter back; wind watch; [Wednesday]; put letter on desk; [Sunday]"
+  :at_peace    => "pack ticket; pack letter; pack photo; [Sunday]"
+  :begun       => "put ticket by phone; [Sunday]"
+  :unmoved     => "[Saturday]; leave toffee on pillow; [Sunday]"
+  :unspoken    => "clean; [Tuesday]; wind watch; stop watch; [Sunday]"
 }
 
 test "every ending can be reached" {
@@ -913,7 +927,7 @@ test "every ending can be reached" {
 }
 
 test "the note tells what she thought you were saying, day by day" {
-  note = note_after("put ticket by phone; leave; leave; stand photo up; leave; leave; leave; leave")
+  note = note_after("put ticket by phone; [Wednesday]; stand photo up; [Sunday]")
   expect note.contains(
     "On Monday you put the ticket beside the telephone, and I thought you were saying, "
       + "\"Ring, and say which boat.\" I looked up my brother's number"
@@ -923,12 +937,7 @@ test "the note tells what she thought you were saying, day by day" {
 }
 
 // Plays `lines` from Wednesday, when the photograph and the key are on the windowsill.
-fn note_from_wednesday(lines: Str) -> Text {
-  var game = TestGame.new()
-  _ = game.play("leave; leave; {lines}")
-  while game.stay().day != :sunday { _ = game.say("leave") }
-  game.say("read note")
-}
+fn note_from_wednesday(lines: Str) -> Text { note_after("[Wednesday]; {lines}; [Sunday]") }
 
 fn account_of(note: Str, day: Day) -> Text { rest_of_line(note, "On {day.title} you ") }
 
@@ -966,12 +975,12 @@ test "the note gives one kindness for each gift" {
 }
 
 test "holding on to the ticket isn't the same as sailing" {
-  note = note_from_wednesday("leave; put ticket on sill")
+  note = note_from_wednesday("[Thursday]; put ticket on sill")
   expect quotes_on(note, :thursday) == ["Don't give up on this.", "Go and see him."]
 }
 
 test "what's said again on a later day is told again, once" {
-  note = note_from_wednesday("put ticket on sill; leave; put ticket back")
+  note = note_from_wednesday("put ticket on sill; [Thursday]; put ticket back")
   expect quotes_on(note, :wednesday) == ["Go and see him."]
   expect quotes_on(note, :thursday) == ["No, I mean it. There's the boat. It goes every day."]
   expect account_of(note, :thursday).ends_with("rather bossy.")
@@ -979,7 +988,8 @@ test "what's said again on a later day is told again, once" {
 }
 
 test "her question, its answer and her own step are told around a repeat that isn't" {
-  note = note_from_wednesday("put letter on sill; leave; put pawn on desk; leave flower by phone")
+  note =
+    note_from_wednesday("put letter on sill; [Thursday]; put pawn on desk; leave flower by phone")
   expect quotes_on(note, :wednesday) == ["Write to the boy, if you can't write to the man."]
   expect rest_of_line(note, "On Wednesday night ")
     == "I stood the pawn on the tray, to ask whether I should ring Col, or write. And you answered."
@@ -1011,7 +1021,7 @@ test "a repeat goes altogether if another saying tells of its move" {
 
 test "the note tells that she hadn't the nerve on Saturday, though she hadn't on Tuesday either" {
   note = note_after(
-    "put ticket by phone; leave; put ticket back; leave; leave; leave; leave; put key by phone; leave"
+    "put ticket by phone; [Tuesday]; put ticket back; [Saturday]; put key by phone; [Sunday]"
   )
   balked = "I hadn't the nerve that night even to look at the telephone."
   expect account_of(note, :tuesday).ends_with(balked)
@@ -1031,27 +1041,26 @@ test "two things that come out of one hiding place are read together" {
     ("look", "put toffee by phone; put flower by phone", "the toffee and the flower"),
     ("put letter in drawer", "put letter on desk; put key on desk", "the letter and the key"),
   )
-  expect note_after("{monday}; leave; {tuesday}; leave; leave; leave; leave; leave")
-    .contains("brought {pair} together")
+  expect note_after("{monday}; [Tuesday]; {tuesday}; [Sunday]").contains("brought {pair} together")
 }
 
 test "the note comes at checkout, and can't be missed" {
   var game = TestGame.new()
-  expect game.play("leave; leave; leave; leave; leave; read note").starts_with("There's no note.")
-  expect game.say("leave").contains("An envelope")
+  expect game.play("[Saturday]; read note").starts_with("There's no note.")
+  expect game.play("[Sunday]").contains("An envelope")
   expect game.say("leave").contains("To whoever does Room Twenty") and game.is_over()
 }
 
 test "a note that has been read isn't shown again on leaving" {
   var game = TestGame.new()
-  _ = game.play("leave; leave; leave; leave; leave; leave; read note")
+  _ = game.play("[Sunday]; read note")
   expect game.say("look").ends_with("(Type leave when you're ready.)")
   expect game.say("leave").starts_with("You strip the bed")
 }
 
 test "on Sunday a present can be kept, and nothing more can be said" {
   var game = TestGame.new()
-  _ = game.play("leave; leave; leave; leave; leave; leave shell on pillow; leave")
+  _ = game.play("[Saturday]; leave shell on pillow; [Sunday]")
   expect game.say(each("put boat on desk", "put boat back")) == "There's nobody left to say it to."
   expect not game.say("look").contains("In the suitcase")
   expect game.play("take boat; leave").contains("with the paper boat and the note in your apron")
@@ -1086,7 +1095,7 @@ test "the note speaks of just the things that were left different each day" (day
 
 test "putting back her move keeps the way that she turned the thing" {
   var game = TestGame.new()
-  _ = game.play("put ticket on sill; put photo on bed; leave; put ticket back")
+  _ = game.play("put ticket on sill; put photo on bed; [Tuesday]; put ticket back")
   expect game.room().place(:ticket) == :windowsill
   expect game.room().pose(:ticket) == :open
 }
@@ -1132,42 +1141,42 @@ test "a question is new, then waits, and is then dropped" {
     .contains("Beside the telephone it would say ring, and on the desk it would say write.")
   expect game.say("take pawn").contains("never pocketed")
 
-  wednesday = game.play("put pawn by phone; undo; clean; leave")
+  wednesday = game.play("put pawn by phone; undo; clean; [Wednesday]")
   expect wednesday.contains("Her first question is still waiting.")
   expect hints_in(wednesday) == "the pawn, the telephone and the desk."
   expect game.say("look desk").contains("A clean sheet of notepaper")
 
-  expect game.say("leave").contains("She has dropped her first question")
+  expect game.play("[Thursday]").contains("She has dropped her first question")
   expect game.place(:pawn) == :away and game.guest().nerve == 2 and game.guest().warmth == 2
 
-  note = game.play("leave; leave; leave; read note")
+  note = game.play("[Sunday]; read note")
   expect note.contains("to ask whether I should ring Col, or write. No answer came")
   expect note.contains("I didn't cross, or ring, or write")
 }
 
 test "not knowing brings the pawn back, but buys no time" {
   var game = first_asked()
-  wednesday = game.play("put pawn on pillow; leave")
+  wednesday = game.play("put pawn on pillow; [Wednesday]")
   expect wednesday.contains("Her first question is still waiting.")
   expect wednesday.contains("She has slept well") and game.place(:pawn) == :tray
 
   var unsure = copy game
   expect unsure.say("put pawn back").starts_with("You put the pawn on the pillow")
-  expect unsure.say("leave").contains("She has dropped her first question")
+  expect unsure.play("[Thursday]").contains("She has dropped her first question")
 
-  thursday = game.play("take boat; leave")
+  thursday = game.play("take boat; [Thursday]")
   expect thursday.contains("The pawn is still on the tea tray")
   expect thursday.contains("She has dropped her first question")
   expect thursday.contains("She has a new question for you, her second.")
 
-  friday = game.play("put pawn by phone; leave")
+  friday = game.play("put pawn by phone; [Friday]")
   expect friday.contains("I don't know.") and not hints_in(friday).contains("the telephone")
   expect friday.contains("Her second question is still waiting.")
 }
 
 test "once the pawn has been binned, she asks no more" {
   var game = first_asked()
-  wednesday = game.play("throw pawn in bin; leave")
+  wednesday = game.play("throw pawn in bin; [Wednesday]")
   expect wednesday.contains("no courage left") and wednesday.contains("won't risk another")
   for lines in ["take boat", "leave shell on desk", "leave toffee on pillow"] {
     expect game.place(:pawn) == :away
@@ -1185,22 +1194,23 @@ test "she asks nothing on the night of a slight, however warm she is" {
 
 test "she asks nothing on Saturday night, and checkout drops a question that's open" {
   var game = TestGame.new()
-  _ = game.play("leave; leave; leave; leave")
+  _ = game.play("[Friday]")
   var later = copy game
-  expect game.play("wind watch; leave").contains("a new question")
-  expect game.say("leave").contains("She has dropped her first question")
-  expect not later.play("leave; wind watch; leave").contains("question")
+  expect game.play("wind watch; [Saturday]").contains("a new question")
+  expect game.play("[Sunday]").contains("She has dropped her first question")
+  expect not later.play("[Saturday]; wind watch; [Sunday]").contains("question")
 }
 
 test "an answer closes its question, and the next may come that same night" {
   var game = first_asked(), warmer = first_asked()
-  expect game.play("put pawn by phone; leave").contains("Her first question has been answered.")
+  expect game.play("put pawn by phone; [Wednesday]")
+    .contains("Her first question has been answered.")
   expect game.place(:pawn) == :away
-  expect warmer.play("put pawn on desk; take boat; leave")
+  expect warmer.play("put pawn on desk; take boat; [Wednesday]")
     .contains("Her first question has been answered. She has a new question for you, her second.")
   expect warmer.say("look pawn")
     .contains("On the pillow it would say no, and on the windowsill it would say yes.")
-  expect warmer.play("put pawn back; leave").contains("I don't know.")
+  expect warmer.play("put pawn back; [Thursday]").contains("I don't know.")
 }
 
 test "the answer about her fault sets her nerve, and a slight still takes it all" {
@@ -1212,7 +1222,7 @@ test "the answer about her fault sets her nerve, and a slight still takes it all
   )
   var game = first_asked()
   expect game.court(["open letter", "put letter back"]).nerve == [1, 0]
-  expect game.play("{thursday}; leave").contains("Her second question has been answered.")
+  expect game.play("{thursday}; [Friday]").contains("Her second question has been answered.")
   expect game.guest().nerve == nerve and game.guest().warmth == warmth
   expect (game.place(:pawn) == :tray) == (warmth == 6)
 }
@@ -1221,22 +1231,22 @@ fn TestGame.calls(self) -> Int { @guest().steps_taken(:ring, @room()) }
 
 test "told to ring, she rings by herself whenever she has the nerve" {
   var game = first_asked()
-  expect game.play("put pawn by phone; leave").contains("She has slept a little")
+  expect game.play("put pawn by phone; [Wednesday]").contains("She has slept a little")
   expect game.say("look phone").contains("The directory was lying open")
 
   // The key is Tuesday's whim.
   expect game.room().things_changed_since(game.stay().last_night.before) == [:key, :pawn]
 
-  expect game.say("leave").contains("no courage left")
+  expect game.play("[Thursday]").contains("no courage left")
   expect game.say("look phone").contains("eleven seconds. She had needed no urging.")
-  expect not game.play("leave; look phone").contains("meter")
+  expect not game.play("[Friday]; look phone").contains("meter")
   expect game.guest().warmth == 3
 
-  expect game.play("take boat; leave").contains("a new question for you, her second")
+  expect game.play("take boat; [Saturday]").contains("a new question for you, her second")
   expect game.say("look phone").contains("two hours and ten minutes")
   expect game.place(:orange) == :tray
 
-  note = game.play("leave; read note")
+  note = game.play("[Sunday]; read note")
   expect note.contains("he came over on the early one") and not note.contains("together")
   expect note.contains("On Wednesday night I went ahead of my own accord. I let it ring.")
   expect note.count("of my own accord") == 3
@@ -1245,12 +1255,12 @@ test "told to ring, she rings by herself whenever she has the nerve" {
 
 test "told to write, she posts the letter by herself" {
   var game = first_asked()
-  expect game.play("put pawn on desk; take boat; leave; look letter").contains("has grown")
-  expect game.play("put pawn on pillow; leave").contains("She has slept well")
+  expect game.play("put pawn on desk; take boat; [Wednesday]; look letter").contains("has grown")
+  expect game.play("put pawn on pillow; [Thursday]").contains("She has slept well")
   expect game.say("look letter").contains("covers both sides")
   expect game.place(:orange) == :tray and game.place(:pawn) == :away
 
-  friday = game.play("take orange; leave")
+  friday = game.play("take orange; [Friday]")
   expect friday.contains("So has one envelope.") and game.place(:letter) == :away
   expect friday.contains("a new question for you, her third")
   expect game.say("look pawn")
@@ -1259,24 +1269,24 @@ test "told to write, she posts the letter by herself" {
 
 test "an answer counts on a morning with a slight" {
   var game = first_asked()
-  expect game.play("put pawn by phone; throw watch in bin; leave").contains("no courage left")
+  expect game.play("put pawn by phone; throw watch in bin; [Wednesday]").contains("no courage left")
   expect game.calls() == 0
-  expect game.play("take boat; leave; look phone").contains("The directory was lying open")
+  expect game.play("take boat; [Thursday]; look phone").contains("The directory was lying open")
 }
 
 test "her resolve gives way to letting be, and to a venture that you urge" {
   var game = first_asked()
-  expect game.play("put pawn by phone; hide letter; leave").contains("She has slept well")
-  expect game.play("join ticket; leave; look sill").contains("elbow marks")
+  expect game.play("put pawn by phone; hide letter; [Wednesday]").contains("She has slept well")
+  expect game.play("join ticket; [Thursday]; look sill").contains("elbow marks")
   expect game.calls() == 0
-  expect game.say("leave").contains("no courage left")
+  expect game.play("[Friday]").contains("no courage left")
   expect game.say("look phone").contains("The directory was lying open")
 }
 
 // It's Thursday. She has taken one step in her resolve, has no nerve, and can face two ventures.
 fn blamed(first_answer: Str) -> TestGame {
   var game = first_asked()
-  _ = game.play("put pawn {first_answer}; take boat; leave; put pawn on sill; leave")
+  _ = game.play("put pawn {first_answer}; take boat; [Wednesday]; put pawn on sill; [Thursday]")
   game
 }
 
@@ -1284,13 +1294,13 @@ test "the blame costs her a night, and then she can face two ventures" {
   var game = blamed("by phone")
   expect game.guest().nerve == 0 and game.calls() == 1 and game.place(:orange) == :tray
 
-  expect game.play("put ticket on sill; take orange; leave; look sill").contains("elbow marks")
+  expect game.play("put ticket on sill; take orange; [Friday]; look sill").contains("elbow marks")
   expect game.say("look phone").contains("eleven seconds")
 
-  _ = game.play("put ticket on sill; leave toffee in suitcase; leave shell in drawer; leave")
+  _ = game.play("put ticket on sill; leave toffee in suitcase; leave shell in drawer; [Saturday]")
   expect game.say("look ticket").contains("has been mended")
   expect game.say("look phone").contains("two hours and ten minutes")
-  expect game.play("put ticket on sill; take drawing; leave; read note")
+  expect game.play("put ticket on sill; take drawing; [Sunday]; read note")
     .contains("and Col knows it")
 }
 
@@ -1298,27 +1308,29 @@ test "with the nerve for one of two ventures, she hides the thing that asked for
   var game = blamed("by phone")
 
   // The key joins the flower, which is the one kindness.
-  _ = game.play("put key by phone; open letter; leave")
+  _ = game.play("put key by phone; open letter; [Friday]")
   expect game.calls() == 2 and game.room().state(:letter) == State { place: :drawer }
   expect game.say("look letter").contains("shoved right to the back")
 }
 
 test "on the night of the blame she still faces only one venture" {
   var game = first_asked()
-  _ = game.play("put pawn by phone; take boat; leave; put pawn on sill; join ticket; open letter")
-  expect game.play("leave; look tray").contains("aspirin")
+  _ = game.play(
+    "put pawn by phone; take boat; [Wednesday]; put pawn on sill; join ticket; open letter"
+  )
+  expect game.play("[Thursday]; look tray").contains("aspirin")
   expect game.place(:ticket) == :drawer and game.place(:letter) == :desk
 }
 
 test "urging her resolve doesn't give it two steps" {
   var game = blamed("by phone")
-  _ = game.play("take orange; leave toffee in drawer; put watch by phone; leave")
+  _ = game.play("take orange; leave toffee in drawer; put watch by phone; [Friday]")
   expect game.calls() == 2 and game.guest().nerve > 0
 }
 
 test "a third venture has to wait, and she says why" {
   var game = blamed("by phone")
-  note = game.play("join ticket by phone; open letter; take orange; leave; leave; leave; read note")
+  note = game.play("join ticket by phone; open letter; take orange; [Sunday]; read note")
   expect note.contains("I can face only two frightening things")
 }
 
@@ -1327,8 +1339,8 @@ test "a letter that she has just posted doesn't come back in her reply about the
   var game = blamed("on desk")
 
   // The flower is by the telephone too, which gives her the nerve for one step.
-  _ = game.play("take orange; leave; put letter by phone; put key by phone")
-  _ = game.play("{kindness}; leave")
+  _ = game.play("take orange; [Friday]; put letter by phone; put key by phone")
+  _ = game.play("{kindness}; [Saturday]")
   expect game.room().chapter(:letter) == 3 and game.calls() == calls
   expect game.place(:letter) == :away
 }
@@ -1336,7 +1348,9 @@ test "a letter that she has just posted doesn't come back in her reply about the
 // It's Friday, the letter has been posted, and her third question is new.
 fn last_asked() -> TestGame {
   var game = first_asked()
-  _ = game.play("put pawn on desk; take boat; leave; put pawn on pillow; leave; take orange; leave")
+  _ = game.play(
+    "put pawn on desk; take boat; [Wednesday]; put pawn on pillow; [Thursday]; take orange; [Friday]"
+  )
   game
 }
 
@@ -1344,10 +1358,10 @@ test "told to come back, she leaves the pawn in the drawer, and is in April's re
   var game = last_asked()
   (friday, saturday, between) =
     each(("put pawn in drawer", "look", Place.away), ("look", "put pawn in drawer", Place.tray))
-  _ = game.play("{friday}; leave")
+  _ = game.play("{friday}; [Saturday]")
   expect game.place(:pawn) == between
 
-  expect hints_in(game.play("{saturday}; leave")).contains("the drawer")
+  expect hints_in(game.play("{saturday}; [Sunday]")).contains("the drawer")
   expect game.say("look drawer").contains("In the drawer: the pawn.")
   expect game.say("look pawn").contains("nothing left to ask")
   expect game.say("take pawn").ends_with("She will be back for it.")
@@ -1359,7 +1373,7 @@ test "told to come back, she leaves the pawn in the drawer, and is in April's re
 test "told goodbye, she takes the pawn and sends a postcard, and told neither she does neither" {
   var game = last_asked()
   friday = each("pack pawn", "put pawn on desk", "throw pawn in bin", "look")
-  closing = game.play("{friday}; leave; leave; read note; leave")
+  closing = game.play("{friday}; [Sunday]; read note; leave")
   expect game.place(:pawn) == :away and not closing.contains("April")
   expect closing.contains("postcard") == (friday == "pack pawn")
 }
@@ -1466,7 +1480,7 @@ test "leaving finishes any cleaning that's left, and quitting doesn't" {
 
 test "on Sunday the suitcase has gone, nothing is put together, and taking can be undone" {
   var game = TestGame.new()
-  _ = game.play("leave; leave; leave; leave; leave; leave shell on pillow; leave")
+  _ = game.play("[Saturday]; leave shell on pillow; [Sunday]")
   expect game.say("look suitcase") == "There is only the stand."
   expect game.say("put the boat and the toffee together") == "There's nobody left to say it to."
   expect game.play("take boat; undo; leave").contains("Twenty-One, with the note in your apron")
@@ -1474,15 +1488,15 @@ test "on Sunday the suitcase has gone, nothing is put together, and taking can b
 
 test "once the ticket is mended it can't be parted, and once it's stamped she stands firm" {
   var game = TestGame.new()
-  _ = game.play("put ticket on sill; leave toffee in drawer; leave")
-  _ = game.play("put ticket on sill; wind watch; leave")
+  _ = game.play("put ticket on sill; leave toffee in drawer; [Tuesday]")
+  _ = game.play("put ticket on sill; wind watch; [Wednesday]")
   expect game.say("part ticket") == "It's best the way it is."
 
-  friday = game.play("put ticket on sill; leave; throw ticket away; leave")
+  friday = game.play("put ticket on sill; [Thursday]; throw ticket away; [Friday]")
   expect friday.contains("It has been put there with some firmness.")
   expect game.place(:ticket) == :tray and game.say("look ticket").contains("VALID SUNDAY")
 
-  note = game.play("leave; leave; read note")
+  note = game.play("[Sunday]; read note")
   expect account_of(note, :thursday)
     .ends_with("I found myself arguing with you, which is how I knew that I meant to go.")
   expect note.contains("Col has no idea.")
