@@ -1,15 +1,22 @@
 import ./ending
 import ./morning { Morning }
-import ./room { Place, Pose, State }
+import ./moves { Move, try_moves }
+import ./room { Place, State }
 
+// Unlike a Stay, this has no checkout, so it shows Saturday night's room before she packs.
 type Week { guest: Guest = Guest {}, room: Room = Room.at_check_in() }
 
-fn Week.pass_day(edit self, moves: [(Thing, Place)]) -> Overnight {
-  var morning = Morning.new(@room)
-  for (thing, place) in moves { morning.arrange(thing, place, @room.pose(thing)) }
+fn Week.spend_night(edit self, morning: Morning) -> Overnight {
   night = @guest.spend_night(morning.found, morning.room)
   @room = night.after
   night
+}
+
+// Puts each thing in its place, which has to be allowed, and then spends the night.
+fn Week.night_after(edit self, placings: [(Thing, Place)]) -> Overnight {
+  var morning = Morning.new(@room)
+  for (thing, place) in placings { morning.arrange(thing, place, @room.pose(thing)) }
+  @spend_night(morning)
 }
 
 fn Week.steps(self) -> List<Int> {
@@ -18,34 +25,34 @@ fn Week.steps(self) -> List<Int> {
 
 test "she dares once, and then needs kindness" {
   var week = Week {}
-  night = week.pass_day([(:ticket, :telephone)])
+  night = week.night_after([(:ticket, :telephone)])
   expect week.steps() == [1, 0, 0]
 
   // The last two are the scenes for her first question.
   expect night.traces.map(trace => trace.place) == [:telephone, :telephone, :desk]
 
-  _ = week.pass_day([(:ticket, :telephone)])
+  _ = week.night_after([(:ticket, :telephone)])
   expect week.steps() == [1, 0, 0] and week.room.place(:ticket) == :drawer
 
   // Fetching it out again is a kindness in itself.
-  _ = week.pass_day([(:ticket, :telephone)])
+  _ = week.night_after([(:ticket, :telephone)])
   expect week.steps() == [2, 0, 0]
 
-  _ = week.pass_day([(:ticket, :telephone), (:toffee, :drawer)])
+  _ = week.night_after([(:ticket, :telephone), (:toffee, :drawer)])
   expect week.steps() == [3, 0, 0] and week.room.place(:toffee) == :away
 }
 
 test "she faces one venture in a night, the one that's furthest on" {
   var week = Week {}
-  _ = week.pass_day([(:letter, :pillow), (:ticket, :windowsill)])
+  _ = week.night_after([(:letter, :pillow), (:ticket, :windowsill)])
   expect week.steps() == [0, 1, 0]
-  _ = week.pass_day([(:key, :telephone), (:ticket, :windowsill)])
+  _ = week.night_after([(:key, :telephone), (:ticket, :windowsill)])
   expect week.steps() == [0, 2, 0]
 }
 
 test "a slight costs her nerve and her warmth" {
   var week = Week {}
-  _ = week.pass_day([(:watch, :wastebasket), (:ticket, :telephone)])
+  _ = week.night_after([(:watch, :wastebasket), (:ticket, :telephone)])
   expect week.steps() == [0, 0, 0] and week.guest.warmth == -2
   expect week.room.place(:watch) == :suitcase
 }
@@ -55,20 +62,20 @@ test "a slight outweighs the same morning's kindness, whichever thing was binned
   keepsakes: List<Thing> = [:photograph, :watch, :key]
   binned = each(keepsakes)
   comfort = each(keepsakes.filter(thing => thing != binned) + [:toffee, :flower, :shell])
-  _ = week.pass_day([(binned, :wastebasket), (comfort, :pillow), (:ticket, :telephone)])
+  _ = week.night_after([(binned, :wastebasket), (comfort, :pillow), (:ticket, :telephone)])
   expect week.steps() == [0, 0, 0]
   expect week.guest.nerve == 0 and week.guest.warmth == -2
 }
 
 test "warmth brings a present" {
   var week = Week {}
-  _ = week.pass_day([(:flower, :pillow)])
+  _ = week.night_after([(:flower, :pillow)])
   expect week.room.place(:boat) == :tray and week.room.place(:orange) == :away
 }
 
 test "left alone, she reads nothing, and throws the ticket away on Wednesday" {
   var week = Week {}
-  for _ in 0..3 { _ = week.pass_day([]) }
+  for _ in 0..3 { _ = week.night_after([]) }
   expect week.guest.diary == [[], [], []]
   expect week.room.place(:ticket) == :wastebasket
 }
@@ -77,7 +84,7 @@ test "the pawn takes up no room when she sets a thing down" {
   var week = Week {}
   week.room.set(:pawn, State { place: :tray })
   week.room.set(:ticket, State { place: :drawer })
-  _ = week.pass_day([(:ticket, :desk)])
+  _ = week.night_after([(:ticket, :desk)])
   expect week.room.place(:ticket) == :tray
 }
 
@@ -85,20 +92,15 @@ test "binning the pawn is a slight, and not knowing is a message that gives no n
   (place, nerve, warmth) = each((Place.wastebasket, 0, -2), (Place.pillow, 1, 1))
   var week = Week {}
   week.room.set(:pawn, State { place: :tray })
-  _ = week.pass_day([(:pawn, place)])
+  _ = week.night_after([(:pawn, place)])
   expect week.guest.nerve == nerve and week.guest.warmth == warmth
 }
-
-type Move { thing: Thing, place: Place, pose: Pose }
 
 test "every night she replies, and takes nothing from the apron" (days: [[Move; 6]; 6]) {
   var guest = Guest {}, room = Room.at_check_in()
   for moves in days {
     var morning = Morning.new(room)
-    for move in moves {
-      morning.arrange(move.thing, move.place, move.pose) catch _ {}
-    }
-
+    try_moves(edit morning, moves)
     left = morning.room
 
     // Whims and presents don't count as replies, so this tries her reply without them.
@@ -137,12 +139,10 @@ test "she picks up every gift and present that's left for her, whatever it's lef
     moved = gifts_and_presents[Int(one) % gifts_and_presents.size]
     company = gifts_and_presents[Int(other) % gifts_and_presents.size]
     morning.arrange(moved, week.room.place(company), :closed) catch _ {}
-    for move in moves {
-      morning.arrange(move.thing, move.place, week.room.pose(move.thing)) catch _ {}
-    }
+    try_moves(edit morning, moves.map(move => move.without_turn(week.room)))
 
     left = morning.room
-    week.room = week.guest.spend_night(morning.found, left).after
+    _ = week.spend_night(morning)
     for thing in gifts_and_presents.filter(thing => morning.changed_things().has(thing)) {
       expect left.place(thing) == :apron or week.room.place(thing) != left.place(thing)
     }
@@ -239,12 +239,10 @@ test "her nerve, warmth, ventures, presents and questions agree with a plain mod
       morning.arrange(:pawn, answer_places[2 * (model.asked - 1) + Int(response)].1, :closed)
     }
 
-    for move in [refrain] + moves[..] {
-      pose = if week.room.can_turn(move.thing) { move.pose } else { week.room.pose(move.thing) }
-      morning.arrange(move.thing, move.place, pose) catch _ {}
-    }
+    drawn = [refrain] + moves[..]
+    try_moves(edit morning, drawn.map(move => move.without_impossible_turn(week.room)))
+    _ = week.spend_night(morning)
 
-    week.room = week.guest.spend_night(morning.found, morning.room).after
     readings = (week.guest.diary.last() else []).filter(reading => reading.sign.subject() != :pawn)
     intents = readings.map(reading => meanings.of(reading.sign).intent)
     model.hear(Day.all[at], intents, morning.found, morning.room)
@@ -279,14 +277,11 @@ test "if the pawn is never moved, the week goes as it would if she never asked" 
 
   var weeks = [Week {}, Week { guest: Guest { questions: withheld } }]
   for moves in days {
+    drawn = ([refrain] + moves[..]).filter(move => move.thing != :pawn)
     for edit week in weeks {
       var morning = Morning.new(week.room)
-      for move in ([refrain] + moves[..]).filter(move => move.thing != :pawn) {
-        pose = if week.room.can_turn(move.thing) { move.pose } else { week.room.pose(move.thing) }
-        morning.arrange(move.thing, move.place, pose) catch _ {}
-      }
-
-      week.room = week.guest.spend_night(morning.found, morning.room).after
+      try_moves(edit morning, drawn.map(move => move.without_impossible_turn(week.room)))
+      _ = week.spend_night(morning)
     }
 
     (asking, silent) = (weeks[0], weeks[1])
@@ -304,7 +299,7 @@ test "the presents come at 2, 5 and 8, one in a night" {
   warmth = each(0..=9)
   var week = Week { guest: Guest { warmth } }, given = List<Thing>()
   for (present, due) in [(Thing.boat, 2), (Thing.orange, 5), (Thing.drawing, 8)] {
-    _ = week.pass_day([])
+    _ = week.night_after([])
     if warmth >= due { given.push(present) }
     expect week.room.things_at(:tray).filter(thing => thing.kind == :present) == given
   }
@@ -313,31 +308,31 @@ test "the presents come at 2, 5 and 8, one in a night" {
 test "left alone, she moves one thing on each night but Saturday" {
   var week = Week {}
   for moved in [1, 1, 1, 1, 1, 0] {
-    night = week.pass_day([])
+    night = week.night_after([])
     expect night.after.things_changed_since(night.before).size == moved
   }
 }
 
 test "a whim passes over a thing that you have just moved" {
   var week = Week {}
-  _ = week.pass_day([(:ticket, :telephone), (:watch, :telephone)])
+  _ = week.night_after([(:ticket, :telephone), (:watch, :telephone)])
   expect week.room.place(:watch) == :telephone
 }
 
 test "a whim passes over a thing that she's no longer stuck on" {
   var week = Week {}
-  _ = week.pass_day([(:ticket, :windowsill), (:toffee, :drawer)])
-  _ = week.pass_day([(:ticket, :windowsill)])
-  night = week.pass_day([])
+  _ = week.night_after([(:ticket, :windowsill), (:toffee, :drawer)])
+  _ = week.night_after([(:ticket, :windowsill)])
+  night = week.night_after([])
   expect week.steps() == [0, 2, 0] and night.after.things_changed_since(night.before) == [:pawn]
 }
 
 test "each night of dwelling on a keepsake takes it a chapter further" {
   var week = Week {}
   thing = each(Thing.photograph, Thing.watch, Thing.key)
-  _ = week.pass_day([(:ticket, :suitcase)])
+  _ = week.night_after([(:ticket, :suitcase)])
   for chapter in [1, 2, 3, 3] {
-    _ = week.pass_day([(thing, :tray)])
+    _ = week.night_after([(thing, :tray)])
     expect week.room.chapter(thing) == chapter
   }
 }

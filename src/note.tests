@@ -1,17 +1,8 @@
+import ./moves { Move, pass_day }
 import ./overnight { Overnight }
 import ./questions { Answer }
 import ./room { Chapter, State }
 import ./stay { Stay }
-
-type Move { thing: Thing, place: Place, pose: Pose = :closed }
-
-fn Stay.pass_day(edit self, moves: [Move]) {
-  for move in moves {
-    @morning.arrange(move.thing, move.place, move.pose) catch _ {}
-  }
-
-  self = @next_day()
-}
 
 // These words are kept apart from the note's own, so that a slip in those is noticed.
 const turns: List<(Text, Thing, Pose)> = [
@@ -138,7 +129,7 @@ test "the note credits you with just what you did, and says what she made of it"
   var mornings = List<(Room, Room)>()
   for moves in days {
     found = week.morning.room
-    week.pass_day(moves)
+    pass_day(edit week, moves)
     mornings.push((found, week.last_night.before))
     true_of.push(truths(yesterday, found, week.last_night.before))
     yesterday = week.last_night.before
@@ -174,10 +165,10 @@ test "the note tells what came of all that it quotes for Saturday, once, whateve
 ) {
   var week = Stay.new()
   for busy in is_busy {
-    week.pass_day(if busy { routine[..] } else { [] })
+    pass_day(edit week, if busy { routine[..] } else { [] })
   }
 
-  week.pass_day(routine)
+  pass_day(edit week, routine)
 
   recalled =
     read_account(((week.note else "").cut_text("\nOn Saturday you ").1 else "").cut('\n').0)
@@ -188,8 +179,8 @@ test "the note tells what came of all that it quotes for Saturday, once, whateve
 
 test "an outcome that two of Saturday's sayings share is told once" {
   var week = Stay.new()
-  for _ in 0..5 { week.pass_day([]) }
-  week.pass_day([
+  for _ in 0..5 { pass_day(edit week, []) }
+  pass_day(edit week, [
     Move { thing: :ticket, place: :wastebasket, pose: :open },
     Move { thing: :letter, place: :drawer, pose: :open },
     Move { thing: :key, place: :telephone },
@@ -201,12 +192,12 @@ test "an outcome that two of Saturday's sayings share is told once" {
 
 test "each deed of a busy morning is followed by what came of that one" {
   var week = Stay.new()
-  week.pass_day([
+  pass_day(edit week, [
     Move { thing: :ticket, place: :telephone },
     Move { thing: :watch, place: :drawer, pose: :open },
     Move { thing: :shell, place: :pillow },
   ])
-  for _ in 0..5 { week.pass_day([]) }
+  for _ in 0..5 { pass_day(edit week, []) }
 
   account = ((week.note else "").cut_text("On Monday you ").1 else "").cut('\n').0
   expect read_account(account).map(said => "{said.deed}: {said.outcome.first_bytes(23)}") == [
@@ -256,7 +247,7 @@ test "the note tells each question and unprompted step on its night, and which h
 ) {
   var week = Stay.new(), nights = List<Overnight>(), answered = List<Int>()
   for (place, moves) in days {
-    week.pass_day([Move { thing: :pawn, place }] + moves[..])
+    pass_day(edit week, [Move { thing: :pawn, place }] + moves[..])
     nights.push(week.last_night)
     left = week.last_night.before.state(:pawn)
     if answer_to(left.chapter, left.place) is not none { answered.push(left.chapter) }
