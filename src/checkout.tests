@@ -1,14 +1,12 @@
 // Plays weeks to their end: the endings, her note and Sunday's room.
 import ./day { Day }
 import ./ending { Ending }
-import ./game { Deed, TestGame, note_after, rest_of_line, walkthrough }
+import ./game { Deed, TestGame, account_of, note_after, rest_of_line, walkthrough }
 import ./prose { listed }
 import ./room { Thing }
 
 // Plays `lines` from Wednesday, when the photograph and the key are on the windowsill.
 fn note_from_wednesday(lines: Str) -> Text { note_after("[Wednesday]; {lines}; [Sunday]") }
-
-fn account_of(note: Str, day: Day) -> Text { rest_of_line(note, "On {day.title} you ") }
 
 // What she took you to be saying. Other quotes, such as "Dear Col", aren't yours.
 fn quotes_on(note: Str, day: Day) -> List<Text> {

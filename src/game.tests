@@ -97,7 +97,7 @@ pub fn played_until(today: Day, days: [[Deed; 4]; 7]) -> TestGame {
   game
 }
 
-// Her nerve and warmth are both 2, and her first question is new.
+// It's Tuesday. Her nerve and warmth are both 2, and her first question is new.
 pub fn first_asked() -> TestGame {
   var game = TestGame.new()
   _ = game.play("leave flower on pillow; [Tuesday]")
@@ -110,6 +110,9 @@ pub fn note_after(week: Str) -> Text { TestGame.new().play("{week}; read note") 
 pub fn rest_of_line(text: Str, opening: Str) -> Text {
   (text.cut_text(opening).1 else "").cut('\n').0
 }
+
+// What her note says of that day's morning, after "On Monday you ".
+pub fn account_of(note: Str, day: Day) -> Text { rest_of_line(note, "\nOn {day.title} you ") }
 
 pub fn hints_in(text: Str) -> Text { rest_of_line(text, "Worth a closer look: ") }
 

@@ -1,3 +1,4 @@
+import ./game { account_of, rest_of_line }
 import ./moves { Move, pass_day }
 import ./overnight { Overnight }
 import ./questions { Answer }
@@ -65,9 +66,9 @@ fn truths(yesterday: Room, found: Room, left: Room) -> Map<Text, Sign> {
 
 type Recollection { deed: Text, heard: Text, outcome: Text, unquoted: Text }
 
-// Splits what follows "On Monday you " into what she says of each deed.
-fn read_account(account: Str) -> List<Recollection> {
-  var marked: Text = account
+// Splits her account of a morning into what she says of each deed.
+fn read_account(note: Str, day: Day) -> List<Recollection> {
+  var marked = account_of(note, day)
   for link in links { marked = marked.replace(" {link} ", "\n") }
   for hearing in hearings { marked = marked.replace("{hearing} \"", "\"") }
   marked.lines().map(line => {
@@ -138,8 +139,7 @@ test "the note credits you with just what you did, and says what she made of it"
   note = week.note else ""
   var outcomes = Set<Text>()
   for at, readings in week.guest.diary {
-    account = (note.cut_text("\nOn {Day.all[at].title} you ").1 else "").cut('\n').0
-    recalled = read_account(account)
+    recalled = read_account(note, Day.all[at])
     (found, left) = mornings[at]
     (quoted, unquoted) = model_account(readings.map(reading => reading.sign), found, left)
     expect acts_missing_from(quoted + unquoted, found, left) == []
@@ -170,8 +170,7 @@ test "the note tells what came of all that it quotes for Saturday, once, whateve
 
   pass_day(edit week, routine)
 
-  recalled =
-    read_account(((week.note else "").cut_text("\nOn Saturday you ").1 else "").cut('\n').0)
+  recalled = read_account(week.note else "", :saturday)
   for reading in week.guest.diary[5] {
     expect recalled.count(said => said.outcome == reading.outcome) == 1
   }
@@ -199,8 +198,8 @@ test "each deed of a busy morning is followed by what came of that one" {
   ])
   for _ in 0..5 { pass_day(edit week, []) }
 
-  account = ((week.note else "").cut_text("On Monday you ").1 else "").cut('\n').0
-  expect read_account(account).map(said => "{said.deed}: {said.outcome.first_bytes(23)}") == [
+  recalled = read_account(week.note else "", :monday)
+  expect recalled.map(said => "{said.deed}: {said.outcome.first_bytes(23)}") == [
     "put the ticket beside the telephone: I looked up my brother'",
     "wound the watch: The watch was my father",
     "put the shell on the pillow: I listened to the shell",
@@ -255,7 +254,7 @@ test "the note tells each question and unprompted step on its night, and which h
 
   note = week.note else ""
   for at, night in nights {
-    account = (note.cut_text("\nOn {Day.all[at].title} night ").1 else "").cut('\n').0
+    account = rest_of_line(note, "\nOn {Day.all[at].title} night ")
     expect account.contains("of my own accord")
       == night.traces.any(trace => trace.text.contains("no urging"))
 
