@@ -53,18 +53,15 @@ fn Sentence.request(self) -> Request {
     return if @nouns.is_empty() { :complete(:look_around) } else { :look }
   }
 
-  match @verb {
+  match @verb() {
     "look" | "l" | "examine" | "x" | "inspect" | "read" | "search" | "check" => :look
     "open" if not @nouns.has(:thing(:letter)) => :look
     "inventory" | "i" => :complete(:look_in(:apron))
     "leave" | "done" | "go" | "next" | "finish" if @is_about_going() => :complete(:leave)
     "exit" if @says("room") and @is_about_going() => :complete(:leave)
     "put" | "move" | "set" | "place" | "leave" | "give" | "drop" | "return" | "replace" => :move
-    "take" | "get" | "keep" | "pick" => if @is_about_note() {
-      :complete(:read_note)
-    } else {
-      :stow(usual: :apron)
-    }
+    "take" | "get" | "keep" | "pick" if @is_about_note() => :complete(:read_note)
+    "take" | "get" | "keep" | "pick" => :stow(usual: :apron)
     "pack" => :stow(usual: :suitcase)
     "hide" => :stow(usual: :drawer)
     "throw" | "discard" => :stow(usual: :wastebasket)
@@ -77,14 +74,14 @@ fn Sentence.request(self) -> Request {
     "quit" | "exit" if @adds_only("the game now") => :complete(:quit)
     "quit" | "exit" => :misunderstood(:leave_or_quit)
     _ if @is_bare_noun() => :look
-    _ if Thing.all.any(thing => pose_for(@verb, thing) is not none) => :pose
+    _ if Thing.all.any(thing => pose_for(@verb(), thing) is not none) => :pose
     else => :misunderstood(:unknown_verb)
   }
 }
 
 fn Sentence.command(self) -> Command {
   // Whatever else it says, a line that asks for a look can do nothing but look.
-  claim if succeeds and @verb is "take" | "get" | "have" | "pick" {
+  claim if succeeds and @verb() is "take" | "get" | "have" | "pick" {
     if @says("look") or @says("peek") or @says("glance") {
       result is :look_around | :look_at(_) | :look_in(_) | :read_note
     }
@@ -111,17 +108,17 @@ fn Sentence.adds_only(self, fillers: Str) -> Bool {
 fn Sentence.is_about_going(self) -> Bool { @adds_only("the room now out for day today") }
 
 fn Sentence.is_about_cleaning(self) -> Bool {
-  @verb is "clean" | "tidy" | "make" | "change" | "wash" | "empty" | "dust" | "vacuum"
+  @verb() is "clean" | "tidy" | "make" | "change" | "wash" | "empty" | "dust" | "vacuum"
 }
 
 fn Sentence.asks_for_look(self) -> Bool {
-  @verb is "take" | "get" | "have" | "pick"
+  @verb() is "take" | "get" | "have" | "pick"
     and @words.any(word => word is "look" | "peek" | "glance")
 }
 
 fn Sentence.is_about_note(self) -> Bool { @nouns.first() is some(:note) and not @lacks_subject }
 
-fn Sentence.is_bare_noun(self) -> Bool { noun_for(@verb) is not none and @nouns.size == 1 }
+fn Sentence.is_bare_noun(self) -> Bool { noun_for(@verb()) is not none and @nouns.size == 1 }
 
 fn Sentence.looking(self) -> Command {
   claim if succeeds {
@@ -178,8 +175,8 @@ fn Sentence.stated_turn(self) -> Turn? {
     :photograph if is_about_facing and (@says("up") or @says("upright")) => :to(:open)
     :ticket if @together().joins_halves => :to(:open)
     :ticket if @says("apart") => :to(:closed)
-    :watch if @verb == "turn" and @says("off") or @says_after_noun("stopped") => :to(:closed)
-    :watch if @verb == "turn" and @says("on") or @says_after_noun("ticking") => :to(:open)
+    :watch if @verb() == "turn" and @says("off") or @says_after_noun("stopped") => :to(:closed)
+    :watch if @verb() == "turn" and @says("on") or @says_after_noun("ticking") => :to(:open)
     :letter if @says_after_noun("open") or @says_after_noun("unfolded") => :to(:open)
     :letter if @says_after_noun("folded") => :to(:closed)
     else => none
@@ -195,7 +192,7 @@ fn Sentence.moving(self) -> Command {
 
   if @says("away") and @aim.is_given { fail Misunderstanding.where_to }
   if turn is some(stated) { return :arrange(thing, :where_it_is, stated) }
-  if @says("back") or @verb is "return" | "replace" { return :put_back(thing) }
+  if @says("back") or @verb() is "return" | "replace" { return :put_back(thing) }
   if @says("away") and not @says("from") { return :arrange(thing, :at(:drawer), :as_it_is) }
   fail Misunderstanding.where_to
 }
@@ -210,12 +207,12 @@ fn Sentence.stowing(self, usual: Place) -> Command {
 fn Sentence.posing(self) -> Command {
   thing = @subject()
   destination = @destination()
-  if pose_for(@verb, thing) is some(pose) {
+  if pose_for(@verb(), thing) is some(pose) {
     return :arrange(thing, destination else :where_it_is, @stated_turn() else :to(pose))
   }
 
   // Anything can be stood or laid somewhere.
-  if @verb is "stand" | "prop" | "lay" { return @moving() }
+  if @verb() is "stand" | "prop" | "lay" { return @moving() }
   fail Misunderstanding.not_like_that
 }
 
@@ -227,8 +224,8 @@ fn Sentence.cleaning(self) -> Command {
     some(:place(:tray)) => :clean(:cup)
     some(:place(:wastebasket)) => :clean(:wastebasket)
     some(:fixture(some(chore))) => :clean(chore)
-    some(_) if @verb is "make" | "change" | "empty" => fail Misunderstanding.not_like_that
+    some(_) if @verb() is "make" | "change" | "empty" => fail Misunderstanding.not_like_that
     some(_) => :clean(:dusting)
-    none => :clean(if @verb is "dust" | "vacuum" { :dusting } else { none })
+    none => :clean(if @verb() is "dust" | "vacuum" { :dusting } else { none })
   }
 }

@@ -2,8 +2,7 @@
 part of command
 
 type Sentence {
-  verb: Text,
-  words: List<Text>,
+  words: List<Text>,  // at least one
   nouns: List<Noun>,
   first_noun_at: Size,  // how many words come before the first noun, or 0 if there is none
   lacks_subject: Bool,  // whether an "it" that stands for nothing comes before every noun
@@ -21,13 +20,13 @@ type Aim {
 
 fn read_sentence(line: [u8], last_named: Thing?) -> Sentence? {
   words = words_of(line)
-  verb = try words.first()
+  if words.is_empty() { return none }
+
   (nouns, noun_at) = find_nouns(words, last_named)
   first_noun_at = noun_at.find_where(noun => noun is not none)
   lacks_subject = words[..(first_noun_at else words.size)].any(word => word == "it")
   aim = if first_noun_at is some(at) { find_aim(words, noun_at, at) } else { Aim {} }
   Sentence {
-    verb,
     words,
     nouns,
     first_noun_at: first_noun_at else 0,
@@ -117,6 +116,8 @@ fn goes_on_from_source(words_so_far: [Text]) -> Bool {
   if word is "to" | "onto" | "into" { return previous is not "next" | "close" }
   verb is "hide" | "throw" | "discard" | "pack" and previous is not "right" | "just" | "close"
 }
+
+fn Sentence.verb(self) -> Str { @words[0] }
 
 fn Sentence.says(self, word: Str) -> Bool { @words.any(said => said == word) }
 
