@@ -1,6 +1,8 @@
 // These tests run the real main on a simulated machine.
 import server/scenarios { becomes_true, run_command, start_command }
 
+const readme: [u8] = embed "../README.md"
+
 test "each line is answered as it arrives, and quit ends the game" with scenarios {
   scenarios.run(main, autostart: false, () => {
     process = start_command("")
@@ -29,5 +31,21 @@ test "every word of every response is printed, and nothing else" with scenarios 
     run = run_command("", input: "{input}look\n")
     expect run.stdout.words().list() == said.words().list()
     expect run.exit_code == 0 and run.stdout.ends_with("THE END\n\n")
+  })
+}
+
+test "the example in README.md runs as shown" with scenarios {
+  scenarios.run(main, autostart: false, () => {
+    var input = "", shown = run_command("", input: "").stdout
+    for line in readme.utf8_lossy().lines() {
+      if line.strip_prefix("    > ") is some(typed) {
+        input.add("{typed}\n")
+      } else if line.starts_with("    ") {
+        shown.add(line)
+      }
+    }
+
+    expect input != ""
+    expect run_command("", input: input).stdout.words().list() == shown.words().list()
   })
 }
