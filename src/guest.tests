@@ -149,8 +149,8 @@ test "she picks up every gift and present that's left for her, whatever it's lef
   }
 }
 
-// The rules in NOTES.md for nerve, warmth, ventures and questions, with no order among the
-// morning's signs. Questions are numbered from 1.
+// The rules in README.md and NOTES.md for nerve, warmth, ventures and questions, with no order
+// among the morning's signs. Questions are numbered from 1.
 type Model {
   nerve: Int = 1,
   warmth: Int = 0,
